@@ -1,0 +1,88 @@
+// A thing on its thread. It swings toward the lamp twice for each full turn, and then it repeats,
+// so a pose that was missed always comes around again.
+import math { tau }
+import ./light { Point, lamp }
+import ./patch { Patch }
+import ./solid { Solid }
+import ./thing { Thing }
+import ./vector { Vector }
+
+pub const ticks_per_turn = 9_000
+
+// A moment in a swing.
+pub type Tick = Int where 0 <= it < ticks_per_turn
+
+const hook_y = 50.0
+
+// A thing swings this much of its distance from the lamp, to each side of its hook.
+const reach = 0.42
+
+// The mark comes late in the swing toward the lamp, when the thing has begun to slow down.
+const mark_phase = tau / 7.0
+
+// Where on the wall the shadows of a thing's two ends should fall.
+pub data Placement { thing: Thing, from: Vector, to: Vector, is_flipped: Bool = false }
+
+pub type Swing {
+  pub readonly thing: Thing,
+  pub readonly mark: Tick,  // The outline is made from the pose at this moment.
+  hook: Vector,
+  thread_length: F64,
+  widest_angle: F64,
+  hanging: List<Solid>,  // These are measured from the knot, with the thread straight down.
+}
+
+// Where a thing and its thread are in the room.
+pub data Pose { hook: Vector, knot: Vector, solids: List<Solid> }
+
+// Finds where to hang a thing, and how to tie it, for its shadow to be in place at `mark`.
+pub fn Swing.through(placement: Placement, mark: Tick) -> Swing {
+  thing = placement.thing
+  span = placement.to - placement.from
+  scale = span.length() / thing.length
+  tie = Vector { x: thing.knot_x, y: thing.knot_y }
+  bulb = Vector.at(lamp)
+  knot = bulb.toward(placement.from, 1.0 / scale) + placement.orient(tie)
+  drop = knot.y - hook_y
+  widest_angle = (reach * (bulb.z - knot.z) / drop).atan()
+  angle = widest_angle * mark_phase.sin()
+  thread_length = drop / angle.cos()
+
+  Swing {
+    thing,
+    mark,
+    hook: knot - Vector { y: thread_length }.swung(angle),
+    thread_length,
+    widest_angle,
+    hanging: moved(thing.solids(), corner => placement.orient(corner - tie).swung(-angle)),
+  }
+}
+
+fn Placement.orient(self, offset: Vector) -> Vector {
+  facing = if @is_flipped { offset.swung(tau / 2.0) } else { offset }
+  facing.tilted((@to - @from).direction())
+}
+
+pub fn Swing.pose_at(self, tick: Tick) -> Pose {
+  turn = tau * F64(tick - @mark) / F64(ticks_per_turn)
+  angle = @widest_angle * (mark_phase + 2.0 * turn).sin()
+  knot = @hook + Vector { y: @thread_length }.swung(angle)
+  Pose {
+    hook: @hook,
+    knot,
+    solids: moved(@hanging, corner => knot + corner.turned(turn).swung(angle)),
+  }
+}
+
+fn moved(solids: [Solid], move: fn(Vector) -> Vector) -> List<Solid> {
+  solids.map(solid => Solid { color: solid.color, corners: solid.corners.map(move) })
+}
+
+// The patch of wall that each solid hides from `source`.
+pub fn Pose.seen_from(self, source: Point) -> List<Patch> {
+  @solids.map(
+    solid => Patch.around(solid.corners.map(corner => light.cast(source, corner.point())))
+  )
+}
+
+pub fn Pose.shadow(self) -> List<Patch> { @seen_from(lamp) }
