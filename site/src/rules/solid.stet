@@ -25,7 +25,7 @@ pub fn ball(color: Literal, middle: Vector, radius: Vector) -> Solid {
   var corners = List<Vector>()
   for degrees in -75..=75 by 25 {
     latitude = F64(degrees).to_radians()
-    count = 24 - degrees.abs() / 5
+    count = 36 - degrees.abs() / 3
     for i in 0..count {
       way = Vector { x: latitude.cos(), z: latitude.sin() }.tilted(tau * F64(i) / F64(count))
       corners.push(

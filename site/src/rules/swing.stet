@@ -35,6 +35,14 @@ pub type Swing {
 // Where a thing and its thread are in the room.
 pub data Pose { hook: Vector, knot: Vector, solids: List<Solid> }
 
+// The marks come at uneven times, so that nobody can win by keeping a beat.
+pub fn hang(placements: [Placement]) -> List<Swing> {
+  List.filled_by(
+    placements.size,
+    i => Swing.through(placements[i], 2_200 + (1_700 + i * 1_300) % 2_300),
+  )
+}
+
 // Finds where to hang a thing, and how to tie it, for its shadow to be in place at `mark`.
 pub fn Swing.through(placement: Placement, mark: Tick) -> Swing {
   thing = placement.thing

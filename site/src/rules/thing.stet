@@ -117,7 +117,7 @@ fn Sock.solids(self, length: F64) -> List<Solid> {
   slices = List.filled_by(stripe_count + 1, i => @slice(length, F64(i) / F64(stripe_count)))
   (heel, toe) = (slices.max_by(slice => slice.middle.y) else slices[0], slices[stripe_count])
   var solids: List<Solid> = [
-    @patch(heel.middle + Vector { y: heel.width * 0.3 }, heel.width * 0.85),
+    @patch(heel.middle + Vector { y: heel.width * 0.25 }, heel.width * 0.85),
     @patch(toe.middle, toe.width),
   ]
   for i in 0..stripe_count {
