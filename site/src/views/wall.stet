@@ -1,0 +1,40 @@
+// The outline, and the shadows that fall on it.
+import ../game
+import ../rules/light { lamp }
+import ./paths
+
+pub view Wall() {
+  live outline = paths.of_shadows(game.outline)
+  live frozen = paths.of_shadows(game.frozen_poses)
+
+  <g class="wall" class.finished={game.is_over}>
+    <clipPath id="inside-outline"><path d={@outline}/></clipPath>
+    <Tracing name="outline" shape={@outline}/>
+    for i, pose in game.frozen_poses key i {
+      <path class="thread-shadow" d={paths.of_thread(pose, lamp)}/>
+    }
+    // The whole shadow is tinted as a spill, and the part that's inside is then painted over.
+    <path class="frozen-shadow" d={@frozen}/>
+    <path class="well-placed" d={@frozen} clip-path="url(#inside-outline)"/>
+    <SwingingShadow/>
+  </g>
+}
+
+view SwingingShadow() {
+  if game.swinging_pose is some(pose) {
+    <path class="thread-shadow" d={paths.of_thread(pose, lamp)}/>
+    <path class="swinging-shadow" d={paths.of_patches(pose.shadow())}/>
+  }
+}
+
+// A line around a shape that's made of many patches. The mask hides the seams between them.
+view Tracing(name: Literal, shape: Str) {
+  <g class="tracing {name}">
+    <mask id="around-{name}">
+      <path d={shape} stroke="white" stroke-width="40"/>
+      <path d={shape} stroke="black" stroke-width="3"/>
+    </mask>
+    <path class="area" d={shape}/>
+    <path class="edge" d={shape} mask="url(#around-{name})"/>
+  </g>
+}
