@@ -1,9 +1,12 @@
 import ./game
-import ./views/wall { Wall }
+import ./views/bedroom { Bedroom }
 
 view Page() {
-  <main>
-    <svg viewBox="0 0 2400 1500" role="img" aria-label="The bedroom wall"><Wall/></svg>
+  <main class="dark">
+    <header><h1>"A Monster Made of Spoons"</h1></header>
+    <div class="stage" on.pointerdown={if event.button == 0 { game.freeze() }}>
+      <Bedroom/>
+    </div>
     <button on.click={game.freeze()}>"Freeze"</button>
   </main>
 }

@@ -12,7 +12,7 @@ pub const ticks_per_turn = 9_000
 // A moment in a swing.
 pub type Tick = Int where 0 <= it < ticks_per_turn
 
-const hook_y = 50.0
+const hook_y = 190.0
 
 // A thing swings this much of its distance from the lamp, to each side of its hook.
 const reach = 0.42

@@ -4,6 +4,7 @@
 .outline .area { fill: #7a3f1d; opacity: 0.13; }
 .outline .edge { stroke: #6b3a22; stroke-width: 14; opacity: 0.6; }
 
+.wire-shadow { fill: none; stroke: var(--shadow); stroke-width: 16; opacity: 0.3; }
 .thread-shadow { stroke: var(--shadow); stroke-width: 3; opacity: 0.16; }
 .swinging-shadow { fill: var(--shadow); opacity: 0.72; }
 .frozen-shadow { fill: #a3303f; }

@@ -10,6 +10,7 @@ pub view Wall() {
   <g class="wall" class.finished={game.is_over}>
     <clipPath id="inside-outline"><path d={@outline}/></clipPath>
     <Tracing name="outline" shape={@outline}/>
+    <path class="wire-shadow" d={paths.of_wires(game.outline, lamp)}/>
     for i, pose in game.frozen_poses key i {
       <path class="thread-shadow" d={paths.of_thread(pose, lamp)}/>
     }
