@@ -9,3 +9,20 @@ h1 { margin: 0 auto 0 0; color: var(--lamplight); font-size: clamp(1rem, 3.4vw, 
   user-select: none;
   -webkit-tap-highlight-color: transparent;
 }
+
+footer {
+  display: grid;
+  grid-template: "words controls score" auto / 1fr auto 1fr;
+  align-items: center;
+  gap: 0.5rem 1rem;
+  padding: 0.7rem var(--edge) 0.9rem;
+}
+
+@media (max-width: 62rem) {
+  footer { grid-template: "words score" minmax(4.5rem, auto) "controls controls" auto / 1fr auto; }
+}
+
+@media (max-height: 30rem) and (min-width: 40rem) {
+  header { padding-block: 0.15rem; }
+  footer { grid-template: "controls score" auto / auto 1fr; padding-block: 0.3rem; }
+}

@@ -1,12 +1,30 @@
 import ./game
 import ./views/bedroom { Bedroom }
+import ./views/controls { Controls }
+import ./views/scoreboard { Scoreboard }
 
 view Page() {
-  <main class="dark">
+  <main class="dark" on.keydown={press(event)}>
     <header><h1>"A Monster Made of Spoons"</h1></header>
     <div class="stage" on.pointerdown={if event.button == 0 { game.freeze() }}>
       <Bedroom/>
     </div>
-    <button on.click={game.freeze()}>"Freeze"</button>
+    <footer>
+      <Controls/>
+      <Scoreboard tally={game.tally}/>
+    </footer>
   </main>
+}
+
+fn press(event: KeyEvent) {
+  match event.key {
+    // A key that's held down is still just one press.
+    " " | "Enter" | "Backspace" if event.repeat => {}
+    // If a button has the focus, Space belongs to that.
+    " " if event.target_is_self => game.freeze()
+    "Backspace" => game.thaw()
+    else => return
+  }
+
+  event.prevent_default()
 }

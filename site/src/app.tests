@@ -1,5 +1,5 @@
-import test_tabs { becomes_true, wait }
-import ./helpers { open_game, path_of }
+import test_tabs { becomes_true, css, wait }
+import ./helpers { figures, freeze_after, freeze_in_place, frozen_count, open_game, path_of }
 
 with test_tabs
 
@@ -19,4 +19,68 @@ test "the swinging shadow passes through its part of the outline" {
   outline = path_of(tab, ".outline .area")
   expect not outline.contains(path_of(tab, ".swinging-shadow"))
   expect becomes_true(12s, () => outline.contains(path_of(tab, ".swinging-shadow")))
+}
+
+test "a perfect game draws the outline exactly, and scores 100" {
+  tab = open_game()
+  expect figures(tab) == ["+0", "−0", "0"] and tab.count(css(".won")) == 0
+  freeze_in_place(tab, 8)
+  expect path_of(tab, ".frozen-shadow") == path_of(tab, ".outline .area")
+  expect figures(tab) == ["+100", "−0", "100"] and tab.count(css(".won")) == 3
+}
+
+test "Space, Enter, the wall and the button each freeze just one thing" {
+  tab = open_game()
+  tab.press("space")
+  expect frozen_count(tab) == 1
+  wait(1s)
+  tab.click(css(".stage"))
+  wait(1s)
+  tab.press_in("Freeze", "enter")
+  wait(1s)
+  tab.double_click("Freeze")
+  wait(1s)
+  tab.right_click(css(".stage"))
+  expect frozen_count(tab) == 4
+}
+
+test "a press counts when it begins, and holding it does no more" {
+  tab = open_game()
+  tab.hover("Freeze")
+  tab.pointer_down()
+  expect frozen_count(tab) == 1
+  wait(1s)
+  tab.pointer_up()
+  wait(1s)
+  tab.key_down("space")
+  expect frozen_count(tab) == 2
+  wait(1s)
+  tab.key_repeat("space")
+  tab.key_up("space")
+  expect frozen_count(tab) == 2
+}
+
+test "unfreezing gives the points back, and Space then freezes again" {
+  tab = open_game()
+  expect tab.is_disabled("Unfreeze")
+  freeze_in_place(tab, 1)
+  before = figures(tab)
+  freeze_after(tab, 4s)
+  expect figures(tab) != before
+  tab.click("Unfreeze")
+  expect figures(tab) == before
+  wait(1s)
+  tab.press("space")
+  expect frozen_count(tab) == 2
+  tab.press("backspace")
+  expect figures(tab) == before
+}
+
+test "starting over clears the wall, even after the last thing" {
+  tab = open_game()
+  freeze_after(tab, 500ms, count: 8)
+  tab.click("Start over")
+  expect figures(tab) == ["+0", "−0", "0"] and tab.is_focused("Freeze")
+  freeze_in_place(tab, 1)
+  expect frozen_count(tab) == 1
 }

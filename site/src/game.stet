@@ -29,4 +29,23 @@ task keep_swinging {
   }
 }
 
-pub fn freeze() { @current.freeze() }
+// The pause keeps a double click from wasting the next thing too.
+pub action freeze() {
+  skip if running
+
+  @current.freeze()
+  await sleep(250ms)
+}
+
+pub fn thaw() {
+  @current.thaw()
+  focus_main_button()
+}
+
+pub fn start_over() {
+  @current = Round(@swings)
+  focus_main_button()
+}
+
+// Otherwise the next Space would press whichever button was used last.
+pub fn focus_main_button() { Window.focus("main-button") }

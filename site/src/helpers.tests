@@ -1,5 +1,5 @@
 // Ways for the page tests to play and to read the picture.
-import test_tabs { BrowserTab, css, open_blank_tab }
+import test_tabs { BrowserTab, becomes_true, css, open_blank_tab, wait }
 
 pub fn open_game(address: Str = "/") -> BrowserTab {
   tab = open_blank_tab()
@@ -10,4 +10,26 @@ pub fn open_game(address: Str = "/") -> BrowserTab {
 
 pub fn path_of(tab: BrowserTab, selector: Str) -> Text {
   tab.attribute(css(selector), "d") else panic("{selector} has no path")
+}
+
+pub fn frozen_count(tab: BrowserTab) -> Int { tab.count(css(".tray .frozen")) }
+
+// The points for filling, the points lost by spilling, and the score.
+pub fn figures(tab: BrowserTab) -> List<Text> { tab.texts(css(".earned, .lost, .score")) }
+
+// Plays as a perfect player would, by watching for each shadow to match the outline.
+pub fn freeze_in_place(tab: BrowserTab, count: Int) {
+  outline = path_of(tab, ".outline .area")
+  for _ in 0..count {
+    wait(300ms)
+    expect becomes_true(13s, () => outline.contains(path_of(tab, ".swinging-shadow")))
+    tab.click("Freeze")
+  }
+}
+
+pub fn freeze_after(tab: BrowserTab, delay: Duration, count: Int = 1) {
+  for _ in 0..count {
+    wait(delay)
+    tab.click("Freeze")
+  }
 }

@@ -1,0 +1,19 @@
+.controls { display: grid; gap: 0.5rem; justify-items: center; grid-area: controls; }
+
+.tray { display: flex; gap: 0.2rem; margin: 0; padding: 0; list-style: none; }
+.tray li { width: min(2.6rem, 9.4vw); margin: 0; padding: 0.2rem; border-radius: 50%; }
+.tray svg { display: block; width: 100%; overflow: visible; rotate: -40deg; }
+.tray .frozen { opacity: 0.3; }
+.tray [aria-current="step"] { background: var(--dusk); box-shadow: 0 0 0 2px var(--lamplight); }
+
+.buttons { display: grid; grid-template-columns: 1fr auto 1fr; gap: 0.5rem; }
+.buttons button { min-height: 2.9rem; border-radius: 2rem; touch-action: manipulation; user-select: none; }
+.buttons .primary { width: 12.5rem; font-size: 1.1rem; font-weight: 700; }
+
+@media (max-width: 32rem) {
+  .buttons { gap: 0.2rem; }
+  .buttons .ghost { flex-direction: column; gap: 0.1rem; padding: 0 0.4rem; font-size: 0.72rem; }
+  .buttons .primary { width: min(12.5rem, 52vw); }
+}
+
+@media (max-height: 30rem) { .tray { display: none; } }

@@ -1,0 +1,60 @@
+// The row of things, and the buttons that play them.
+import icons { Icon }
+import ../game
+import ../rules/light { Point }
+import ../rules/swing { Pose }
+import ../rules/thing { Thing }
+import ../rules/vector { Vector }
+import ./mobile { Painted }
+
+pub view Controls() {
+  <div class="controls">
+    <Tray/>
+    <div class="buttons">
+      <button class="ghost" disabled={game.frozen.is_empty()} on.click={game.thaw()}>
+        <Icon name={icons.undo_2}/><span>"Unfreeze"</span>
+      </button>
+      <FreezeButton/>
+      <button class="ghost" disabled={game.frozen.is_empty()} on.click={game.start_over()}>
+        <Icon name={icons.rotate_ccw}/><span>"Start over"</span>
+      </button>
+    </div>
+  </div>
+}
+
+// A click comes only when the button is let go, which is too late. So the click is just for keys
+// and screen readers, which send no pointer.
+view FreezeButton() {
+  <button
+    id="main-button"
+    class="primary"
+    disabled={game.is_over}
+    on.pointerdown={if event.button == 0 { game.freeze() }}
+    on.click={if event.click_count == 0 { game.freeze() }}
+    on.keydown.space.prevent={if not event.repeat { game.freeze() }}
+  >
+    <Icon name={icons.snowflake}/>"Freeze"
+  </button>
+}
+
+view Tray() {
+  <ol class="tray" aria-label="Things to hang">
+    for i, hung in game.swings key i {
+      <li
+        class.frozen={i < game.frozen.size}
+        aria-current={if i == game.frozen.size { "step" } else { "false" }}
+      >
+        <Portrait thing={hung.thing}/>
+      </li>
+    }
+  </ol>
+}
+
+view Portrait(thing: Thing) {
+  live laid_flat = Pose { hook: Vector {}, knot: Vector {}, solids: thing.solids() }
+  live side = thing.length + 50.0
+
+  <svg viewBox="-12 {15.0 - @side / 2.0} {@side} {@side}" role="img" aria-label={thing.label}>
+    <Painted pose={@laid_flat} eye={Point { x: 0, y: 0, z: 100_000 }}/>
+  </svg>
+}
