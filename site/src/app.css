@@ -22,6 +22,10 @@ footer {
   footer { grid-template: "words score" minmax(4.5rem, auto) "controls controls" auto / 1fr auto; }
 }
 
+@media (max-width: 32rem) {
+  footer { grid-template: "words" "score" "controls" / 1fr; justify-items: center; }
+}
+
 @media (max-height: 30rem) and (min-width: 40rem) {
   header { padding-block: 0.15rem; }
   footer { grid-template: "controls score" auto / auto 1fr; padding-block: 0.3rem; }

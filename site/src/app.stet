@@ -2,6 +2,7 @@ import ./game
 import ./views/bedroom { Bedroom }
 import ./views/controls { Controls }
 import ./views/scoreboard { Scoreboard }
+import ./views/words { Words }
 
 view Page() {
   <main class="dark" on.keydown={press(event)}>
@@ -10,6 +11,7 @@ view Page() {
       <Bedroom/>
     </div>
     <footer>
+      <Words/>
       <Controls/>
       <Scoreboard tally={game.tally}/>
     </footer>

@@ -145,3 +145,10 @@ fn Sock.slice(self, length: F64, along: F64) -> Slice {
     direction: (ahead - behind).direction(),
   }
 }
+
+// Such as "2 spoons, 5 socks and a comb". Every mobile has the comb, since there's only one.
+pub fn inventory(things: [Thing]) -> Text {
+  spoons = things.count(thing => thing is :teaspoon | :soup_spoon | :wooden_spoon | :ladle)
+  socks = things.count(thing => thing is :baby_sock | :striped_sock | :woolly_sock | :long_sock)
+  "{spoons.with_noun("spoon", "spoons")}, {socks.with_noun("sock", "socks")} and a comb"
+}

@@ -1,6 +1,8 @@
 // The outline, and the shadows that fall on it.
 import ../game
 import ../rules/light { lamp }
+import ../rules/score
+import ./doodles { Doodles }
 import ./paths
 
 pub view Wall() {
@@ -18,6 +20,7 @@ pub view Wall() {
     <path class="frozen-shadow" d={@frozen}/>
     <path class="well-placed" d={@frozen} clip-path="url(#inside-outline)"/>
     <SwingingShadow/>
+    if game.is_over and score.stars(game.tally.score()) > 0 { <Doodles creature={game.subject}/> }
   </g>
 }
 

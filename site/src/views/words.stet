@@ -1,0 +1,55 @@
+// What the child says, and what the player should do next.
+import ../game
+import ../rules/creature { Creature }
+import ../rules/score
+import ../rules/thing
+
+table wish(creature: Creature) -> Str {
+  :dragon     => "I want a dragon. An ENORMOUS one."
+  :snail      => "Now a snail as big as a bus."
+  :rabbit     => "A rabbit! And no using your hands."
+  :roadrunner => "Do a roadrunner. Quick, before it goes."
+  :anglerfish => "I want the fish with its own night light."
+  :dinosaur   => "One dinosaur, and then I'll go to sleep."
+}
+
+table cheer(creature: Creature) -> Str {
+  :dragon     => "It's REAL! Don't let it burn the curtains."
+  :snail      => "It's going to slime the whole house!"
+  :rabbit     => "We're going to need a much bigger carrot."
+  :roadrunner => "You caught it! Nobody ever catches it!"
+  :anglerfish => "It's horrible. I love it."
+  :dinosaur   => "RAAAR! I'm not sleepy at all now."
+}
+
+fn verdict(creature: Creature, points: Int) -> Text {
+  match score.stars(points) {
+    0 => "That's not a monster. That's laundry."
+    1 => "I think the {creature.name} has had an accident."
+    2 => "It's my {creature.name}! It's only a bit wonky."
+    else => cheer(creature)
+  }
+}
+
+pub view Words() {
+  live speech = if game.is_over {
+    verdict(game.subject, game.tally.score())
+  } else {
+    wish(game.subject)
+  }
+
+  <div class="words" aria-live="polite">
+    <p class="speech">"“{@speech}”"</p>
+    <p class="advice">{advice()}</p>
+  </div>
+}
+
+fn advice() -> Text {
+  next = game.swings.get(game.frozen.size)
+    else return "All that from {thing.inventory(game.swings.map(it => it.thing))}."
+  if game.frozen.is_empty() {
+    "Tap or press Space when the {next.thing.label}'s shadow fits the outline."
+  } else {
+    "Now the {next.thing.label}, {game.frozen.size + 1} of {game.swings.size}. Shadow outside the line costs points."
+  }
+}
