@@ -1,12 +1,19 @@
+import icons { Icon }
 import ./game
 import ./views/bedroom { Bedroom }
 import ./views/controls { Controls }
+import ./views/gallery { Gallery }
 import ./views/scoreboard { Scoreboard }
 import ./views/words { Words }
 
 view Page() {
   <main class="dark" on.keydown={press(event)}>
-    <header><h1>"A Monster Made of Spoons"</h1></header>
+    <header>
+      <h1>"A Monster Made of Spoons"</h1>
+      <button class="ghost" on.click={game.open_gallery()}>
+        <Icon name={icons.paw_print}/>"Creatures"
+      </button>
+    </header>
     <div class="stage" on.pointerdown={if event.button == 0 { game.freeze() }}>
       <Bedroom/>
     </div>
@@ -15,6 +22,7 @@ view Page() {
       <Controls/>
       <Scoreboard tally={game.tally}/>
     </footer>
+    if game.is_gallery_open { <Gallery/> }
   </main>
 }
 

@@ -1,12 +1,15 @@
 // The game in progress.
+import ./rules/album { Attempt }
 import ./rules/creature { Creature }
 import ./rules/round { Round, judge, outline_poses, poses }
+import ./saved
 
 // A hidden tab gets no frames, so a long gap counts as a short one.
 const longest_step = 250
 
 pub var subject = Creature.dragon
 var current = Round(Creature.dragon.swings())
+pub var is_gallery_open = false
 
 // These change only at a press, so what's worked out from them isn't redone on each frame.
 pub live swings = @current.swings
@@ -19,7 +22,7 @@ pub live swinging_pose = @current.swinging_pose()
 pub live tally = judge(@swings, @frozen)
 
 task keep_swinging {
-  run while not @is_over
+  run while not @is_over and not @is_gallery_open
 
   var last_frame = await Window.next_frame()
   loop {
@@ -33,7 +36,12 @@ task keep_swinging {
 pub action freeze() {
   skip if running
 
+  if @is_over { return }
   @current.freeze()
+  if @is_over {
+    saved.record(@subject, Attempt { points: @tally.score(), frozen: @frozen })
+  }
+
   await sleep(250ms)
 }
 
@@ -42,8 +50,18 @@ pub fn thaw() {
   focus_main_button()
 }
 
-pub fn start_over() {
-  @current = Round(@swings)
+pub fn start(choice: Creature) {
+  @subject = choice
+  @current = Round(choice.swings())
+  close_gallery()
+}
+
+pub fn start_over() { start(@subject) }
+
+pub fn open_gallery() { @is_gallery_open = true }
+
+pub fn close_gallery() {
+  @is_gallery_open = false
   focus_main_button()
 }
 

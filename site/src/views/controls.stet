@@ -14,7 +14,7 @@ pub view Controls() {
       <button class="ghost" disabled={game.frozen.is_empty()} on.click={game.thaw()}>
         <Icon name={icons.undo_2}/><span>"Unfreeze"</span>
       </button>
-      <FreezeButton/>
+      if game.is_over { <NextButton/> } else { <FreezeButton/> }
       <button class="ghost" disabled={game.frozen.is_empty()} on.click={game.start_over()}>
         <Icon name={icons.rotate_ccw}/><span>"Start over"</span>
       </button>
@@ -28,12 +28,33 @@ view FreezeButton() {
   <button
     id="main-button"
     class="primary"
-    disabled={game.is_over}
     on.pointerdown={if event.button == 0 { game.freeze() }}
     on.click={if event.click_count == 0 { game.freeze() }}
     on.keydown.space.prevent={if not event.repeat { game.freeze() }}
   >
     <Icon name={icons.snowflake}/>"Freeze"
+  </button>
+}
+
+// This takes the place of Freeze, so it ignores presses until the creature has been seen.
+view NextButton() {
+  var is_ready = false
+
+  task get_ready {
+    await sleep(1200ms)
+    @is_ready = true
+  }
+
+  live next = game.subject.next()
+
+  <button
+    id="main-button"
+    class="primary"
+    disabled={not @is_ready}
+    autofocus={@is_ready}
+    on.click={if @next is some(next) { game.start(next) } else { game.open_gallery() }}
+  >
+    if @next is some(next) { "Next: {next.title}" } else { "See them all" }
   </button>
 }
 

@@ -1,0 +1,13 @@
+.gallery { width: 50rem; max-width: calc(100vw - 1.5rem); background: var(--dusk); }
+header { display: flex; align-items: center; justify-content: space-between; }
+h2 { margin: 0; color: var(--lamplight); font-size: 1.35rem; font-style: italic; }
+
+.tiles { display: grid; grid-template-columns: repeat(3, 1fr); gap: 1rem; }
+.tile { display: grid; grid-template-columns: 1fr; justify-items: center; gap: 0.2rem; padding: 0; border-radius: var(--radius); }
+.tile > svg { width: 100%; height: auto; margin-bottom: 0.2rem; border-radius: var(--radius); background: radial-gradient(#fff0c4, #eab578); }
+.tile:hover > svg { background: #fff0c4; }
+.wanted { fill: #7a3f1d; opacity: 0.3; }
+.best-shadow { fill: #1d1430; }
+small { display: flex; align-items: center; gap: 0.4rem; color: var(--moonlight); }
+
+@media (max-width: 32rem) { .tiles { grid-template-columns: 1fr 1fr; } }

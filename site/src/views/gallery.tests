@@ -1,0 +1,72 @@
+import test_tabs { BrowserTab, css, wait }
+import ../helpers { figures, freeze_after, freeze_in_place, frozen_count, open_game, path_of }
+
+with test_tabs
+
+fn choose(tab: BrowserTab, title: Str) {
+  tab.click("Creatures")
+  tab.click(css(".tile strong", text: title))
+}
+
+test "the best try is kept through a worse one and a reload, with its own shadow" {
+  tab = open_game()
+  choose(tab, "Snail")
+  freeze_in_place(tab, 5)
+  freeze_after(tab, 1s)
+  (points, shadow) = (figures(tab)[2], path_of(tab, ".frozen-shadow"))
+  tab.click("Start over")
+  freeze_after(tab, 2s, count: 6)
+  tab.reload()
+  tab.click("Creatures")
+  unmade = "Not made yet"
+  expect tab.texts(css(".tile small")) == [unmade, "Best {points}", unmade, unmade, unmade, unmade]
+  expect path_of(tab, ".best-shadow") == shadow
+}
+
+test "a creature that's left half made isn't saved, and the next one starts clean" {
+  tab = open_game()
+  freeze_in_place(tab, 2)
+  choose(tab, "Rabbit")
+  expect figures(tab) == ["+0", "−0", "0"]
+    and tab.is_visible("“A rabbit! And no using your hands.”")
+  wait(1s)
+  tab.press("space")
+  expect frozen_count(tab) == 1
+  tab.click("Creatures")
+  expect tab.count(css(".best-shadow")) == 0
+}
+
+test "the swing waits while the gallery is open" {
+  tab = open_game()
+  tab.click("Creatures")
+  seen = path_of(tab, ".swinging-shadow")
+  wait(2s)
+  expect path_of(tab, ".swinging-shadow") == seen
+  tab.press("escape")
+  wait(1s)
+  expect path_of(tab, ".swinging-shadow") != seen and tab.is_focused("Freeze")
+}
+
+test "one press too many doesn't skip the finished creature" {
+  tab = open_game()
+  freeze_after(tab, 500ms, count: 8)
+  wait(500ms)
+  tab.press("space")
+  expect frozen_count(tab) == 8
+  wait(2s)
+  expect tab.is_focused("Next: Snail")
+  tab.press("space")
+  expect frozen_count(tab) == 0 and tab.is_visible("“Now a snail as big as a bus.”")
+}
+
+test "a damaged save doesn't break the gallery" {
+  tab = open_game()
+  tab.store(
+    :local,
+    "album",
+    each("nonsense", `{"best":{"snail":{"points":9,"frozen":[1,1,1,1,1,1,1]}}}`),
+  )
+  tab.reload()
+  tab.click("Creatures")
+  expect tab.count(css(".tile")) == 6 and tab.count(css(".best-shadow")) == 0
+}
