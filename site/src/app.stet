@@ -1,18 +1,16 @@
-import icons { Icon }
 import ./game
 import ./views/bedroom { Bedroom }
 import ./views/controls { Controls }
 import ./views/gallery { Gallery }
 import ./views/scoreboard { Scoreboard }
+import ./views/toolbar { Toolbar }
 import ./views/words { Words }
 
 view Page() {
   <main class="dark" on.keydown={press(event)}>
     <header>
       <h1>"A Monster Made of Spoons"</h1>
-      <button class="ghost" on.click={game.open_gallery()}>
-        <Icon name={icons.paw_print}/>"Creatures"
-      </button>
+      <Toolbar/>
     </header>
     <div class="stage" on.pointerdown={if event.button == 0 { game.freeze() }}>
       <Bedroom/>

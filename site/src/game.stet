@@ -2,7 +2,9 @@
 import ./rules/album { Attempt }
 import ./rules/creature { Creature }
 import ./rules/round { Round, judge, outline_poses, poses }
+import ./rules/score
 import ./saved
+import ./sound
 
 // A hidden tab gets no frames, so a long gap counts as a short one.
 const longest_step = 250
@@ -20,6 +22,7 @@ pub live outline = outline_poses(@swings)
 pub live frozen_poses = poses(@swings, @frozen)
 pub live swinging_pose = @current.swinging_pose()
 pub live tally = judge(@swings, @frozen)
+pub live stars = score.stars(@tally.score())
 
 task keep_swinging {
   run while not @is_over and not @is_gallery_open
@@ -36,13 +39,16 @@ task keep_swinging {
 pub action freeze() {
   skip if running
 
-  if @is_over { return }
+  thing = @swings.get(@frozen.size)?.thing else return
   @current.freeze()
-  if @is_over {
-    saved.record(@subject, Attempt { points: @tally.score(), frozen: @frozen })
-  }
-
+  sound.freeze(thing)
+  if @is_over { finish() }
   await sleep(250ms)
+}
+
+fn finish() {
+  saved.record(@subject, Attempt { points: @tally.score(), frozen: @frozen })
+  sound.finish(@stars)
 }
 
 pub fn thaw() {

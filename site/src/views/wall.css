@@ -3,6 +3,8 @@
 .tracing .edge { fill: none; }
 .outline .area { fill: #7a3f1d; opacity: 0.13; }
 .outline .edge { stroke: #6b3a22; stroke-width: 14; opacity: 0.6; }
+.hint .area { fill: #7fe9dc; opacity: 0.28; }
+.hint .edge { stroke: #129c94; stroke-width: 24; }
 
 .wire-shadow { fill: none; stroke: var(--shadow); stroke-width: 16; opacity: 0.3; }
 .thread-shadow { stroke: var(--shadow); stroke-width: 3; opacity: 0.16; }

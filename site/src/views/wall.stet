@@ -1,7 +1,7 @@
 // The outline, and the shadows that fall on it.
 import ../game
 import ../rules/light { lamp }
-import ../rules/score
+import ../saved
 import ./doodles { Doodles }
 import ./paths
 
@@ -19,8 +19,11 @@ pub view Wall() {
     // The whole shadow is tinted as a spill, and the part that's inside is then painted over.
     <path class="frozen-shadow" d={@frozen}/>
     <path class="well-placed" d={@frozen} clip-path="url(#inside-outline)"/>
+    if saved.settings.has_hints and game.outline.get(game.frozen.size) is some(wanted) {
+      <Tracing name="hint" shape={paths.of_patches(wanted.shadow())}/>
+    }
     <SwingingShadow/>
-    if game.is_over and score.stars(game.tally.score()) > 0 { <Doodles creature={game.subject}/> }
+    if game.is_over and game.stars > 0 { <Doodles creature={game.subject}/> }
   </g>
 }
 
