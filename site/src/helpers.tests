@@ -1,9 +1,11 @@
 // Ways for the page tests to play and to read the picture.
 import test_tabs { BrowserTab, becomes_true, css, open_blank_tab, wait }
 
+// The sound is off, since it would move the test to a real browser, which is much slower.
 pub fn open_game(address: Str = "/") -> BrowserTab {
   tab = open_blank_tab()
   tab.set_frame_rate(5)
+  tab.store(:local, "settings", `{"has_sound":false}`)
   tab.visit(address)
   tab
 }

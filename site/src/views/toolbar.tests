@@ -1,4 +1,4 @@
-import test_tabs { css }
+import test_tabs { css, open_tab }
 import ../helpers { freeze_in_place, frozen_count, open_game, path_of }
 
 with test_tabs
@@ -14,7 +14,7 @@ test "each hint marks the part of the outline that the swinging thing will fill"
 }
 
 test "hints and sound stay off after a reload, and don't keep Space for themselves" {
-  tab = open_game()
+  tab = open_tab("/")
   tab.click("Hints")
   expect tab.attribute("Sound", "aria-pressed") == "true"
   tab.click("Sound")
