@@ -26,6 +26,7 @@ pub data Placement { thing: Thing, from: Vector, to: Vector, is_flipped: Bool = 
 pub type Swing {
   pub readonly thing: Thing,
   pub readonly mark: Tick,  // The outline is made from the pose at this moment.
+  placed_at: Tick,          // This is the mark too, unless a player has chosen another.
   hook: Vector,
   thread_length: F64,
   widest_angle: F64,
@@ -59,6 +60,7 @@ pub fn Swing.through(placement: Placement, mark: Tick) -> Swing {
   Swing {
     thing,
     mark,
+    placed_at: mark,
     hook: knot - Vector { y: thread_length }.swung(angle),
     thread_length,
     widest_angle,
@@ -66,13 +68,15 @@ pub fn Swing.through(placement: Placement, mark: Tick) -> Swing {
   }
 }
 
+pub fn Swing.marked_at(self, mark: Tick) -> Swing { Swing { ..self, mark } }
+
 fn Placement.orient(self, offset: Vector) -> Vector {
   facing = if @is_flipped { offset.swung(tau / 2.0) } else { offset }
   facing.tilted((@to - @from).direction())
 }
 
 pub fn Swing.pose_at(self, tick: Tick) -> Pose {
-  turn = tau * F64(tick - @mark) / F64(ticks_per_turn)
+  turn = tau * F64(tick - @placed_at) / F64(ticks_per_turn)
   angle = @widest_angle * (mark_phase + 2.0 * turn).sin()
   knot = @hook + Vector { y: @thread_length }.swung(angle)
   Pose {

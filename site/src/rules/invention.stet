@@ -1,0 +1,65 @@
+// Monsters that players make up, from a mobile that's hung at random and has no outline.
+import math { tau }
+import random
+import ./swing { Placement, Swing, Tick }
+import ./thing { Thing }
+import ./vector { Vector }
+
+pub const seed_count = 1_000_000
+pub type Seed = Int where 0 <= it < seed_count
+
+const limb_count = 6
+const middle = Vector { x: 1250.0, y: 850.0 }
+
+// The body comes first, and the limbs stick out all around it.
+pub fn mobile(seed: Seed) -> List<Swing> {
+  var rng = random.new(seed)
+  var limbs = rng.sample([Thing.teaspoon, :soup_spoon, :wooden_spoon, :ladle], 3)
+    + rng.sample([Thing.baby_sock, :striped_sock, :long_sock], 2)
+  limbs.push(:comb)
+  rng.shuffle(edit limbs)
+
+  lean = tau * rng.float()
+  var placements: List<Placement> = [
+    Placement {
+      thing: :woolly_sock,
+      from: middle + Vector { x: -400.0, y: -110.0 }.tilted(lean),
+      to: middle + Vector { x: 360.0, y: -110.0 }.tilted(lean),
+    },
+  ]
+  for i, limb in limbs {
+    outward = Vector { x: 1.0 }.tilted(tau * (F64(i) + 0.6 * rng.float()) / F64(limb_count))
+    from = middle + Vector { x: 250.0 * outward.x }
+    to = from + outward * (420.0 + 1.3 * limb.length)
+    placements.push(Placement { thing: limb, from, to, is_flipped: rng.chance(0.5) })
+  }
+
+  swing.hang(placements)
+}
+
+// A finished invention, for someone else to match. The inventor's moments become its marks.
+pub data Dare { seed: Seed, marks: List<Tick> } where marks.size == limb_count + 1
+
+pub fn Dare.swings(self) -> List<Swing> {
+  hung = mobile(@seed)
+  List.filled_by(hung.size, i => hung[i].marked_at(@marks[i]))
+}
+
+pub fn Dare.code(self) -> Text { "{@seed}-{@marks.map(mark => "{mark}").join("-")}" }
+
+pub fn Dare.parse(code: Str) -> Dare? {
+  (first, some(rest)) = code.cut('-') else return none
+  seed = try Seed.of(try first.to_int())
+  var marks = List<Tick>()
+  for word in rest.split('-') { marks.push(try Tick.of(try word.to_int())) }
+
+  if marks.size == limb_count + 1 { Dare { seed, marks } } else { none }
+}
+
+const name_starts: List<Text> = ["Sock", "Spoon", "Snaggle", "Grumble", "Ladle", "Wobble", "Fluff"]
+const name_ends: List<Text> = ["osaurus", "wump", "zilla", "opotamus", "snatch", "beast"]
+
+pub fn Dare.monster_name(self) -> Text {
+  number = @seed + @marks.sum(mark => Int(mark))
+  name_starts[number % name_starts.size] + name_ends[number % name_ends.size]
+}
