@@ -14,3 +14,6 @@
 }
 
 body { margin: 0; background: var(--night); }
+
+dialog { background: var(--dusk); }
+dialog h2 { color: var(--lamplight); font: italic 700 1.4rem / 1.2 var(--font-heading); }

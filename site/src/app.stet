@@ -3,6 +3,7 @@ import ./views/bedroom { Bedroom }
 import ./views/controls { Controls }
 import ./views/gallery { Gallery }
 import ./views/scoreboard { Scoreboard }
+import ./views/share { Share }
 import ./views/toolbar { Toolbar }
 import ./views/words { Words }
 
@@ -18,9 +19,13 @@ view Page() {
     <footer>
       <Words/>
       <Controls/>
-      <Scoreboard tally={game.tally}/>
+      if game.goal.has_outline() { <Scoreboard tally={game.tally}/> }
     </footer>
-    if game.is_gallery_open { <Gallery/> }
+    match game.panel {
+      some(:gallery) => <Gallery/>
+      some(:share(dare)) => <Share dare={dare}/>
+      none => {}
+    }
   </main>
 }
 

@@ -1,17 +1,25 @@
 // The game in progress.
+import router
 import ./rules/album { Attempt }
-import ./rules/creature { Creature }
+import ./rules/invention { Dare }
 import ./rules/round { Round, judge, outline_poses, poses }
 import ./rules/score
+import ./rules/subject { Subject }
 import ./saved
 import ./sound
 
 // A hidden tab gets no frames, so a long gap counts as a short one.
 const longest_step = 250
 
-pub var subject = Creature.dragon
-var current = Round(Creature.dragon.swings())
-pub var is_gallery_open = false
+pub type Panel = gallery | share(Dare)
+
+pub var goal = first_goal()
+var current = Round(@goal.swings())
+
+// The dialog that's open. The game waits for it.
+pub var panel: Panel? = none
+
+pub live has_bad_link = router.query("dare") is some(code) and Dare.parse(code) is none
 
 // These change only at a press, so what's worked out from them isn't redone on each frame.
 pub live swings = @current.swings
@@ -22,15 +30,29 @@ pub live outline = outline_poses(@swings)
 pub live frozen_poses = poses(@swings, @frozen)
 pub live swinging_pose = @current.swinging_pose()
 pub live tally = judge(@swings, @frozen)
-pub live stars = score.stars(@tally.score())
+
+// An invention can't be wrong, so it gets every star.
+pub live stars = score.stars(if @goal.has_outline() { @tally.score() } else { 100 })
+pub live is_awake = @is_over and @stars > 0
+
+pub live invented: Dare? = if @is_over and @goal is :invention(seed) {
+  Dare { seed, marks: @frozen }
+} else {
+  none
+}
+
+fn first_goal() -> Subject {
+  code = router.query("dare") else ""
+  if Dare.parse(code) is some(dare) { :dare(dare) } else { :creature(:dragon) }
+}
 
 task keep_swinging {
-  run while not @is_over and not @is_gallery_open
+  run while not @is_over and @panel is none
 
   var last_frame = await Window.next_frame()
   loop {
     now = await Window.next_frame()
-    @current.advance(((now - last_frame) * @subject.pace).round().to_int_clamped(0, longest_step))
+    @current.advance(((now - last_frame) * @goal.pace()).round().to_int_clamped(0, longest_step))
     last_frame = now
   }
 }
@@ -47,7 +69,10 @@ pub action freeze() {
 }
 
 fn finish() {
-  saved.record(@subject, Attempt { points: @tally.score(), frozen: @frozen })
+  if @goal is :creature(made) {
+    saved.record(made, Attempt { points: @tally.score(), frozen: @frozen })
+  }
+
   sound.finish(@stars)
 }
 
@@ -56,18 +81,22 @@ pub fn thaw() {
   focus_main_button()
 }
 
-pub fn start(choice: Creature) {
-  @subject = choice
+pub fn start(choice: Subject) {
+  // A reload shouldn't bring back a dare that the player has left.
+  if choice != @goal and router.query("dare") is not none { router.replace("?") }
+  @goal = choice
   @current = Round(choice.swings())
-  close_gallery()
+  close_panel()
 }
 
-pub fn start_over() { start(@subject) }
+pub fn start_over() { start(@goal) }
 
-pub fn open_gallery() { @is_gallery_open = true }
+pub fn invent() { start(:invention(Random.below(invention.seed_count))) }
 
-pub fn close_gallery() {
-  @is_gallery_open = false
+pub fn open_panel(choice: Panel) { @panel = choice }
+
+pub fn close_panel() {
+  @panel = none
   focus_main_button()
 }
 

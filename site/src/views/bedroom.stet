@@ -22,7 +22,7 @@ pub view Bedroom() {
     // The bedside is drawn around the place where the light really is.
     <g class="bedside" transform="translate({@bulb})">
       <Lamp/>
-      <ChildInBed is_cheering={game.is_over}/>
+      <ChildInBed is_cheering={game.is_awake}/>
     </g>
   </svg>
 }

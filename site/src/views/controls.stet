@@ -45,16 +45,32 @@ view NextButton() {
     @is_ready = true
   }
 
-  live next = game.subject.next()
+  live next = game.goal.next()
+
+  fn go_on() {
+    if game.invented is some(dare) {
+      game.open_panel(:share(dare))
+    } else if @next is some(next) {
+      game.start(:creature(next))
+    } else {
+      game.open_panel(:gallery)
+    }
+  }
 
   <button
     id="main-button"
     class="primary"
     disabled={not @is_ready}
     autofocus={@is_ready}
-    on.click={if @next is some(next) { game.start(next) } else { game.open_gallery() }}
+    on.click={go_on()}
   >
-    if @next is some(next) { "Next: {next.title}" } else { "See them all" }
+    if game.invented is not none {
+      "Dare a friend"
+    } else if @next is some(next) {
+      "Next: {next.title}"
+    } else {
+      "More creatures"
+    }
   </button>
 }
 

@@ -1,7 +1,21 @@
 // What the child draws on the wall once a creature is finished. None of it is shadow.
+import ../game
 import ../rules/creature { Creature }
+import ../rules/light { lamp }
+import ./paths
 
-pub view Doodles(creature: Creature) {
+pub view Doodles() {
+  if game.goal is :creature(made) {
+    <Features creature={made}/>
+  } else if game.frozen_poses.first() is some(body) {
+    <g transform="translate({paths.cast(lamp, body.knot)})">
+      <Eye x={-52.0} y={0.0}/>
+      <Eye x={52.0} y={-12.0}/>
+    </g>
+  }
+}
+
+view Features(creature: Creature) {
   <g class="doodles">
     match creature {
       :dragon => {

@@ -1,6 +1,7 @@
-.gallery { width: 50rem; max-width: calc(100vw - 1.5rem); background: var(--dusk); }
+.gallery { width: 50rem; max-width: calc(100vw - 1.5rem); }
 header { display: flex; align-items: center; justify-content: space-between; }
-h2 { margin: 0; color: var(--lamplight); font-size: 1.35rem; font-style: italic; }
+h2 { margin: 0; }
+.invent { width: 100%; min-height: 2.75rem; }
 
 .tiles { display: grid; grid-template-columns: repeat(3, 1fr); gap: 1rem; }
 .tile { display: grid; grid-template-columns: 1fr; justify-items: center; gap: 0.2rem; padding: 0; border-radius: var(--radius); }

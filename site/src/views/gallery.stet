@@ -9,16 +9,19 @@ import ./paths
 import ./scoreboard { Stars }
 
 pub view Gallery() {
-  <dialog.Dialog class="gallery" aria-label="Creatures" on.close={game.close_gallery()}>
+  <dialog.Dialog class="gallery" aria-label="Creatures" on.close={game.close_panel()}>
     <header>
       <h2>"What's on the wall tonight?"</h2>
-      <button class="ghost icon" aria-label="Close" on.click={game.close_gallery()}>
+      <button class="ghost icon" aria-label="Close" on.click={game.close_panel()}>
         <Icon name={icons.x}/>
       </button>
     </header>
     <div class="tiles">
       for choice in Creature.all { <Tile choice={choice}/> }
     </div>
+    <button class="primary invent" on.click={game.invent()}>
+      <Icon name={icons.sparkles}/>"Invent your own monster"
+    </button>
   </dialog.Dialog>
 }
 
@@ -26,7 +29,11 @@ view Tile(choice: Creature) {
   live swings = choice.swings()
   live best = saved.best_at(choice)
 
-  <button class="plain tile" autofocus={game.subject == choice} on.click={game.start(choice)}>
+  <button
+    class="plain tile"
+    autofocus={game.goal == :creature(choice)}
+    on.click={game.start(:creature(choice))}
+  >
     <svg viewBox="-50 -70 2500 1640" aria-hidden="true">
       <path class="wanted" d={paths.of_shadows(outline_poses(@swings))}/>
       // A save from another version of the page may not fit this mobile.

@@ -31,4 +31,4 @@ pub fn of_wires(poses: [Pose], source: Point) -> Text {
   "M{middle}v-2000{arms.join("")}"
 }
 
-fn cast(source: Point, place: Vector) -> Text { coordinates(light.cast(source, place.point())) }
+pub fn cast(source: Point, place: Vector) -> Text { coordinates(light.cast(source, place.point())) }

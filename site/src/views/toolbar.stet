@@ -3,7 +3,7 @@ import ../game
 import ../saved
 
 pub view Toolbar() {
-  <button class="ghost" on.click={game.open_gallery()}>
+  <button class="ghost" on.click={game.open_panel(:gallery)}>
     <Icon name={icons.paw_print}/>"Creatures"
   </button>
   <Toggle label="Hints" is_on={saved.settings.has_hints} on.toggle={saved.toggle_hints()}>

@@ -13,5 +13,5 @@
 .well-placed { fill: var(--shadow); }
 
 /* At the end the marking fades away, and leaves just the creature. */
-.finished .tracing { opacity: 0; transition: opacity 0.9s; }
-.finished .frozen-shadow { fill: var(--shadow); transition: fill 0.9s; }
+.unmarked .tracing { opacity: 0; transition: opacity 0.9s; }
+.unmarked .frozen-shadow { fill: var(--shadow); transition: fill 0.9s; }

@@ -8,10 +8,11 @@ import ./paths
 pub view Wall() {
   live outline = paths.of_shadows(game.outline)
   live frozen = paths.of_shadows(game.frozen_poses)
+  live shows_hint = saved.settings.has_hints and game.goal.has_outline()
 
-  <g class="wall" class.finished={game.is_over}>
+  <g class="wall" class.unmarked={game.is_over or not game.goal.has_outline()}>
     <clipPath id="inside-outline"><path d={@outline}/></clipPath>
-    <Tracing name="outline" shape={@outline}/>
+    if game.goal.has_outline() { <Tracing name="outline" shape={@outline}/> }
     <path class="wire-shadow" d={paths.of_wires(game.outline, lamp)}/>
     for i, pose in game.frozen_poses key i {
       <path class="thread-shadow" d={paths.of_thread(pose, lamp)}/>
@@ -19,11 +20,11 @@ pub view Wall() {
     // The whole shadow is tinted as a spill, and the part that's inside is then painted over.
     <path class="frozen-shadow" d={@frozen}/>
     <path class="well-placed" d={@frozen} clip-path="url(#inside-outline)"/>
-    if saved.settings.has_hints and game.outline.get(game.frozen.size) is some(wanted) {
+    if @shows_hint and game.outline.get(game.frozen.size) is some(wanted) {
       <Tracing name="hint" shape={paths.of_patches(wanted.shadow())}/>
     }
     <SwingingShadow/>
-    if game.is_over and game.stars > 0 { <Doodles creature={game.subject}/> }
+    if game.is_awake { <Doodles/> }
   </g>
 }
 

@@ -1,7 +1,6 @@
 // What the child says, and what the player should do next.
 import ../game
 import ../rules/creature { Creature }
-import ../rules/score
 import ../rules/thing
 
 table wish(creature: Creature) -> Str {
@@ -22,21 +21,34 @@ table cheer(creature: Creature) -> Str {
   :dinosaur   => "RAAAR! I'm not sleepy at all now."
 }
 
-fn verdict(creature: Creature, points: Int) -> Text {
-  match score.stars(points) {
+fn request() -> Text {
+  if game.has_bad_link { return "That link got tangled. Make me a dragon instead!" }
+  match game.goal {
+    :creature(wanted) => wish(wanted)
+    :invention(_) => "Make me one that nobody has ever seen."
+    :dare(dare) => "I dare you to make the {dare.monster_name()}."
+  }
+}
+
+fn reaction() -> Text {
+  match game.goal {
+    :creature(made) => verdict(made.name, cheer(made))
+    :invention(_) => "I know what that is. It's the {game.invented?.monster_name() else "monster"}!"
+    :dare(dare) => verdict(dare.monster_name(), "That's the very same {dare.monster_name()}!")
+  }
+}
+
+fn verdict(name: Str, praise: Str) -> Text {
+  match game.stars {
     0 => "That's not a monster. That's laundry."
-    1 => "I think the {creature.name} has had an accident."
-    2 => "It's my {creature.name}! It's only a bit wonky."
-    else => cheer(creature)
+    1 => "I think the {name} has had an accident."
+    2 => "It's my {name}! It's only a bit wonky."
+    else => praise
   }
 }
 
 pub view Words() {
-  live speech = if game.is_over {
-    verdict(game.subject, game.tally.score())
-  } else {
-    wish(game.subject)
-  }
+  live speech = if game.is_over { reaction() } else { request() }
 
   <div class="words" aria-live="polite">
     <p class="speech">"“{@speech}”"</p>
@@ -47,7 +59,9 @@ pub view Words() {
 fn advice() -> Text {
   next = game.swings.get(game.frozen.size)
     else return "All that from {thing.inventory(game.swings.map(it => it.thing))}."
-  if game.frozen.is_empty() {
+  if not game.goal.has_outline() {
+    "There's no outline. Freeze the {next.thing.label} wherever you like."
+  } else if game.frozen.is_empty() {
     "Tap or press Space when the {next.thing.label}'s shadow fits the outline."
   } else {
     "Now the {next.thing.label}, {game.frozen.size + 1} of {game.swings.size}. Shadow outside the line costs points."

@@ -1,0 +1,50 @@
+import test_tabs { BrowserTab, css, wait }
+import ../helpers { figures, freeze_after, freeze_in_place, open_game, path_of }
+
+with test_tabs
+
+// Returns the shadow of the monster.
+fn invent(tab: BrowserTab) -> Text {
+  tab.click("Creatures")
+  tab.click("Invent your own monster")
+  expect tab.count(css(".tracing")) == 0 and figures(tab).is_empty()
+  freeze_after(tab, 900ms, count: 7)
+  wait(2s)
+  tab.click("Dare a friend")
+  path_of(tab, ".frozen-shadow")
+}
+
+test "the link to an invented monster opens with its shadow as the outline" {
+  set_time_limit(120s)
+  tab = open_game()
+  shadow = invent(tab)
+  tab.click("Copy link")
+  link = tab.value("Link")
+  expect tab.copied() == link and tab.is_visible("Copied.")
+  tab.click("Try it myself")
+  expect path_of(tab, ".outline .area") == shadow
+  ["http:" | "https:", "", _, address] =
+    link.split('/').list() else panic("{link} isn't a whole link")
+  tab.visit("/{address}")
+  expect path_of(tab, ".outline .area") == shadow
+}
+
+test "a dare can be won, isn't saved as a creature, and can be left behind" {
+  tab = open_game("/?dare=42-900-1500-1200-2000-700-800-1000")
+  freeze_in_place(tab, 7)
+  expect figures(tab) == ["+100", "−0", "100"]
+  wait(2s)
+  tab.click("More creatures")
+  expect tab.count(css(".best-shadow")) == 0
+  tab.click(css(".tile strong", text: "Dragon"))
+  tab.reload()
+  expect tab.is_visible("“I want a dragon. An ENORMOUS one.”")
+}
+
+test "a damaged link says so, and offers the dragon" {
+  tab = open_game("/?dare=42-900-15")
+  expect tab.is_visible("“That link got tangled. Make me a dragon instead!”")
+  tab.click("Creatures")
+  tab.click(css(".tile strong", text: "Snail"))
+  expect tab.is_visible("“Now a snail as big as a bus.”")
+}
