@@ -1,4 +1,4 @@
-import test_tabs { becomes_true, css, wait }
+import test_tabs { becomes_true, css, open_blank_tab, wait }
 import ./helpers { figures, freeze_after, freeze_in_place, frozen_count, open_game, path_of }
 
 with test_tabs
@@ -83,4 +83,37 @@ test "starting over clears the wall, even after the last thing" {
   expect figures(tab) == ["+0", "−0", "0"] and tab.is_focused("Freeze")
   freeze_in_place(tab, 1)
   expect frozen_count(tab) == 1
+}
+
+test "on a phone, everything fits and a long touch freezes one thing" {
+  set_time_limit(120s)
+  tab = open_blank_tab()
+  tab.add_touch_screen()
+  tab.set_frame_rate(5)
+  tab.resize(320, 568)
+  tab.visit("/")
+  (button, stage) = (tab.bounding_box("Freeze"), tab.bounding_box(css(".stage")))
+  expect not tab.overflows_horizontally(css("html")) and button.y + button.height <= 568.0
+  tab.finger_down("Freeze", 20.0, 20.0)
+  wait(400ms)
+  tab.finger_up()
+  expect frozen_count(tab) == 1 and tab.bounding_box(css(".stage")) == stage
+}
+
+test "Space still works after a click on the wall, and a hidden tab waits" {
+  tab = open_game()
+  tab.click(css(".stage"))
+  wait(1s)
+  tab.hide()
+  seen = path_of(tab, ".swinging-shadow")
+  wait(1m)
+  expect path_of(tab, ".swinging-shadow") == seen
+  tab.show()
+  tab.press("space")
+  expect frozen_count(tab) == 2
+}
+
+test "pressing things at random never breaks the page" {
+  set_time_limit(120s)
+  open_game().run_random_steps(60)
 }

@@ -6,7 +6,7 @@ import ./vector { Vector }
 
 // `pace` is how many ticks pass in a millisecond.
 pub table Creature | title: Str   | pace: F64 {
-  dragon           | "Dragon"     | 0.8
+  dragon           | "Dragon"     | 0.72
   snail            | "Snail"      | 0.8
   rabbit           | "Rabbit"     | 0.9
   roadrunner       | "Roadrunner" | 1.0

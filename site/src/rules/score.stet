@@ -70,6 +70,6 @@ pub proof fn overlap_counts_once(shadows: [Set<Square>], square: Square) {
   claim darkness(shadows).has(square) == darkness(earlier).has(square)
 }
 
-pub const star_scores: List<Int> = [45, 70, 88]
+pub const star_scores: List<Int> = [50, 75, 90]
 
 pub fn stars(score: Int) -> Int { star_scores.count(needed => score >= needed) }

@@ -21,4 +21,4 @@ test "a lit wall scores nothing, and so does blotting out the lamp" {
   expect score_of([strip(-1000, 1000)]) == 0
 }
 
-expect [0, 44, 45, 69, 70, 87, 88, 100].map(stars) == [0, 0, 1, 1, 2, 2, 3, 3]
+expect [0, 49, 50, 74, 75, 89, 90, 100].map(stars) == [0, 0, 1, 1, 2, 2, 3, 3]

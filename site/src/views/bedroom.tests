@@ -19,6 +19,27 @@ test "turning a phone moves the lamp and the mobile in the picture, but not the 
   (shadow, wires) = (path_of(tab, ".frozen-shadow"), path_of(tab, ".wires"))
   expect tab.attribute(css(".bedside"), "transform") == "translate(-1300,1020)"
   tab.resize(390, 800)
-  expect tab.attribute(css(".bedside"), "transform") == "translate(440,2700)"
+  expect tab.attribute(css(".bedside"), "transform") == "translate(440,2400)"
   expect path_of(tab, ".frozen-shadow") == shadow and path_of(tab, ".wires") != wires
+}
+
+fn last_point(text: Str) -> (F64, F64) {
+  (_, some(pair)) =
+    text.replace("(", " ").replace(")", "").cut_last(' ') else panic("no point in {text}")
+  [x, y] =
+    pair.split(',').list().filter_map(word => word.to_float()) else panic("bad point in {text}")
+  (x, y)
+}
+
+// A ray of light is straight from wherever it's seen.
+test "in the picture, the bulb, a knot and its shadow are always in line" {
+  tab = open_game()
+  (bulb_x, bulb_y) = last_point(tab.attribute(css(".bedside"), "transform") else "")
+  for _ in 0..12 {
+    wait(900ms)
+    (knot_x, knot_y) = last_point(path_of(tab, ".thread"))
+    (shadow_x, shadow_y) = last_point(path_of(tab, ".thread-shadow"))
+    along = (knot_x - bulb_x) / (shadow_x - bulb_x)
+    expect 0.0 < along < 1.0 and knot_y.is_near(bulb_y + along * (shadow_y - bulb_y), 0.5)
+  }
 }

@@ -12,8 +12,8 @@ const from_the_side = Camera {
 
 // From above, it appears under its shadow, which suits a phone.
 const from_above = Camera {
-  eye: Point { x: 22_000, y: -21_000, z: 80_000 },
-  frame: "-30 -80 2620 3650",
+  eye: Point { x: 22_000, y: -16_000, z: 80_000 },
+  frame: "-30 -80 2620 3350",
 }
 
 var is_portrait = window_is_portrait()

@@ -3,7 +3,7 @@
 .tray { display: flex; gap: 0.2rem; margin: 0; padding: 0; list-style: none; }
 .tray li { width: min(2.6rem, 9.4vw); margin: 0; padding: 0.2rem; border-radius: 50%; }
 .tray svg { display: block; width: 100%; overflow: visible; rotate: -40deg; }
-.tray .frozen { opacity: 0.3; }
+.tray:not(.finished) .frozen { opacity: 0.3; }
 .tray [aria-current="step"] { background: var(--dusk); box-shadow: 0 0 0 2px var(--lamplight); }
 
 .buttons { display: grid; grid-template-columns: 1fr auto 1fr; gap: 0.5rem; }

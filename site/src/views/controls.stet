@@ -75,7 +75,7 @@ view NextButton() {
 }
 
 view Tray() {
-  <ol class="tray" aria-label="Things to hang">
+  <ol class="tray" class.finished={game.is_over} aria-label="Things to hang">
     for i, hung in game.swings key i {
       <li
         class.frozen={i < game.frozen.size}

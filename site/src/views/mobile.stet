@@ -9,7 +9,7 @@ pub view Mobile(eye: Point) {
   live back_to_front = game.frozen_poses.sorted_by(pose => pose.knot.z)
 
   <g class="mobile">
-    <linearGradient id="thread-fade" x2="0" y1="1400" y2="1900" gradientUnits="userSpaceOnUse">
+    <linearGradient id="thread-fade" x2="0" y1="1200" y2="1700" gradientUnits="userSpaceOnUse">
       <stop offset="0" stop-color="#fff3dc" stop-opacity="0"/>
       <stop offset="1" stop-color="#fff3dc"/>
     </linearGradient>

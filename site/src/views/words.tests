@@ -28,3 +28,14 @@ test "a heap that earns no star doesn't wake" {
   expect tab.is_visible("“That's not a monster. That's laundry.”")
   expect tab.count(css(".eye")) == 0
 }
+
+test "the verdict goes with the stars" {
+  (well_placed, stars, words) = each(
+    (2, 1, "“I think the dragon has had an accident.”"),
+    (5, 2, "“It's my dragon! It's only a bit wonky.”"),
+  )
+  tab = open_game()
+  freeze_in_place(tab, well_placed)
+  freeze_after(tab, 1s, count: 8 - well_placed)
+  expect tab.count(css(".won")) == stars and tab.is_visible(words)
+}

@@ -1,0 +1,2 @@
+input { width: 100%; }
+.notice { min-height: 1lh; }
