@@ -33,12 +33,15 @@ pub fn tally(outline: Set<Square>, dark: Set<Square>) -> Tally {
 
 // A point for each whole hundredth of the outline that's filled.
 pub fn Tally.earned(self) -> Int {
+  claim if @outline > 0 { result * @outline <= 100 * @filled < (result + 1) * @outline }
+
   if @outline == 0 { 0 } else { 100 * @filled / @outline }
 }
 
 // A spilled square costs half of what a filled one earns. It's rounded up, so no spill is free.
 pub fn Tally.lost(self) -> Int {
   claim if @outline > 0 { (result > 0) == (@spilled > 0) }
+  claim if @outline > 0 { (result - 1) * @outline < 50 * @spilled <= result * @outline }
 
   if @outline == 0 { 0 } else { (50 * @spilled).ceil_div(@outline) }
 }
