@@ -43,3 +43,35 @@ test "in the picture, the bulb, a knot and its shadow are always in line" {
     expect 0.0 < along < 1.0 and knot_y.is_near(bulb_y + along * (shadow_y - bulb_y), 0.5)
   }
 }
+
+// Whether a point is within the bounds of a path's corners.
+fn surrounds(path: Str, point: (F64, F64)) -> Bool {
+  corners = path
+    .replace("M", " ")
+    .replace("Z", "")
+    .trim()
+    .split(' ')
+    .list()
+    .map(pair => last_point(" {pair}"))
+  corners.any(it => it.0 < point.0)
+    and corners.any(it => it.0 > point.0)
+    and corners.any(it => it.1 < point.1)
+    and corners.any(it => it.1 > point.1)
+}
+
+test "a thing stays on the end of its thread, and so does its shadow" {
+  tab = open_game()
+  for _ in 0..12 {
+    wait(900ms)
+    expect surrounds(path_of(tab, ".hanging .ink"), last_point(path_of(tab, ".thread")))
+    expect surrounds(path_of(tab, ".swinging-shadow"), last_point(path_of(tab, ".thread-shadow")))
+  }
+}
+
+test "the shadow that's marked as well placed is the part inside the outline" {
+  tab = open_game()
+  tab.click("Freeze")
+  expect path_of(tab, ".well-placed") == path_of(tab, ".frozen-shadow")
+  expect tab.attribute(css(".well-placed"), "clip-path") == "url(#inside-outline)"
+  expect path_of(tab, "#inside-outline path") == path_of(tab, ".outline .area")
+}

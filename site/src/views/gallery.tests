@@ -1,4 +1,4 @@
-import test_tabs { BrowserTab, css, wait }
+import test_tabs { BrowserTab, becomes_true, css, wait }
 import ../helpers { figures, freeze_after, freeze_in_place, frozen_count, open_game, path_of }
 
 with test_tabs
@@ -69,4 +69,22 @@ test "a damaged save doesn't break the gallery" {
   tab.reload()
   tab.click("Creatures")
   expect tab.count(css(".tile")) == 6 and tab.count(css(".best-shadow")) == 0
+}
+
+test "a tile shows its creature's outline, and the stars that were won" {
+  tab = open_game()
+  choose(tab, "Dinosaur")
+  freeze_in_place(tab, 7)
+  tab.click("Creatures")
+  expect path_of(tab, ".tile:last-child .wanted") == path_of(tab, ".outline .area")
+  expect tab.count(css(".tile:last-child .won")) == 3 and tab.count(css(".tile .won")) == 3
+}
+
+// The first mark is at tick 3900, and these swing at 0.72 and 1.2 ticks a millisecond.
+test "the dinosaur swings faster than the dragon" {
+  (title, due) = each(("Dragon", 5417ms), ("Dinosaur", 3250ms))
+  tab = open_game()
+  choose(tab, title)
+  wait(due - 300ms)
+  expect becomes_true(800ms, () => path_of(tab, ".swinging-shadow") == path_of(tab, ".hint .area"))
 }
