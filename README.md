@@ -41,8 +41,8 @@ dimensions. One pose gives both its shadow, cast from the lamp, and its picture,
 - Proved: a square is dark just when some shadow covers it, and is counted once. Filling and spilling
   are worth what's said above, and any spill costs at least a point, unless the score is 0 already.
   Filling more or spilling less never lowers the score, and only an exact fit gets 100.
-- Only tested: finding the squares under a shadow, and that the figures on the page match the areas
-  that it draws.
+- Only tested: finding the squares under the frozen things' shadows, and that the figures on the page
+  match the areas that it draws.
 
 **Each outline is built from poses that those same things pass through.**
 

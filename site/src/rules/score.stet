@@ -49,6 +49,7 @@ pub fn Tally.lost(self) -> Int {
 pub type Score = Int where 0 <= it <= 100
 
 pub fn Tally.score(self) -> Score {
+  claim if @lost() <= @earned() { result + @lost() == @earned() } else { result == 0 }
   claim (result == 100) == (@outline > 0 and @filled == @outline and @spilled == 0)
   claim if @spilled > 0 and @earned() > 0 { result < @earned() }
 
