@@ -1,3 +1,4 @@
+import crc
 import test_tabs { BrowserTab, css, wait }
 import ../helpers { figures, freeze_after, freeze_in_place, open_game, path_of }
 
@@ -27,6 +28,14 @@ test "the link to an invented monster opens with its shadow as the outline" {
     link.split('/').list() else panic("{link} isn't a whole link")
   tab.visit("/{address}")
   expect path_of(tab, ".outline .area") == shadow
+}
+
+// invention.tests has more links, but only a page test runs the JavaScript that's shipped. The
+// checksum was recorded from the first release, and mustn't change.
+test "the page draws the same outline as ever for a link that was already sent" {
+  tab = open_game("/?dare=42-0-8999-1200-3000-4500-77-6000")
+  expect tab.is_visible("“I dare you to make the Ladlesnatch.”")
+  expect crc.crc32(0, path_of(tab, ".outline .area")) == 515_540_847
 }
 
 test "a dare can be won, isn't saved as a creature, and can be left behind" {
