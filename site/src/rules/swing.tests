@@ -46,3 +46,54 @@ test "a swing doesn't jump when it starts over" {
 }
 
 fn area(pose: Pose) -> Int { squares_under(pose.shadow()).size }
+
+// This spoon lies across its thread, so its bowl shows how far it has turned.
+const level = Placement { ..upright, to: Vector { x: 1400.0, y: 1200.0 } }
+
+// Where the bowl is when you look along the thread: how far to the right, and how far to the front.
+fn bowl_around_thread(pose: Pose) -> (F64, F64) {
+  corners = pose.solids[2].corners
+  var offset = Vector {}
+  for corner in corners { offset += (corner - pose.knot) / F64(corners.size) }
+
+  thread = pose.knot - pose.hook
+  (offset.x, (offset.z * thread.y - offset.y * thread.z) / thread.length())
+}
+
+// The knot is 110 mm along the spoon, and the middle of the bowl is at 144.
+test "a thing turns steadily on its thread, once around in 9,000 ticks" (mark: Tick) {
+  swing = Swing.through(level, mark)
+  for degrees in 0..360 by 15 {
+    (right, front) = bowl_around_thread(swing.pose_at((mark + 25 * degrees) % 9_000))
+    angle = F64(degrees).to_radians()
+    expect right.is_near(34.0 * angle.cos(), 0.001) and front.is_near(-34.0 * angle.sin(), 0.001)
+  }
+}
+
+// The knot is 750 mm from the lamp at its mark, and 675 below its hook. 42% of 750 is 315.
+test "a thing swings twice in a turn, straight at the lamp, and as far to each side of its hook" {
+  swing = Swing.through(upright, 4000)
+  threads = List.filled_by(900, i => {
+    pose = swing.pose_at(10 * i)
+    pose.knot - pose.hook
+  })
+
+  leans = threads.map(thread => thread.z / thread.y)
+  expect threads.all(thread => thread.x == 0.0 and thread.y > 0.0)
+  expect leans.max() is some(most) and most.is_near(315.0 / 675.0, 0.001)
+  expect leans.min() is some(least) and least.is_near(-315.0 / 675.0, 0.001)
+
+  var approaches = 0
+  for i in 1..leans.size - 1 {
+    if leans[i - 1] < leans[i] and leans[i] >= leans[i + 1] { approaches += 1 }
+  }
+
+  expect approaches == 2
+}
+
+test "a flipped comb has its teeth on the other side" {
+  (is_flipped, teeth_row, bare_row) = each((false, 128, 111), (true, 111, 128))
+  pose = Swing.through(Placement { ..level, thing: :comb, is_flipped }, 4000).pose_at(4000)
+  rows = squares_under(pose.shadow()).map(square => square.row)
+  expect rows.has(teeth_row) and not rows.has(bare_row)
+}
