@@ -14,6 +14,16 @@ pub fn path_of(tab: BrowserTab, selector: Str) -> Text {
   tab.attribute(css(selector), "d") else panic("{selector} has no path")
 }
 
+// The corners of each shape in a path.
+pub fn polygons(path: Str) -> List<List<(F64, F64)>> { path.split('M').list()[1..].map(corners_of) }
+
+fn corners_of(polygon: Str) -> List<(F64, F64)> {
+  polygon.replace("Z", "").split(' ').list().filter_map(pair => {
+    (x, y) = pair.cut(',')
+    some((try x.to_float(), try (try y).to_float()))
+  })
+}
+
 pub fn frozen_count(tab: BrowserTab) -> Int { tab.count(css(".tray .frozen")) }
 
 // The points for filling, the points lost by spilling, and the score.

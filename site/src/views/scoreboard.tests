@@ -1,15 +1,8 @@
 // These measure the paths that the page really draws, and share no code with its scoring.
 import test_tabs
-import ../helpers { figures, freeze_after, open_game, path_of }
+import ../helpers { figures, freeze_after, open_game, path_of, polygons }
 
 with test_tabs
-
-fn corners_of(polygon: Str) -> List<(F64, F64)> {
-  polygon.replace("Z", "").split(' ').list().filter_map(pair => {
-    (x, y) = pair.cut(',')
-    some((try x.to_float(), try (try y).to_float()))
-  })
-}
 
 // Where a level line crosses the polygon's edges.
 fn crossings(corners: [(F64, F64)], y: F64) -> List<F64> {
@@ -25,8 +18,7 @@ fn crossings(corners: [(F64, F64)], y: F64) -> List<F64> {
 // The square centimeters that a path fills, found a row at a time.
 fn scan(path: Str) -> Set<(Int, Int)> {
   var filled = Set<(Int, Int)>()
-  for polygon in path.split('M') {
-    corners = corners_of(polygon)
+  for corners in polygons(path) {
     for row in -100..250 {
       [left, right] = crossings(corners, F64(row) * 10.0 + 5.0).sorted() else continue
       for column in (left / 10.0).round().to_int_clamped()..(right / 10.0).round()
