@@ -10,6 +10,45 @@ pub data Square { column: Int, row: Int }
 // The corners go clockwise, as they're seen on the wall.
 pub data Patch { corners: List<Spot> }
 
+// How far `spot` is to the right of the line from `from` to `to`, times that line's length.
+pub spec fn side(from: Spot, to: Spot, spot: Spot) -> Int {
+  (to.x - from.x) * (spot.y - from.y) - (to.y - from.y) * (spot.x - from.x)
+}
+
+// No edge of the chain has the spot on its left.
+pub spec fn is_right_of(chain: [Spot], spot: Spot) -> Bool {
+  every i in 1..chain.size { side(chain[i - 1], chain[i], spot) >= 0 }
+}
+
+// The same, with an edge from the last corner back to the first.
+pub spec fn is_ringed_by(corners: [Spot], spot: Spot) -> Bool {
+  corners.size > 0
+    and is_right_of(corners, spot)
+    and side(corners[corners.size - 1], corners[0], spot) >= 0
+}
+
+// The spot is in the patch or on its edge. The bounds matter only to a patch that's flat.
+pub spec fn Patch.covers(self, spot: Spot) -> Bool {
+  is_ringed_by(@corners, spot)
+    and (any corner in @corners { corner.x <= spot.x })
+    and (any corner in @corners { corner.x >= spot.x })
+    and (any corner in @corners { corner.y <= spot.y })
+    and (any corner in @corners { corner.y >= spot.y })
+}
+
+// A square is 100 units across.
+pub spec fn is_middle(spot: Spot, square: Square) -> Bool {
+  spot.x == 100 * square.column + 50 and spot.y == 100 * square.row + 50
+}
+
+pub spec fn Patch.shades(self, square: Square) -> Bool {
+  any spot: Spot { is_middle(spot, square) and @covers(spot) }
+}
+
+pub spec fn is_under(square: Square, patches: [Patch]) -> Bool {
+  any patch in patches { patch.shades(square) }
+}
+
 // The smallest convex patch that holds all the spots, by Andrew's monotone chain.
 pub fn Patch.around(spots: [Spot]) -> Patch {
   sorted = spots.sorted_by(spot => (spot.x, spot.y))
@@ -32,9 +71,15 @@ fn half_hull(spots: [Spot]) -> List<Spot> {
 }
 
 // This is positive if going from a to b to c turns clockwise, and zero if they're in line.
-fn turn(a: Spot, b: Spot, c: Spot) -> Int { (b.x - a.x) * (c.y - a.y) - (b.y - a.y) * (c.x - a.x) }
+fn turn(a: Spot, b: Spot, c: Spot) -> Int {
+  claim result == side(a, b, c)
+
+  (b.x - a.x) * (c.y - a.y) - (b.y - a.y) * (c.x - a.x)
+}
 
 fn Patch.holds(self, spot: Spot) -> Bool {
+  claim result == is_ringed_by(@corners, spot)
+
   var previous = @corners.last() else return false
   for corner in @corners {
     if turn(previous, corner, spot) < 0 { return false }
@@ -50,12 +95,30 @@ fn Square.middle(self) -> Spot {
 
 // The squares whose middles lie in any of the patches.
 pub fn squares_under(patches: [Patch]) -> Set<Square> {
+  claim every square: Square { result.has(square) == is_under(square, patches) }
+
   var squares = Set<Square>()
-  for patch in patches {
+  for at, patch in patches {
+    invariant every seen: Square { squares.has(seen) == is_under(seen, patches[..at]) }
+
     (left, right) = span(patch.corners.map(corner => corner.x)) else continue
     (top, bottom) = span(patch.corners.map(corner => corner.y)) else continue
-    for row in top..=bottom {
-      for column in left..=right {
+    spec earlier = squares
+    prove every seen: Square {
+      if patch.shades(seen) { left <= seen.column <= right and top <= seen.row <= bottom }
+    }
+
+    for row in top..bottom + 1 {
+      invariant every seen: Square {
+        squares.has(seen) == (earlier.has(seen) or patch.shades(seen) and seen.row < row)
+      }
+
+      for column in left..right + 1 {
+        invariant every seen: Square {
+          squares.has(seen)
+            == (earlier.has(seen) or patch.shades(seen) and (seen.row, seen.column) < (row, column))
+        }
+
         square = Square { column, row }
         if patch.holds(square.middle()) { squares.add(square) }
       }
@@ -67,6 +130,14 @@ pub fn squares_under(patches: [Patch]) -> Set<Square> {
 
 // The first and last of the rows or columns whose middles lie among these positions.
 fn span(positions: [Int]) -> (Int, Int)? {
+  claim (result is none) == positions.is_empty()
+  claim if result is some((first, last)) {
+    every n: Int {
+      (first <= n) == (any position in positions { position <= 100 * n + 50 })
+        and (n <= last) == (any position in positions { position >= 100 * n + 50 })
+    }
+  }
+
   (low, high) = (try positions.min(), try positions.max())
   ((low - square_size / 2).ceil_div(square_size), (high - square_size / 2).floor_div(square_size))
 }
