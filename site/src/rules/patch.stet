@@ -1,6 +1,8 @@
 // Convex patches of the wall, and the squares of the wall that they cover.
 import ./light { Spot }
 
+part proofs/patch
+
 // Area is measured in squares of one centimeter. They go on forever in every direction, so no
 // shadow can escape being counted.
 const square_size = 10 * light.units_per_mm
@@ -51,18 +53,60 @@ pub spec fn is_under(square: Square, patches: [Patch]) -> Bool {
 
 // The smallest convex patch that holds all the spots, by Andrew's monotone chain.
 pub fn Patch.around(spots: [Spot]) -> Patch {
+  claim every corner in result.corners { spots.has(corner) }
+  claim if spots.size >= 2 {
+    every spot in spots { is_ringed_by(result.corners, spot) }
+  }
+
   sorted = spots.sorted_by(spot => (spot.x, spot.y))
+  prove is_swept(sorted, true) and is_swept(sorted.reversed(), false)
   Patch { corners: half_hull(sorted) + half_hull(sorted.reversed()) }
 }
 
 // The last spot is left off, since the other half begins with it.
 fn half_hull(spots: [Spot]) -> List<Spot> {
+  proved require is_swept(spots, true) or is_swept(spots, false)
+  claim every corner in result { spots.has(corner) }
+  claim if spots.size >= 2 { result.size > 0 and result[0] == spots[0] }
+  claim if spots.size >= 2 {
+    every spot in spots {
+      is_right_of(result, spot) and side(result[result.size - 1], spots[spots.size - 1], spot) >= 0
+    }
+  }
+
+  spec rightward = is_swept(spots, true)
+  prove is_swept(spots, rightward)
   var chain = List<Spot>()
-  for spot in spots {
+  for at, spot in spots {
+    invariant chain.size >= min(at, 2)
+    invariant if at == 0 {
+      chain.size == 0
+    } else {
+      chain[0] == spots[0] and chain[chain.size - 1] == spots[at - 1]
+    }
+
+    invariant every corner in chain { spots[..at].has(corner) }
+    invariant is_swept(chain, rightward)
+    invariant every i in 0..at { is_right_of(chain, spots[i]) }
+
     while chain.size >= 2 and turn(chain[chain.size - 2], chain[chain.size - 1], spot) <= 0 {
+      invariant if at == 0 { chain.size == 0 } else { chain.size > 0 and chain[0] == spots[0] }
+      invariant every corner in chain { spots[..at].has(corner) }
+      invariant is_swept(chain, rightward)
+      invariant every i in 0..at { is_right_of(chain, spots[i]) }
+      invariant if at > 0 { clears(chain[chain.size - 1], spot, spots[..at], rightward) }
+
+      proof corner_can_go(
+        chain[chain.size - 2],
+        chain[chain.size - 1],
+        spot,
+        spots[..at],
+        rightward,
+      )
       _ = chain.pop()
     }
 
+    proof chain_can_grow(chain, spot, spots[..at], rightward)
     chain.push(spot)
   }
 
