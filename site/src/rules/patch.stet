@@ -17,6 +17,17 @@ pub spec fn side(from: Spot, to: Spot, spot: Spot) -> Int {
   (to.x - from.x) * (spot.y - from.y) - (to.y - from.y) * (spot.x - from.x)
 }
 
+// The spot doesn't stick out past all of `spots` in any direction. That's to say, it's inside a
+// rubber band that's stretched around them.
+pub spec fn is_among(spot: Spot, spots: [Spot]) -> Bool {
+  every from: Spot, to: Spot { is_matched(spot, spots, from, to) }
+}
+
+// One of `spots` is at least as far to the left of the line as `spot` is.
+pub spec fn is_matched(spot: Spot, spots: [Spot], from: Spot, to: Spot) -> Bool {
+  any other in spots { side(from, to, other) <= side(from, to, spot) }
+}
+
 // No edge of the chain has the spot on its left.
 pub spec fn is_right_of(chain: [Spot], spot: Spot) -> Bool {
   every i in 1..chain.size { side(chain[i - 1], chain[i], spot) >= 0 }
@@ -54,13 +65,22 @@ pub spec fn is_under(square: Square, patches: [Patch]) -> Bool {
 // The smallest convex patch that holds all the spots, by Andrew's monotone chain.
 pub fn Patch.around(spots: [Spot]) -> Patch {
   claim every corner in result.corners { spots.has(corner) }
-  claim if spots.size >= 2 {
-    every spot in spots { is_ringed_by(result.corners, spot) }
+  claim every spot in spots { is_ringed_by(result.corners, spot) }
+  claim every spot: Spot { result.covers(spot) == is_among(spot, spots) } by {
+    ring_is_hull(result, spots, spot)
   }
 
+  if spots.size < 2 { return Patch { corners: spots } }
   sorted = spots.sorted_by(spot => (spot.x, spot.y))
   prove is_swept(sorted, true) and is_swept(sorted.reversed(), false)
-  Patch { corners: half_hull(sorted) + half_hull(sorted.reversed()) }
+  corners = half_hull(sorted) + half_hull(sorted.reversed())
+  prove corners.has(sorted[0]) and corners.has(sorted[sorted.size - 1])
+  prove every spot in spots {
+    precedes(sorted[0], spot, true) and precedes(spot, sorted[sorted.size - 1], true)
+  }
+
+  prove every spot in spots { is_flanked_by(corners, spot) }
+  Patch { corners }
 }
 
 // The last spot is left off, since the other half begins with it.

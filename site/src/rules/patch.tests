@@ -16,6 +16,11 @@ test "a patch drops the spots inside it and along its edges" {
   expect patch.corners == scatter([(0, 0), (8, 0), (0, 8)])
 }
 
+test "a patch around one spot holds it, and one around none is empty" {
+  expect squares_under([Patch.around([Spot { x: 50, y: 50 }])]).size == 1
+  expect Patch.around([]).corners.is_empty()
+}
+
 test "a patch holds all of its spots, and invents no corner" (pairs: List<(i8, i8)>) {
   spots = scatter([(0, 0), (1, 0)]) + scatter(pairs)
   patch = Patch.around(spots)

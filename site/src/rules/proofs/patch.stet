@@ -92,3 +92,113 @@ proof fn new_edge_holds(before: Spot, end: Spot, next: Spot, spot: Spot, rightwa
   prove side(end, next, spot) * (end.x - before.x)
     == side(before, end, spot) * (next.x - end.x) + side(before, end, next) * (end.x - spot.x)
 }
+
+// A sweep meets a corner no later than the spot, and one no earlier.
+spec fn is_flanked_by(corners: [Spot], spot: Spot) -> Bool {
+  (any corner in corners { precedes(corner, spot, true) })
+    and (any corner in corners { precedes(spot, corner, true) })
+}
+
+// A ring that's made of some of the spots, and goes around them all, covers just what's among them.
+proof fn ring_is_hull(patch: Patch, spots: [Spot], spot: Spot) {
+  require every corner in patch.corners { spots.has(corner) }
+  require every other in spots {
+    is_ringed_by(patch.corners, other) and is_flanked_by(patch.corners, other)
+  }
+
+  claim patch.covers(spot) == is_among(spot, spots)
+
+  if patch.covers(spot) {
+    prove every from: Spot, to: Spot { is_matched(spot, spots, from, to) } by {
+      covered_is_matched(patch, spot, from, to)
+    }
+  }
+
+  if is_among(spot, spots) {
+    prove every other in spots { patch.covers(other) } by { flanked_is_covered(patch, other) }
+    patch_is_convex(patch, spots, spot)
+  }
+}
+
+const zero = Spot { x: 0, y: 0 }
+const one_right = Spot { x: 1, y: 0 }
+const one_down = Spot { x: 0, y: 1 }
+
+proof fn patch_is_convex(patch: Patch, spots: [Spot], spot: Spot) {
+  require is_among(spot, spots)
+  require every other in spots { patch.covers(other) }
+  claim patch.covers(spot)
+
+  corners = patch.corners
+  prove is_matched(spot, spots, zero, one_right) and is_matched(spot, spots, one_right, zero)
+  prove is_matched(spot, spots, zero, one_down) and is_matched(spot, spots, one_down, zero)
+  prove corners.size > 0
+  prove is_matched(spot, spots, corners[corners.size - 1], corners[0])
+  prove every i in 1..corners.size { side(corners[i - 1], corners[i], spot) >= 0 } by {
+    prove is_matched(spot, spots, corners[i - 1], corners[i])
+  }
+}
+
+proof fn flanked_is_covered(patch: Patch, spot: Spot) {
+  require is_ringed_by(patch.corners, spot) and is_flanked_by(patch.corners, spot)
+  claim patch.covers(spot)
+
+  ringed_is_matched(patch.corners, spot, zero, one_right)
+  ringed_is_matched(patch.corners, spot, one_right, zero)
+}
+
+proof fn covered_is_matched(patch: Patch, spot: Spot, from: Spot, to: Spot) {
+  require patch.covers(spot)
+  claim is_matched(spot, patch.corners, from, to)
+
+  ringed_is_matched(patch.corners, spot, from, to)
+}
+
+// If the spot stuck out past every corner, edges could cross its column in only one direction. A
+// ring has to come back, so it would have to lie wholly in that column.
+proof fn ringed_is_matched(corners: [Spot], spot: Spot, from: Spot, to: Spot) {
+  require is_ringed_by(corners, spot)
+  require (any corner in corners { corner.x <= spot.x })
+    and (any corner in corners { corner.x >= spot.x })
+  claim is_matched(spot, corners, from, to) or every corner in corners { corner.x == spot.x }
+
+  if not is_matched(spot, corners, from, to) {
+    rightward = to.x < from.x
+    last = corners.size - 1
+    stages = corners.map(corner => stage(corner, spot, rightward))
+    prove every i in 1..corners.size { stages[i - 1] <= stages[i] } by {
+      edge_goes_one_way(corners[i - 1], corners[i], spot, from, to)
+    }
+
+    edge_goes_one_way(corners[last], corners[0], spot, from, to)
+    prove every i in 0..corners.size { stages[i] == stages[0] } by {
+      never_falls(stages, 0, i)
+      never_falls(stages, i, last)
+    }
+
+    prove every corner in corners { stage(corner, spot, rightward) == stages[0] }
+  }
+}
+
+// Whether a sweep meets the corner before the spot's column, in it, or after it.
+spec fn stage(corner: Spot, spot: Spot, rightward: Bool) -> Int {
+  if corner.x == spot.x { 0 } else if (corner.x > spot.x) == rightward { 1 } else { -1 }
+}
+
+proof fn edge_goes_one_way(a: Spot, b: Spot, spot: Spot, from: Spot, to: Spot) {
+  require side(a, b, spot) >= 0
+  require side(from, to, a) > side(from, to, spot) and side(from, to, b) > side(from, to, spot)
+  claim stage(a, spot, to.x < from.x) <= stage(b, spot, to.x < from.x)
+
+  past_a = side(from, to, a) - side(from, to, spot)
+  past_b = side(from, to, b) - side(from, to, spot)
+  prove side(a, b, spot) * (to.x - from.x) == past_b * (a.x - spot.x) - past_a * (b.x - spot.x)
+}
+
+proof fn never_falls(stages: [Int], earlier: Int, later: Int) {
+  require 0 <= earlier <= later < stages.size
+  require every i in 1..stages.size { stages[i - 1] <= stages[i] }
+  claim stages[earlier] <= stages[later]
+
+  if earlier < later { never_falls(stages, earlier, later - 1) }
+}
