@@ -20,11 +20,24 @@ pub spec fn is_in_line(source: Point, point: Point, spot: Spot) -> Bool {
   -gap <= 2 * miss_x <= gap and -gap <= 2 * miss_y <= gap
 }
 
+// What `cast` gives, in a form that can't panic, so that other claims can name it. It means nothing
+// where `cast` would panic.
+pub spec fn landing(source: Point, point: Point) -> Spot {
+  opaque
+
+  gap = max(source.z - point.z, 1)
+  x = source.x + (2 * (point.x - source.x) * source.z + gap).floor_div(2 * gap)
+  y = source.y + (2 * (point.y - source.y) * source.z + gap).floor_div(2 * gap)
+  (least, most) = (Int.min_value(), Int.max_value())
+  Spot { x: x.clamp(least, most), y: y.clamp(least, most) }
+}
+
 // Follows a ray from `source` through `point` to the wall. From the lamp, that gives the point's
 // shadow. From an eye, it gives the place where the point is seen.
 pub fn cast(source: Point, point: Point) -> Spot {
   require point.z < source.z
   claim is_in_line(source, point, result)
+  claim result == landing(source, point)
 
   gap = source.z - point.z
   Spot {

@@ -68,12 +68,20 @@ pub fn Round.thaw(edit self) {
 }
 
 pub fn Round.swinging_pose(self) -> Pose? {
+  claim if @is_over() {
+    result is none
+  } else {
+    identical(result, some(@swings[@frozen.size].pose_at(@now)))
+  }
+
   if @is_over() { none } else { @swings[@frozen.size].pose_at(@now) }
 }
 
 // The poses of the first few swings, each at its own moment.
 pub fn poses(swings: [Swing], ticks: [Tick]) -> List<Pose> {
   require ticks.size <= swings.size
+  claim result.size == ticks.size
+  claim every i in 0..ticks.size { identical(result[i], swings[i].pose_at(ticks[i])) }
 
   List.filled_by(ticks.size, i => swings[i].pose_at(ticks[i]))
 }
@@ -86,8 +94,33 @@ pub fn outline_poses(swings: [Swing]) -> List<Pose> {
   poses(swings, swings.map(swing => swing.mark))
 }
 
+// Some thing in one of these poses is between the lamp and the square.
+pub spec fn is_dark(square: Square, hung: [Pose]) -> Bool {
+  opaque
+
+  any pose in hung { pose.darkens(square) }
+}
+
 pub fn judge(swings: [Swing], frozen: [Tick]) -> Tally {
   require frozen.size <= swings.size
+
+  spec wanted = outline_poses(swings)
+  spec made = poses(swings, frozen)
+
+  // In any game, the figures count the squares that the things really hide from the lamp.
+  claim any outline: Set<Square>, dark: Set<Square> {
+    (every square: Square { outline.has(square) == is_dark(square, wanted) })
+      and (every square: Square { dark.has(square) == is_dark(square, made) })
+      and result.outline == outline.size
+      and result.filled == outline.count(square => dark.has(square))
+      and result.spilled == dark.count(square => not outline.has(square))
+  }
+
+  // Nobody is charged for a spill or a gap that isn't there, and none goes unnoticed.
+  claim (result.spilled > 0)
+    == any square: Square { is_dark(square, made) and not is_dark(square, wanted) }
+  claim (result.filled < result.outline)
+    == any square: Square { is_dark(square, wanted) and not is_dark(square, made) }
 
   // Freezing every thing at its mark fills the whole outline, and spills nothing.
   claim if frozen == swings.map(swing => swing.mark) {
@@ -98,5 +131,7 @@ pub fn judge(swings: [Swing], frozen: [Tick]) -> Tally {
 }
 
 fn shaded_by(hung: [Pose]) -> Set<Square> {
+  claim every square: Square { result.has(square) == is_dark(square, hung) }
+
   score.darkness(hung.map(pose => squares_under(pose.shadow())))
 }

@@ -1,8 +1,8 @@
 // A thing on its thread. It swings toward the lamp twice for each full turn, and then it repeats,
 // so a pose that was missed always comes around again.
 import math { tau }
-import ./light { Point, lamp }
-import ./patch { Patch }
+import ./light { Point, Spot, lamp }
+import ./patch { Patch, Square, is_among, is_middle, is_under }
 import ./solid { Solid }
 import ./thing { Thing }
 import ./vector { Vector }
@@ -90,11 +90,42 @@ fn moved(solids: [Solid], move: fn(Vector) -> Vector) -> List<Solid> {
   solids.map(solid => Solid { color: solid.color, corners: solid.corners.map(move) })
 }
 
-// The patch of wall that each solid hides from `source`.
-pub fn Pose.seen_from(self, source: Point) -> List<Patch> {
-  @solids.map(
-    solid => Patch.around(solid.corners.map(corner => light.cast(source, corner.point())))
-  )
+// The spot is among those where the rays from `source` through the solid's corners land.
+pub spec fn is_behind(spot: Spot, solid: Solid, source: Point) -> Bool {
+  opaque
+
+  is_among(spot, solid.corners.map(corner => light.landing(source, corner.rounded())))
 }
 
-pub fn Pose.shadow(self) -> List<Patch> { @seen_from(lamp) }
+// Some solid is between the lamp and the middle of the square.
+pub spec fn Pose.darkens(self, square: Square) -> Bool {
+  any solid in @solids {
+    any spot: Spot { is_middle(spot, square) and is_behind(spot, solid, lamp) }
+  }
+}
+
+// The patch of wall that each solid hides from `source`.
+pub fn Pose.seen_from(self, source: Point) -> List<Patch> {
+  claim result.size == @solids.size
+  claim every i in 0..result.size {
+    every spot: Spot {
+      result[i].covers(spot) == is_behind(spot, @solids[i], source)
+    }
+  }
+
+  @solids.map(solid => patch_behind(solid, source))
+}
+
+fn patch_behind(solid: Solid, source: Point) -> Patch {
+  claim every spot: Spot { result.covers(spot) == is_behind(spot, solid, source) }
+
+  landings = solid.corners.map(corner => light.cast(source, corner.point()))
+  prove landings == solid.corners.map(corner => light.landing(source, corner.rounded()))
+  Patch.around(landings)
+}
+
+pub fn Pose.shadow(self) -> List<Patch> {
+  claim every square: Square { is_under(square, result) == @darkens(square) }
+
+  @seen_from(lamp)
+}

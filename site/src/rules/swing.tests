@@ -1,4 +1,4 @@
-import ./patch { Square, squares_under }
+import ./patch { squares_under }
 
 // The spoon is 200 mm long, so this shadow is four times its size.
 const upright = Placement {
