@@ -11,8 +11,10 @@ pub type Seed = Int where 0 <= it < seed_count
 const limb_count = 6
 const middle = Vector { x: 1250.0, y: 850.0 }
 
+pub fn mobile(seed: Seed) -> List<Swing> { swing.hang(arrange(seed)) }
+
 // The body comes first, and the limbs stick out all around it.
-pub fn mobile(seed: Seed) -> List<Swing> {
+fn arrange(seed: Seed) -> List<Placement> {
   var rng = random.new(seed)
   var limbs = rng.sample([Thing.teaspoon, :soup_spoon, :wooden_spoon, :ladle], 3)
     + rng.sample([Thing.baby_sock, :striped_sock, :long_sock], 2)
@@ -34,7 +36,7 @@ pub fn mobile(seed: Seed) -> List<Swing> {
     placements.push(Placement { thing: limb, from, to, is_flipped: rng.chance(0.5) })
   }
 
-  swing.hang(placements)
+  placements
 }
 
 // A finished invention, for someone else to match. The inventor's moments become its marks.

@@ -1,7 +1,7 @@
 import crc
 import ./creature { expect_room_to_swing }
 import ./round { judge, outline_poses, poses }
-import ./swing { Pose }
+import ./swing { Pose, has_room }
 
 const example = Dare { seed: 42, marks: [0, 8999, 1200, 3000, 4500, 77, 6000] }
 
@@ -15,6 +15,16 @@ test "a random mobile has one comb, and room to swing" {
   swings = mobile(each(0, 1, 2, 3, 42, 999_999))
   expect swings.size == 7 and swings.count(hung => hung.thing == :comb) == 1
   expect_room_to_swing(swings)
+}
+
+test "each of the million seeds gives seven things, with one comb, and all have room to swing" {
+  set_time_limit(120s)
+  first = 50_000 * each(0..seed_count / 50_000)
+  for seed in first..first + 50_000 {
+    placements = arrange(seed)
+    expect placements.size == 7 and placements.count(it => it.thing == :comb) == 1
+    expect placements.all(has_room)
+  }
 }
 
 test "a dare survives being written in a link" (seed: Seed, marks: [Tick; 7]) {

@@ -97,3 +97,63 @@ test "a flipped comb has its teeth on the other side" {
   rows = squares_under(pose.shadow()).map(square => square.row)
   expect rows.has(teeth_row) and not rows.has(bare_row)
 }
+
+// How far each thing reaches from its knot.
+const radii: List<F64> = Thing.all.map(radius_of)
+
+fn radius_of(thing: Thing) -> F64 {
+  knot = Vector { x: thing.knot_x, y: thing.knot_y }
+  distances =
+    thing.solids().flat_map(solid => solid.corners).map(corner => (corner - knot).length())
+  distances.max() else panic("every thing has corners")
+}
+
+// The least and the most that any part of a thing can be from the wall, at any moment. It's none if
+// the knot might not be below the hook.
+//
+// The knot never gets farther from its hook, along z, than `reach` of its distance from the lamp at
+// the mark. The hook is behind the marked place, and by no more than that.
+fn depths(placement: Placement) -> (F64, F64)? {
+  bulb = Vector.at(lamp)
+  scale = (placement.to - placement.from).length() / placement.thing.length
+  (from_lamp, radius) = (bulb.z / scale, radii[Int(placement.thing)])
+  if bulb.y + (placement.from.y - bulb.y) / scale - radius <= hook_y { return none }
+  (bulb.z - from_lamp * (1.0 + 2.0 * reach) - radius, bulb.z - from_lamp * (1.0 - reach) + radius)
+}
+
+// Whether the thing stays 50 mm from the wall and 150 from the lamp. This builds no pose, so it's
+// quick enough to ask of millions.
+pub fn has_room(placement: Placement) -> Bool {
+  depths(placement) is some((least, most)) and 50.0 < least and most < Vector.at(lamp).z - 150.0
+}
+
+test "wherever a thing is hung, it stays within its depths" (
+  thing: Thing,
+  place: (u8, u8),
+  size: u8,
+  way: u8,
+  is_flipped: Bool,
+  mark: Tick,
+) {
+  from = Vector { x: 10.0 * F64(place.0), y: 300.0 + 5.0 * F64(place.1) }
+  span = Vector { x: thing.length * (2.0 + F64(size) / 50.0) }.tilted(F64(way))
+  placement = Placement { thing, from, to: from + span, is_flipped }
+  (least, most) = depths(placement) else panic("the knot is below the hook")
+  swing = Swing.through(placement, mark)
+  for tick in 0..ticks_per_turn by 250 {
+    for solid in swing.pose_at(tick).solids {
+      expect solid.corners.all(corner => least <= corner.z <= most)
+    }
+  }
+}
+
+test "there's no room for a shadow that's too small, too large or too high" {
+  expect has_room(upright)
+  expect not has_room(Placement { ..upright, to: Vector { x: 600.0, y: 900.0 } })
+  expect not has_room(Placement { ..upright, to: Vector { x: 600.0, y: -400.0 } })
+  expect not has_room(Placement {
+    ..upright,
+    from: Vector { y: -2000.0 },
+    to: Vector { y: -2800.0 },
+  })
+}
