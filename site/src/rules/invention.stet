@@ -43,6 +43,10 @@ fn arrange(seed: Seed) -> List<Placement> {
 pub data Dare { seed: Seed, marks: List<Tick> } where marks.size == limb_count + 1
 
 pub fn Dare.swings(self) -> List<Swing> {
+  // A friend gets the inventor's own things, marked at the inventor's moments.
+  claim result.size == mobile(@seed).size
+  claim every i in 0..result.size { identical(result[i], mobile(@seed)[i].marked_at(@marks[i])) }
+
   hung = mobile(@seed)
   List.filled_by(hung.size, i => hung[i].marked_at(@marks[i]))
 }

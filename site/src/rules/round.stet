@@ -11,7 +11,11 @@ pub type Round {
 }
   claim @frozen.size <= @swings.size
 
-pub fn Round.new(take swings: List<Swing>) -> Round { Round { swings } }
+pub fn Round.new(take swings: List<Swing>) -> Round {
+  claim identical(result.swings, old swings) and result.frozen.is_empty() and result.now == 0
+
+  Round { swings }
+}
 
 pub fn Round.is_over(self) -> Bool { @frozen.size == @swings.size }
 
@@ -44,7 +48,7 @@ fn ticks_between(from: Tick, to: Tick) -> Tick {
 // Stops the swinging thing just where it is, and starts the next.
 pub fn Round.freeze(edit self) {
   claim identical(@swings, old @swings)
-  claim if old @is_over() {
+  claim if old @frozen.size == @swings.size {
     identical(self, old self)
   } else {
     @frozen == old @frozen + [old @now] and @now == 0

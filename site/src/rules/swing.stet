@@ -68,7 +68,16 @@ pub fn Swing.through(placement: Placement, mark: Tick) -> Swing {
   }
 }
 
-pub fn Swing.marked_at(self, mark: Tick) -> Swing { Swing { ..self, mark } }
+pub fn Swing.marked_at(self, mark: Tick) -> Swing {
+  claim result.mark == mark and result.thing == @thing
+
+  // Choosing another moment for the outline doesn't change how the thing moves.
+  claim every tick: Tick {
+    if @pose_at(tick) returns pose { identical(result.pose_at(tick), pose) }
+  }
+
+  Swing { ..self, mark }
+}
 
 fn Placement.orient(self, offset: Vector) -> Vector {
   facing = if @is_flipped { offset.swung(tau / 2.0) } else { offset }
