@@ -44,6 +44,17 @@ test "Space, Enter, the wall and the button each freeze just one thing" {
   expect frozen_count(tab) == 4
 }
 
+test "a press is ignored for a quarter of a second after a freeze" {
+  tab = open_game()
+  tab.press("space")
+  wait(240ms)
+  tab.press("space")
+  expect frozen_count(tab) == 1
+  wait(20ms)
+  tab.press("space")
+  expect frozen_count(tab) == 2
+}
+
 test "a press counts when it begins, and holding it does no more" {
   tab = open_game()
   tab.hover("Freeze")
@@ -111,6 +122,18 @@ test "Space still works after a click on the wall, and a hidden tab waits" {
   tab.show()
   tab.press("space")
   expect frozen_count(tab) == 2
+}
+
+// The dragon's first mark is over five seconds into its swing.
+test "a tab that's shown again doesn't make up for the time that it was hidden" {
+  tab = open_game()
+  wait(1s)
+  tab.hide()
+  wait(1m)
+  tab.show()
+  outline = path_of(tab, ".outline .area")
+  expect not becomes_true(3s, () => outline.contains(path_of(tab, ".swinging-shadow")))
+  expect becomes_true(3s, () => outline.contains(path_of(tab, ".swinging-shadow")))
 }
 
 test "pressing things at random never breaks the page" {

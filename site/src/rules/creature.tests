@@ -40,3 +40,9 @@ test "perfect timing scores 100, good timing earns three stars, and bad timing n
   expect score.stars(score_when_late(creature, 35.0)) == 3
   expect score.stars(score_when_late(creature, -700.0)) == 0
 }
+
+test "each creature leads on to the next, and the dinosaur is the last" {
+  expect Creature.all.filter_map(creature => creature.next())
+    == [:snail, :rabbit, :roadrunner, :anglerfish, :dinosaur]
+  expect Creature.dinosaur.next() is none
+}

@@ -1,5 +1,5 @@
 import crc
-import test_tabs { BrowserTab, css, wait }
+import test_tabs { BrowserTab, becomes_true, css, wait }
 import ../helpers { figures, freeze_after, freeze_in_place, open_game, path_of }
 
 with test_tabs
@@ -11,6 +11,7 @@ fn invent(tab: BrowserTab) -> Text {
   expect tab.count(css(".tracing")) == 0 and figures(tab).is_empty()
   freeze_after(tab, 900ms, count: 7)
   wait(2s)
+  expect tab.count(css(".eye")) == 2  // An invention always wakes.
   tab.click("Dare a friend")
   path_of(tab, ".frozen-shadow")
 }
@@ -48,6 +49,12 @@ test "a dare can be won, isn't saved as a creature, and can be left behind" {
   tab.click(css(".tile strong", text: "Dragon"))
   tab.reload()
   expect tab.is_visible("“I want a dragon. An ENORMOUS one.”")
+}
+
+test "a dare swings at 0.9 ticks a millisecond" {
+  tab = open_game("/?dare=42-4500-1-2-3-4-5-6")
+  wait(4700ms)
+  expect becomes_true(800ms, () => path_of(tab, ".swinging-shadow") == path_of(tab, ".hint .area"))
 }
 
 test "a damaged link says so, and offers the dragon" {

@@ -38,4 +38,7 @@ test "the verdict goes with the stars" {
   freeze_in_place(tab, well_placed)
   freeze_after(tab, 1s, count: 8 - well_placed)
   expect tab.count(css(".won")) == stars and tab.is_visible(words)
+
+  // One star is enough to wake it.
+  expect tab.count(css(".eye")) == 1
 }
