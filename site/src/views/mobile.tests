@@ -1,7 +1,7 @@
 // These compare the mobile that the page draws with the shadow that it draws, and share no code
 // with the casting of either.
 import test_tabs { BrowserTab, css, wait }
-import ../helpers { freeze_after, open_game, path_of, polygons }
+import ../helpers { freeze_after, freeze_in_place, open_game, path_of, polygons }
 
 with test_tabs
 
@@ -73,4 +73,48 @@ test "a thing's colors fill the shapes that are inked" {
     i => path_of(tab, ".hanging .paint:nth-of-type({i + 3})"),
   )
   expect painted.join("") == path_of(tab, ".hanging .ink")
+
+  // The woolly sock has a cream heel, toe and cuff, and eleven stripes in two greens.
+  expect ["#fff3dc", "#62b356", "#4c9a47"].map(
+    color => tab.count(css(".hanging .paint[fill='{color}']"))
+  ) == [3, 6, 5]
+}
+
+// The knots' rays all start at the bulb, so the farther that a knot is along its ray, the nearer it
+// is to the wall.
+test "the frozen things are drawn from the wall outward" {
+  tab = open_game()
+  var knots = List<(F64, Text)>()
+  for i in 0..5 {
+    wait(600ms + 700ms * i)
+    thread = hanging(tab, ".thread")[i]
+    shadow = path_of(tab, ".hint + .thread-shadow")
+    along = (polygons(thread)[0][1].0 + 1300.0) / (polygons(shadow)[0][1].0 + 1300.0)
+    knots.push((along, thread))
+    tab.click("Freeze")
+  }
+
+  expect hanging(tab, ".thread")[..5] == knots.sorted_by(knot => -knot.0).map(knot => knot.1)
+}
+
+test "the whole outline and the mobile that casts it are in the picture, from either viewpoint" {
+  tab = open_game()
+  freeze_in_place(tab, 8)
+  for width in [1280, 390] {
+    tab.resize(width, 800)
+    frame = tab.attribute(css(".bedroom"), "viewBox") else ""
+    [left, top, across, down] =
+      frame.split(' ').list().filter_map(word => word.to_float()) else panic("bad frame {frame}")
+    for corners in polygons(path_of(tab, ".outline .area") + hanging(tab, ".ink").join("")) {
+      expect corners.all(((x, y)) => left < x < left + across and top < y < top + down)
+    }
+  }
+}
+
+test "every wire has a shadow, and neither moves as things are frozen" {
+  tab = open_game()
+  (wires, shadow) = (path_of(tab, ".wires"), path_of(tab, ".wire-shadow"))
+  expect [wires, shadow].all(path => path.bytes.count(letter => letter == 'Q') == 8)
+  freeze_after(tab, 1s, count: 2)
+  expect path_of(tab, ".wires") == wires and path_of(tab, ".wire-shadow") == shadow
 }
