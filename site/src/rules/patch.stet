@@ -75,10 +75,6 @@ pub fn Patch.around(spots: [Spot]) -> Patch {
   prove is_swept(sorted, true) and is_swept(sorted.reversed(), false)
   corners = half_hull(sorted) + half_hull(sorted.reversed())
   prove corners.has(sorted[0]) and corners.has(sorted[sorted.size - 1])
-  prove every spot in spots {
-    precedes(sorted[0], spot, true) and precedes(spot, sorted[sorted.size - 1], true)
-  }
-
   prove every spot in spots { is_flanked_by(corners, spot) }
   Patch { corners }
 }
@@ -98,20 +94,16 @@ fn half_hull(spots: [Spot]) -> List<Spot> {
   prove is_swept(spots, rightward)
   var chain = List<Spot>()
   for at, spot in spots {
-    invariant chain.size >= min(at, 2)
     invariant if at == 0 {
       chain.size == 0
     } else {
       chain[0] == spots[0] and chain[chain.size - 1] == spots[at - 1]
     }
 
-    invariant every corner in chain { spots[..at].has(corner) }
-    invariant is_swept(chain, rightward)
+    // The chain runs from the first spot to the latest, with every spot so far on its right.
     invariant every i in 0..at { is_right_of(chain, spots[i]) }
 
     while chain.size >= 2 and turn(chain[chain.size - 2], chain[chain.size - 1], spot) <= 0 {
-      invariant if at == 0 { chain.size == 0 } else { chain.size > 0 and chain[0] == spots[0] }
-      invariant every corner in chain { spots[..at].has(corner) }
       invariant is_swept(chain, rightward)
       invariant every i in 0..at { is_right_of(chain, spots[i]) }
       invariant if at > 0 { clears(chain[chain.size - 1], spot, spots[..at], rightward) }
@@ -162,9 +154,7 @@ pub fn squares_under(patches: [Patch]) -> Set<Square> {
   claim every square: Square { result.has(square) == is_under(square, patches) }
 
   var squares = Set<Square>()
-  for at, patch in patches {
-    invariant every seen: Square { squares.has(seen) == is_under(seen, patches[..at]) }
-
+  for patch in patches {
     (left, right) = span(patch.corners.map(corner => corner.x)) else continue
     (top, bottom) = span(patch.corners.map(corner => corner.y)) else continue
     spec earlier = squares

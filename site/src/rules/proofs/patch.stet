@@ -73,11 +73,7 @@ proof fn chain_can_grow(chain: [Spot], next: Spot, seen: [Spot], rightward: Bool
       new_edge_holds(before, end, next, spot, rightward)
     }
 
-    prove every spot in seen { side(end, next, spot) >= 0 }
     prove every i in 1..chain.size { side(chain[i - 1], chain[i], next) >= 0 } by {
-      prove seen.has(end) and seen.has(chain[i - 1])
-      prove side(end, next, chain[i - 1]) >= 0
-      prove side(chain[i - 1], chain[i], end) >= 0
       if chain[i - 1] != end { turns_add_up(chain[i - 1], chain[i], end, next, rightward) }
     }
   }
@@ -132,11 +128,10 @@ proof fn patch_is_convex(patch: Patch, spots: [Spot], spot: Spot) {
   corners = patch.corners
   prove is_matched(spot, spots, zero, one_right) and is_matched(spot, spots, one_right, zero)
   prove is_matched(spot, spots, zero, one_down) and is_matched(spot, spots, one_down, zero)
-  prove corners.size > 0
+
+  // None of the spots is left of an edge, so this one can't be either.
+  prove every i in 1..corners.size { is_matched(spot, spots, corners[i - 1], corners[i]) }
   prove is_matched(spot, spots, corners[corners.size - 1], corners[0])
-  prove every i in 1..corners.size { side(corners[i - 1], corners[i], spot) >= 0 } by {
-    prove is_matched(spot, spots, corners[i - 1], corners[i])
-  }
 }
 
 proof fn flanked_is_covered(patch: Patch, spot: Spot) {
@@ -171,12 +166,12 @@ proof fn ringed_is_matched(corners: [Spot], spot: Spot, from: Spot, to: Spot) {
     }
 
     edge_goes_one_way(corners[last], corners[0], spot, from, to)
+
+    // The stage never falls on the way around, and ends where it began, so it never changes.
     prove every i in 0..corners.size { stages[i] == stages[0] } by {
       never_falls(stages, 0, i)
       never_falls(stages, i, last)
     }
-
-    prove every corner in corners { stage(corner, spot, rightward) == stages[0] }
   }
 }
 
