@@ -12,8 +12,8 @@ next one starts. At the end the creature wakes up beside the mobile that casts i
 
 It's written in Stet, whose pages are experimental, and it has been tried only in Chromium.
 
-    stet run --watch    # serves the page, and needs Node 22.15 or later
-    stet test
+    stet run --watch       # serves the page, and needs Node 22.15 or later
+    stet test --scripts    # needs Chromium and Python 3
     stet prove
 
 ## Scoring
@@ -25,36 +25,57 @@ dark if its middle is.
 
 ## The rules that it keeps
 
-The proofs are about calls that return. They don't rule out a panic.
+The proofs are about calls that return. They don't rule out a panic. They cover site/src/rules, from
+the corners of a posed thing to the score. Working out a pose takes sines and cosines, so that's only
+tested, and so is all that the page passes to the rules or draws from them.
 
-**Shadows follow the true positions of the lamp and the things.** Each thing is a solid in three
-dimensions. One pose gives both its shadow, cast from the lamp, and its picture, cast from the eye.
+**Shadows follow the true positions of the lamp and the things.** Each thing is made of convex solids
+in three dimensions. One pose gives both its shadow, cast from the lamp, and its picture, cast from
+the eye.
 
-- Proved: a point's shadow is on the line from the lamp through that point, to a tenth of a
-  millimeter. Moving the point out from the wall never pulls its shadow in toward the middle.
-- Only tested: the swinging and turning, joining points into shapes, and that the page draws them.
-  That nothing hits the wall or the lamp is tested at sampled moments, for the six creatures and six
-  random mobiles.
+- Proved: a corner is rounded to the nearest tenth of a millimeter, and its shadow is on the line from
+  the lamp through that point, to a tenth of a millimeter. Moving the point out from the wall never
+  pulls its shadow in toward the middle. A solid's shadow is exactly the smallest convex shape around
+  its corners' shadows, and likewise for its picture.
+- Only tested: that a thing turns steadily, swings twice in each turn, and never stretches. That the
+  mobile on the page casts the shadow on the page is tested from the paths that are drawn, all through
+  one sloppy game, on a wide screen and an upright one.
+
+**Nothing reaches the lamp or the wall.**
+
+- Only tested: each of the million seeds that a link can hold is checked against a formula for how
+  far its things can swing, which has to leave 50 mm to the wall and 150 to the lamp. That formula is
+  tested against real poses at sampled moments. The six creatures are tested at sampled moments.
+- Checked on every call: casting a point that has reached the lamp panics.
 
 **Overlapping shadow counts once, and shadow outside the outline costs points.**
 
-- Proved: a square is dark just when some shadow covers it, and is counted once. Filling and spilling
-  are worth what's said above, and any spill costs at least a point, unless the score is 0 already.
-  Filling more or spilling less never lowers the score, and only an exact fit gets 100.
-- Only tested: finding the squares under the frozen things' shadows, and that the figures on the page
-  match the areas that it draws.
+- Proved: in any game, a square is dark just when its middle is in the shadow of some frozen thing, in
+  the pose for the moment when it was stopped. The figures count each such square once, as filled if
+  it's in the outline and as spilled if it isn't. Filling and spilling are worth what's said above,
+  and any spill costs at least a point, unless the score is 0 already. Filling more or spilling less
+  never lowers the score, and only an exact fit gets 100.
+- Only tested: the stars, and that the figures on the page match the areas that it draws. That the
+  outline shows and spill is red, until the end, is tested in screenshots by test/colors.py.
 
 **Each outline is built from poses that those same things pass through.**
 
-- Proved: the outline has one pose from each thing's own swing, and freezing them all there fills it
-  with no spill. No step of the animation jumps over that pose.
-- Only tested: that each creature can score 100, that a player who watches the page can do so for the
-  dragon, and that a link's outline is the shadow that its inventor made.
+- Proved: the outline is the shadow of one pose from each thing's own swing, and freezing them all
+  there fills it with no spill. No step of the animation jumps over that pose.
+- Only tested: that each creature can score 100, and that a player who watches the page can do so for
+  the dragon and for one link.
+
+**A link opens as the monster that was sent.**
+
+- Proved: given a seed and seven moments, the outline has that seed's things in their poses at those
+  moments, and they move just as they did for the inventor.
+- Only tested: writing those numbers in a link and reading them back. That a link means what it did
+  in the first release is tested against the recorded names and outlines of 101 links.
 
 **One press freezes one thing.**
 
-- Proved: freezing stops the swinging thing at its present moment and leaves the others alone, and
-  unfreezing lets it go on from there.
+- Proved: a round starts with nothing frozen. Freezing stops the swinging thing in its present pose
+  and leaves the others alone, and unfreezing lets it go on from there.
 - Only tested: the keys, the pointer and touch. A press within a quarter of a second of the last
   freeze is ignored, and so is a held key.
 
@@ -70,8 +91,12 @@ mobile is under the creature.
 ## The code
 
 site/src/rules has the geometry, the scoring and the creatures, with no vars or views. game.stet and
-saved.stet hold the state, and site/src/views draws it. A link holds a seed and seven moments, so
-changing how random mobiles are hung changes the monsters in links that were already sent.
+saved.stet hold the state, and site/src/views draws it. The lemmas about convex shapes are in
+site/src/rules/proofs.
+
+A link holds a seed and seven moments, so changing the things' shapes, how they swing or how random
+mobiles are hung would change the monsters in links that were already sent. The recorded figures in
+invention.tests and share.tests then fail. Don't record new ones: give new links a format of their own.
 
 The page uses Stet's look, icons and dialog. It leaves widgets/shortcuts, since there are just two
 keys, and Space has to depend on what has the focus. It leaves tooltips, since the buttons show their
