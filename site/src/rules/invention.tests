@@ -27,6 +27,20 @@ test "each of the million seeds gives seven things, with one comb, and all have 
   }
 }
 
+// Where a thing hangs in a random mobile follows from what it is, whether it's flipped and which way
+// it points. This has a swing for each of those, to the nearest five degrees.
+pub fn swings_of_every_kind() -> List<Swing> {
+  var kinds = Map<(Thing, Bool, Int), Placement>()
+  for seed in 0..10_000 {
+    for placed in arrange(seed) {
+      way = ((placed.to - placed.from).direction().to_degrees() / 5.0).round().to_int_clamped()
+      kinds[(placed.thing, placed.is_flipped, way)] = placed
+    }
+  }
+
+  swing.hang(kinds.values())
+}
+
 test "a dare survives being written in a link" (seed: Seed, marks: [Tick; 7]) {
   dare = Dare { seed, marks: marks[..] }
   expect Dare.parse(dare.code()) == dare
