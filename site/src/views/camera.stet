@@ -2,6 +2,7 @@
 // from anywhere, and only the things in front of it shift.
 import ../rules/light { Point }
 
+// The frame has to hold every shadow that can be cast, since all of it is scored.
 pub data Camera { eye: Point, frame: Literal }
 
 // From the right, the mobile appears beside its shadow.
@@ -13,7 +14,7 @@ const from_the_side = Camera {
 // From above, it appears under its shadow, which suits a phone.
 const from_above = Camera {
   eye: Point { x: 22_000, y: -16_000, z: 80_000 },
-  frame: "-30 -80 2620 3350",
+  frame: "-200 -170 2820 3440",
 }
 
 var is_portrait = window_is_portrait()
