@@ -31,6 +31,22 @@ test "the link to an invented monster opens with its shadow as the outline" {
   expect path_of(tab, ".outline .area") == shadow
 }
 
+fn link_to_newest_monster(tab: BrowserTab) -> Text {
+  tab.click("Creatures")
+  expect tab.count(css(".monster")) > 0
+  tab.click(css(".monster:first-child"))
+  tab.value("Link")
+}
+
+test "an inventor who tries their monster first can still send it" {
+  set_time_limit(120s)
+  tab = open_game()
+  _ = invent(tab)
+  link = tab.value("Link")
+  tab.click("Try it myself")
+  expect link_to_newest_monster(tab) == link
+}
+
 // invention.tests has more links, but only a page test runs the JavaScript that's shipped. The
 // checksum was recorded from the first release, and mustn't change.
 test "the page draws the same outline as ever for a link that was already sent" {
