@@ -47,6 +47,39 @@ test "an inventor who tries their monster first can still send it" {
   expect link_to_newest_monster(tab) == link
 }
 
+type Step = reload | unfreeze | start_over | choose_creature | invent_another | open_link
+type Steps = List<Step> where it.size <= 3
+
+fn take_step(tab: BrowserTab, step: Step) {
+  match step {
+    :reload => tab.reload()
+    :unfreeze => tab.press("backspace")
+    :start_over => if tab.is_enabled("Start over") { tab.click("Start over") }
+    :choose_creature => {
+      tab.click("Creatures")
+      tab.click(css(".tile strong", text: "Snail"))
+    }
+    :invent_another => {
+      tab.click("Creatures")
+      tab.click("Invent your own monster")
+    }
+    :open_link => tab.visit("/?dare=42-900-1500-1200-2000-700-800-1000")
+  }
+}
+
+test "whatever its inventor does next, a finished monster can be seen and sent" (steps: Steps) {
+  set_time_limit(120s)
+  tab = open_game()
+  shadow = invent(tab)
+  link = tab.value("Link")
+  tab.click("Close")
+  for step in steps { take_step(tab, step) }
+
+  expect link_to_newest_monster(tab) == link
+  tab.click("Try it myself")
+  expect path_of(tab, ".outline .area") == shadow
+}
+
 // invention.tests has more links, but only a page test runs the JavaScript that's shipped. The
 // checksum was recorded from the first release, and mustn't change.
 test "the page draws the same outline as ever for a link that was already sent" {
