@@ -7,7 +7,8 @@ next one starts. At the end the creature wakes up beside the mobile that casts i
 - **Freeze** with Space, the button, or a tap on the picture. **Unfreeze** or Backspace takes it back.
 - **Creatures** has six to make, and keeps your best shadow of each in this browser.
 - **Invent your own monster**, also under Creatures, has no outline. What you make becomes the
-  outline in a link that you can send to a friend.
+  outline in a link that you can send to a friend. Each one that you finish is kept in this browser,
+  under **Your monsters**.
 - **Hints** marks where the swinging thing belongs. Turn it off for a harder game.
 
 It's written in Stet, whose pages are experimental, and it has been tried only in Chromium.

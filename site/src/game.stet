@@ -73,6 +73,7 @@ fn finish() {
     saved.record(made, Attempt { points: @tally.score(), frozen: @frozen })
   }
 
+  if @invented is some(monster) { saved.keep(monster) }
   sound.finish(@stars)
 }
 

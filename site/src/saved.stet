@@ -3,6 +3,8 @@ import json { Json }
 import storage
 import ./rules/album { Album, Attempt }
 import ./rules/creature { Creature }
+import ./rules/invention { Dare }
+import ./rules/scrapbook { Scrapbook }
 
 pub data Settings { has_hints: Bool = true, has_sound: Bool = true }
 Settings is Json
@@ -10,13 +12,19 @@ Settings is Json
 live album_slot = storage.slot("album", Album())
 live settings_slot = storage.slot("settings", Settings {})
 
+// An invention can't be made again, so these go in the area that outlasts a crash.
+live scrapbook_slot = storage.slot("scrapbook", Scrapbook(), area: :unsent)
+
 pub live settings = @settings_slot.value
+pub live monsters = @scrapbook_slot.value.monsters
 
 pub fn best_at(creature: Creature) -> Attempt? { @album_slot.value.best_at(creature.name) }
 
 pub fn record(creature: Creature, attempt: Attempt) {
   @album_slot.change(it => it.record(creature.name, attempt))
 }
+
+pub fn keep(monster: Dare) { @scrapbook_slot.change(it => it.keep(monster)) }
 
 pub fn toggle_hints() { @settings_slot.change(it => it.has_hints = not it.has_hints) }
 

@@ -1,4 +1,5 @@
 // Monsters that players make up, from a mobile that's hung at random and has no outline.
+import json { Json }
 import math { tau }
 import random
 import ./swing { Placement, Swing, Tick }
@@ -41,6 +42,7 @@ fn arrange(seed: Seed) -> List<Placement> {
 
 // A finished invention, for someone else to match. The inventor's moments become its marks.
 pub data Dare { seed: Seed, marks: List<Tick> } where marks.size == limb_count + 1
+pub Dare is Json
 
 pub fn Dare.swings(self) -> List<Swing> {
   // A friend gets the inventor's own things, marked at the inventor's moments.

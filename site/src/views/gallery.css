@@ -8,7 +8,7 @@ h2 { margin: 0; }
 .tile > svg { width: 100%; height: auto; margin-bottom: 0.2rem; border-radius: var(--radius); background: radial-gradient(#fff0c4, #eab578); }
 .tile:hover > svg { background: #fff0c4; }
 .wanted { fill: #7a3f1d; opacity: 0.3; }
-.best-shadow { fill: #1d1430; }
+.best-shadow, .invented { fill: #1d1430; }
 small { display: flex; align-items: center; gap: 0.4rem; color: var(--moonlight); }
 
 @media (max-width: 32rem) { .tiles { grid-template-columns: 1fr 1fr; } }

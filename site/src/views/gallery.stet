@@ -1,12 +1,17 @@
-// The creatures to choose from, each shown as the player's own best shadow of it.
+// The creatures to choose from, each shown as the player's own best shadow of it, and the
+// monsters that the player has invented.
 import icons { Icon }
 import widgets/dialog
 import ../game
 import ../rules/creature { Creature }
+import ../rules/invention { Dare }
 import ../rules/round { outline_poses, poses }
 import ../saved
 import ./paths
 import ./scoreboard { Stars }
+
+// Each picture takes a while to work out, and there's no limit on how many are kept.
+const monsters_at_a_time = 6
 
 pub view Gallery() {
   <dialog.Dialog class="gallery" aria-label="Creatures" on.close={game.close_panel()}>
@@ -22,6 +27,7 @@ pub view Gallery() {
     <button class="primary invent" on.click={game.invent()}>
       <Icon name={icons.sparkles}/>"Invent your own monster"
     </button>
+    if not saved.monsters.is_empty() { <Monsters/> }
   </dialog.Dialog>
 }
 
@@ -49,5 +55,29 @@ view Tile(choice: Creature) {
         "Not made yet"
       }
     </small>
+  </button>
+}
+
+view Monsters() {
+  var shown = monsters_at_a_time
+
+  <h3>"Your monsters"</h3>
+  <div class="tiles">
+    for i, monster in saved.monsters[..min(@shown, saved.monsters.size)] key i {
+      // The button that asked for more may go, so the first of them takes the focus.
+      <Monster monster={monster} autofocus={i > 0 and i == @shown - monsters_at_a_time}/>
+    }
+  </div>
+  if @shown < saved.monsters.size {
+    <button class="ghost" on.click={@shown += monsters_at_a_time}>"Older monsters"</button>
+  }
+}
+
+view Monster(monster: Dare, ...button) {
+  <button class="plain tile monster" on.click={game.open_panel(:share(monster))} ...>
+    <svg viewBox="-200 -180 2850 1870" aria-hidden="true">
+      <path class="invented" d={paths.of_shadows(outline_poses(monster.swings()))}/>
+    </svg>
+    <strong>{monster.monster_name()}</strong>
   </button>
 }

@@ -48,7 +48,6 @@ test "an inventor who tries their monster first can still send it" {
 }
 
 type Step = reload | unfreeze | start_over | choose_creature | invent_another | open_link
-type Steps = List<Step> where it.size <= 3
 
 fn take_step(tab: BrowserTab, step: Step) {
   match step {
@@ -67,17 +66,49 @@ fn take_step(tab: BrowserTab, step: Step) {
   }
 }
 
-test "whatever its inventor does next, a finished monster can be seen and sent" (steps: Steps) {
+test "whatever its inventor does next, a finished monster can be seen and sent" {
   set_time_limit(120s)
   tab = open_game()
   shadow = invent(tab)
   link = tab.value("Link")
   tab.click("Close")
-  for step in steps { take_step(tab, step) }
-
+  take_step(tab, each(Step.all))
   expect link_to_newest_monster(tab) == link
   tab.click("Try it myself")
   expect path_of(tab, ".outline .area") == shadow
+  for step in Step.all { take_step(tab, step) }
+
+  expect link_to_newest_monster(tab) == link
+}
+
+test "two tabs keep each other's monsters, and show them newest first" {
+  set_time_limit(120s)
+  (one, other) = (open_game(), open_game())
+  (first, second) = (invent(one), invent(other))
+  expect first != second
+  for tab in [one, other] {
+    tab.click("Close")
+    tab.click("Creatures")
+    expect tab.count(css(".monster")) == 2
+    expect path_of(tab, ".monster:first-child path") == second
+    expect path_of(tab, ".monster:last-child path") == first
+  }
+}
+
+test "the oldest of many monsters can be reached and sent" {
+  set_time_limit(120s)
+  tab = open_game()
+  monsters = List.filled_by(13, seed => "\{\"seed\":{seed},\"marks\":[1,2,3,4,5,6,7]}")
+  tab.store(:unsent, "scrapbook", "\{\"monsters\":[{monsters.join(",")}]}")
+  tab.click("Creatures")
+  for count in [6, 12] {
+    expect tab.count(css(".monster")) == count
+    tab.press_in("Older monsters", "enter")
+  }
+
+  expect tab.count(css(".monster")) == 13 and not tab.is_visible("Older monsters")
+  tab.press("enter")
+  expect tab.value("Link").ends_with("?dare=12-1-2-3-4-5-6-7") and tab.is_focused("Copy link")
 }
 
 // invention.tests has more links, but only a page test runs the JavaScript that's shipped. The
@@ -94,7 +125,7 @@ test "a dare can be won, isn't saved as a creature, and can be left behind" {
   expect figures(tab) == ["+100", "−0", "100"]
   wait(2s)
   tab.click("More creatures")
-  expect tab.count(css(".best-shadow")) == 0
+  expect tab.count(css(".best-shadow")) == 0 and tab.count(css(".monster")) == 0
   tab.click(css(".tile strong", text: "Dragon"))
   tab.reload()
   expect tab.is_visible("“I want a dragon. An ENORMOUS one.”")
