@@ -10,6 +10,9 @@ import ../saved
 import ./paths
 import ./scoreboard { Stars }
 
+// This is all of the wall that a shadow can reach.
+const tile_frame: Literal = "-200 -180 2850 1870"
+
 // Each picture takes a while to work out, and there's no limit on how many are kept.
 const monsters_at_a_time = 6
 
@@ -40,7 +43,7 @@ view Tile(choice: Creature) {
     autofocus={game.goal == :creature(choice)}
     on.click={game.start(:creature(choice))}
   >
-    <svg viewBox="-50 -70 2500 1640" aria-hidden="true">
+    <svg viewBox={tile_frame} aria-hidden="true">
       <path class="wanted" d={paths.of_shadows(outline_poses(@swings))}/>
       // A save from another version of the page may not fit this mobile.
       if @best is some(best) and best.frozen.size == @swings.size {
@@ -75,7 +78,7 @@ view Monsters() {
 
 view Monster(monster: Dare, ...button) {
   <button class="plain tile monster" on.click={game.open_panel(:share(monster))} ...>
-    <svg viewBox="-200 -180 2850 1870" aria-hidden="true">
+    <svg viewBox={tile_frame} aria-hidden="true">
       <path class="invented" d={paths.of_shadows(outline_poses(monster.swings()))}/>
     </svg>
     <strong>{monster.monster_name()}</strong>

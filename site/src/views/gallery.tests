@@ -1,5 +1,7 @@
 import test_tabs { BrowserTab, becomes_true, css, wait }
-import ../helpers { figures, freeze_after, freeze_in_place, frozen_count, open_game, path_of }
+import ../helpers {
+  figures, freeze_after, freeze_in_place, frozen_count, open_game, path_of, polygons,
+}
 
 with test_tabs
 
@@ -78,6 +80,20 @@ test "a tile shows its creature's outline, and the stars that were won" {
   tab.click("Creatures")
   expect path_of(tab, ".tile:last-child .wanted") == path_of(tab, ".outline .area")
   expect tab.count(css(".tile:last-child .won")) == 3 and tab.count(css(".tile .won")) == 3
+}
+
+test "a tile has room for the whole of a best try that was badly timed" {
+  // The neck, the wing and the tail are all late, and reach far past the outline.
+  tab = open_game()
+  frozen = "3900,3200,4500,3500,2200,3500,2800,3800"
+  tab.store(:local, "album", `{"best":{"dragon":{"points":60,"frozen":[` + frozen + "]}}}")
+  tab.click("Creatures")
+  frame = tab.attribute(css(".tile:first-child > svg"), "viewBox") else ""
+  [left, top, across, down] =
+    frame.split(' ').list().filter_map(word => word.to_float()) else panic("bad frame {frame}")
+  for corners in polygons(path_of(tab, ".best-shadow")) {
+    expect corners.all(((x, y)) => left < x < left + across and top < y < top + down)
+  }
 }
 
 // The first mark is at tick 3900, and these swing at 0.72 and 1.2 ticks a millisecond.
