@@ -55,6 +55,14 @@ test "a press is ignored for a quarter of a second after a freeze" {
   expect frozen_count(tab) == 2
 }
 
+test "a double click on Next doesn't freeze the next creature's first thing" {
+  tab = open_game()
+  freeze_after(tab, 400ms, count: 8)
+  wait(2s)
+  tab.double_click("Next: Snail")
+  expect tab.is_visible("“Now a snail as big as a bus.”") and frozen_count(tab) == 0
+}
+
 test "a press counts when it begins, and holding it does no more" {
   tab = open_game()
   tab.hover("Freeze")
