@@ -1,4 +1,4 @@
-import test_tabs { becomes_true, css, open_blank_tab, wait }
+import test_tabs { BrowserTab, becomes_true, css, open_blank_tab, wait }
 import ./helpers { figures, freeze_after, freeze_in_place, frozen_count, open_game, path_of }
 
 with test_tabs
@@ -61,6 +61,48 @@ test "a double click on Next doesn't freeze the next creature's first thing" {
   wait(2s)
   tab.double_click("Next: Snail")
   expect tab.is_visible("“Now a snail as big as a bus.”") and frozen_count(tab) == 0
+}
+
+// Presses twice at one point of the window, whatever is there by the second time.
+fn press_twice(tab: BrowserTab, target: Str, gap: Duration) {
+  // Asking for this moves the test to Chromium, which knows what lies under the pointer.
+  _ = tab.bounding_box(target)
+  tab.hover(target)
+  for pause in [gap, 1s] {
+    tab.pointer_down()
+    tab.pointer_up()
+    wait(pause)
+  }
+}
+
+type WayIn = next | start_over | close_gallery | tile | invention | close_share | own_dare
+
+test "no double press that leads into the game freezes anything, and the next press does" {
+  set_time_limit(120s)
+  (way, gap) = (each(WayIn.all), each(80ms, 450ms))
+  tab = open_game()
+  tab.store(:unsent, "scrapbook", `{"monsters":[{"seed":42,"marks":[1,2,3,4,5,6,7]}]}`)
+  if way is :next | :start_over {
+    freeze_after(tab, 300ms, count: 8)
+  } else {
+    tab.click("Creatures")
+  }
+
+  if way is :close_share | :own_dare { tab.click(css(".monster")) }
+  wait(2s)
+  target: Text = match way {
+    :next => "Next: Snail"
+    :start_over => "Start over"
+    :close_gallery | :close_share => "Close"
+    :tile => css(".tile strong", text: "Snail")
+    :invention => "Invent your own monster"
+    :own_dare => "Try it myself"
+  }
+
+  press_twice(tab, target, gap)
+  expect tab.count(css("dialog")) == 0 and frozen_count(tab) == 0
+  tab.click(css(".stage"))
+  expect frozen_count(tab) == 1
 }
 
 test "a press counts when it begins, and holding it does no more" {
