@@ -57,15 +57,20 @@ task keep_swinging {
   }
 }
 
-// The pause keeps a double click from wasting the next thing too.
-pub action freeze() {
-  skip if running
+// Nothing is frozen while this runs, so that the rest of a double click doesn't waste a thing.
+action ignore_presses(time: Duration) {
+  restart if running
 
+  await sleep(time)
+}
+
+pub fn freeze() {
+  if ignore_presses.running { return }
   thing = @swings.get(@frozen.size)?.thing else return
   @current.freeze()
   sound.freeze(thing)
   if @is_over { finish() }
-  await sleep(250ms)
+  ignore_presses(250ms)
 }
 
 fn finish() {
@@ -98,6 +103,7 @@ pub fn open_panel(choice: Panel) { @panel = choice }
 
 pub fn close_panel() {
   @panel = none
+  ignore_presses(500ms)
   focus_main_button()
 }
 

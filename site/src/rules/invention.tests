@@ -27,8 +27,8 @@ test "each of the million seeds gives seven things, with one comb, and all have 
   }
 }
 
-// Where a thing hangs in a random mobile follows from what it is, whether it's flipped and which way
-// it points. This has a swing for each of those, to the nearest five degrees.
+// Where a thing hangs in a random mobile follows from what it is, whether it's flipped and which
+// way it points. This has a swing for each of those, to the nearest five degrees.
 pub fn swings_of_every_kind() -> List<Swing> {
   var kinds = Map<(Thing, Bool, Int), Placement>()
   for seed in 0..10_000 {

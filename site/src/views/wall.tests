@@ -1,7 +1,7 @@
 // The class `unmarked` hides the outline and the hint, and turns red spill to plain shadow. These
 // test when the wall has it, and test/colors.py looks at what the styles make of that.
 import test_tabs { BrowserTab, css }
-import ../helpers { freeze_after, open_game }
+import ../helpers { freeze_after, frozen_count, open_game }
 
 with test_tabs
 
@@ -25,7 +25,9 @@ test "an invention has no outline to spill from, so it's never marked" {
   tab.click("Creatures")
   tab.click("Invent your own monster")
   for _ in 0..7 {
-    freeze_after(tab, 400ms)
+    freeze_after(tab, 600ms)
     expect not is_marked(tab)
   }
+
+  expect frozen_count(tab) == 7
 }
