@@ -104,3 +104,12 @@ test "the dinosaur swings faster than the dragon" {
   wait(due - 300ms)
   expect becomes_true(800ms, () => path_of(tab, ".swinging-shadow") == path_of(tab, ".hint .area"))
 }
+
+// At 0.8 ticks a millisecond, its first mark is due after 4875.
+test "the snail keeps its pace on a screen with 144 frames a second" {
+  tab = open_game()
+  tab.set_frame_rate(144)
+  choose(tab, "Snail")
+  wait(4825ms)
+  expect becomes_true(150ms, () => path_of(tab, ".swinging-shadow") == path_of(tab, ".hint .area"))
+}
