@@ -52,9 +52,14 @@ task keep_swinging {
   var last_frame = await Window.next_frame()
   loop {
     now = await Window.next_frame()
-    @current.advance(((now - last_frame) * @goal.pace()).round().to_int_clamped(0, longest_step))
+    @current.advance((in_ticks(now) - in_ticks(last_frame)).clamp(0, longest_step))
     last_frame = now
   }
+}
+
+// Times are rounded, and not the gaps between them, so the errors don't add up on a fast screen.
+fn in_ticks(ms: F64) -> Int {
+  (ms * @goal.pace()).round().to_int() else panic("a frame's time is finite")
 }
 
 // Nothing is frozen while this runs, so that the rest of a double click doesn't waste a thing.

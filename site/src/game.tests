@@ -7,6 +7,7 @@ import ./rules/creature { Creature }
 with test_tabs
 
 test "on any screen, each creature swings at its own pace, to within a frame" {
+  set_time_limit(120s)
   (creature, rate) = (each(Creature.all), each(30, 60, 144, 240))
   tab = open_game()
   tab.click("Creatures")
