@@ -12,3 +12,12 @@ test "a player who goes straight to Start over gets the same creature again" {
   tab.press("enter")
   expect tab.is_visible("“I want a dragon. An ENORMOUS one.”")
 }
+
+test "at any point in a game, the focus stays where the player puts it" {
+  (count, control) = (each(1, 8), each("Creatures", "Hints", "Sound", "Unfreeze", "Start over"))
+  tab = open_game()
+  freeze_after(tab, 400ms, count: count)
+  tab.focus(control)
+  wait(3s)
+  expect tab.is_focused(control)
+}
