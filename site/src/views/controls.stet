@@ -39,10 +39,14 @@ view FreezeButton() {
 // This takes the place of Freeze, so it ignores presses until the creature has been seen.
 view NextButton() {
   var is_ready = false
+  var takes_focus = false
 
   task get_ready {
     await sleep(1200ms)
     @is_ready = true
+
+    // Someone who has gone to another button meanwhile keeps their place.
+    @takes_focus = Window.find("button:focus", "id").is_empty()
   }
 
   live next = game.goal.next()
@@ -61,7 +65,7 @@ view NextButton() {
     id="main-button"
     class="primary"
     disabled={not @is_ready}
-    autofocus={@is_ready}
+    autofocus={@takes_focus}
     on.click={go_on()}
   >
     if game.invented is not none {

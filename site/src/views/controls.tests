@@ -1,4 +1,4 @@
-import test_tabs { wait }
+import test_tabs { css, wait }
 import ../helpers { freeze_after, open_game }
 
 with test_tabs
@@ -20,4 +20,13 @@ test "at any point in a game, the focus stays where the player puts it" {
   tab.focus(control)
   wait(3s)
   expect tab.is_focused(control)
+}
+
+test "Next gets the focus after a last press on the wall" {
+  tab = open_game()
+  freeze_after(tab, 400ms, count: 7)
+  wait(400ms)
+  tab.click(css(".stage"))
+  wait(2s)
+  expect tab.is_focused("Next: Snail")
 }
