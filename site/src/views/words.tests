@@ -42,3 +42,9 @@ test "the verdict goes with the stars" {
   // One star is enough to wake it.
   expect tab.count(css(".eye")) == 1
 }
+
+test "a damaged link says so on a phone that's held sideways" {
+  tab = open_game("/?dare=42-900-15")
+  tab.resize(844, 390)
+  expect tab.is_visible("“That link got tangled. Make me a dragon instead!”")
+}
