@@ -48,3 +48,21 @@ test "a damaged link says so on a phone that's held sideways" {
   tab.resize(844, 390)
   expect tab.is_visible("“That link got tangled. Make me a dragon instead!”")
 }
+
+// The sizes lie on each side of every width and height at which the layout changes.
+test "in a window of any shape, the child's words and the main button are in sight" {
+  set_time_limit(120s)
+  tab = open_game("/?dare=42-900-15")
+  for width in [320, 512, 513, 639, 640, 992, 993] {
+    for height in [330, 480, 481, 800] {
+      // Only a wide window has a layout for so little height.
+      if height < 480 and width < 640 { continue }
+      tab.resize(width, height)
+      for target in [css(".speech"), css("#main-button")] {
+        expect tab.is_visible(target)
+        box = tab.bounding_box(target)
+        expect box.x + box.width <= F64(width) and box.y + box.height <= F64(height)
+      }
+    }
+  }
+}
