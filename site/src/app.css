@@ -28,5 +28,5 @@ footer {
 
 @media (max-height: 30rem) and (min-width: 40rem) {
   header { padding-block: 0.15rem; }
-  footer { grid-template: "controls score" auto / auto 1fr; padding-block: 0.3rem; }
+  footer { grid-template: "words words" auto "controls score" auto / auto 1fr; row-gap: 0.2rem; padding-block: 0.3rem; }
 }

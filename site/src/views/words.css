@@ -8,4 +8,4 @@ p { margin: 0; }
   .words { min-height: 4rem; text-align: center; }
 }
 
-@media (max-height: 30rem) and (min-width: 40rem) { .words { display: none; } }
+@media (max-height: 30rem) and (min-width: 40rem) { .advice { display: none; } }
