@@ -1,4 +1,5 @@
 import ./game
+import ./sound
 import ./views/bedroom { Bedroom }
 import ./views/controls { Controls }
 import ./views/gallery { Gallery }
@@ -8,7 +9,7 @@ import ./views/toolbar { Toolbar }
 import ./views/words { Words }
 
 view Page() {
-  <main class="dark" on.keydown={press(event)}>
+  <main class="dark" on.keydown={press(event)} on.pointerup={sound.resume()}>
     <header>
       <h1>"A Monster Made of Spoons"</h1>
       <Toolbar/>

@@ -6,6 +6,14 @@ import ./saved
 // A browser allows sound only after a press, so this is made for the first note.
 var audio: AudioContext? = none
 
+// A touch counts as a press only once the finger lifts, so a first note has to wait for this.
+pub action resume() {
+  restart if running
+
+  context = @audio else return
+  await context.resume() catch _ {}  // The game goes on without sound.
+}
+
 pub fn freeze(frozen: Thing) {
   match frozen {
     // A longer spoon rings lower.
