@@ -136,5 +136,11 @@ fn patch_behind(solid: Solid, source: Point) -> Patch {
 pub fn Pose.shadow(self) -> List<Patch> {
   claim every square: Square { is_under(square, result) == @darkens(square) }
 
+  // What's drawn is the true shadow everywhere, and not only where it's scored.
+  claim result.size == @solids.size
+  claim every i in 0..result.size {
+    every spot: Spot { result[i].covers(spot) == is_behind(spot, @solids[i], lamp) }
+  }
+
   @seen_from(lamp)
 }
