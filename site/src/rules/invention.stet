@@ -6,6 +6,8 @@ import ./swing { Placement, Swing, Tick }
 import ./thing { Thing }
 import ./vector { Vector }
 
+part proofs/invention
+
 pub const seed_count = 1_000_000
 pub type Seed = Int where 0 <= it < seed_count
 
@@ -56,12 +58,42 @@ pub fn Dare.swings(self) -> List<Swing> {
 pub fn Dare.code(self) -> Text { "{@seed}-{@marks.map(mark => "{mark}").join("-")}" }
 
 pub fn Dare.parse(code: Str) -> Dare? {
+  claim every dare: Dare {
+    if spells(code, dare) { result == some(dare) }
+  }
+
   (first, some(rest)) = code.cut('-') else return none
   seed = try Seed.of(try first.to_int())
   var marks = List<Tick>()
-  for word in rest.split('-') { marks.push(try Tick.of(try word.to_int())) }
+  for at, word in rest.split('-').list() {
+    invariant marks.size == at
+    invariant every i in 0..at { parsed_int(rest.parts('-')[i]) == some(Int(marks[i])) }
+
+    marks.push(try Tick.of(try word.to_int()))
+  }
 
   if marks.size == limb_count + 1 { Dare { seed, marks } } else { none }
+}
+
+// A friend's page reads just the numbers that the inventor's wrote.
+pub proof fn code_reads_back(dare: Dare) {
+  claim Dare.parse(dare.code()) == some(dare)
+
+  spec words = dare.marks.map(mark => "{mark}")
+  prove every word in words { not word.has('-') }
+  words_split_again(words)
+  cut_join("{dare.seed}", '-', words.join("-"))
+  prove every i in 0..words.size { parsed_int(words[i]) == some(Int(dare.marks[i])) }
+  prove spells(dare.code(), dare)
+}
+
+// The code is the dare's seed and then its marks, with dashes between them.
+spec fn spells(code: [u8], dare: Dare) -> Bool {
+  (first, some(rest)) = code.cut('-') else return false
+  words = rest.parts('-')
+  parsed_int(first) == some(Int(dare.seed))
+    and words.size == dare.marks.size
+    and every i in 0..words.size { parsed_int(words[i]) == some(Int(dare.marks[i])) }
 }
 
 const name_starts: List<Text> = ["Sock", "Spoon", "Snaggle", "Grumble", "Ladle", "Wobble", "Fluff"]
