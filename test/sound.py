@@ -13,6 +13,7 @@ import time
 
 # These are in pixels, in a window of 390 by 800.
 WALL = {"x": 200, "y": 300}
+SOUND = {"x": 362, "y": 25}
 FREEZE = {"x": 195, "y": 762}
 
 # This runs before the page, and notes the audio context that plays each tone.
@@ -104,6 +105,11 @@ def click(place):
     ]
 
 
+def press(tab, method, events):
+    for event in events:
+        tab(method, **event)
+
+
 PRESSES = {
     "a tap on the wall": tap(WALL),
     "a tap on Freeze": tap(FREEZE),
@@ -121,19 +127,25 @@ class QuietFiles(http.server.SimpleHTTPRequestHandler):
 files = functools.partial(QuietFiles, directory=os.environ["SITE"])
 server = http.server.ThreadingHTTPServer(("127.0.0.1", 0), files)
 threading.Thread(target=server.serve_forever, daemon=True).start()
+address = f"http://127.0.0.1:{server.server_port}/"
 wrong = []
 with tempfile.TemporaryDirectory(ignore_cleanup_errors=True) as profile:
     browser = Chromium(profile)
     try:
         for name, (method, events) in PRESSES.items():
-            tab = browser.open(f"http://127.0.0.1:{server.server_port}/")
-            for event in events:
-                tab(method, **event)
+            tab = browser.open(address)
+            press(tab, method, events)
             if not becomes_true(tab, "!!document.querySelector('.tray .frozen')"):
                 wrong.append(f"{name} froze nothing")
             elif not becomes_true(tab, "window.speaker?.state == 'running'"):
                 wrong.append(f"{name} made no sound")
             tab("Page.navigate", url="about:blank")
+
+        tab = browser.open(address)
+        press(tab, *tap(SOUND))
+        press(tab, *tap(WALL))
+        if not becomes_true(tab, "!!document.querySelector('.tray .frozen') && !window.speaker"):
+            wrong.append("with the sound off, a tap didn't freeze a thing in silence")
     finally:
         browser.close()
 sys.exit("\n".join(wrong) or 0)

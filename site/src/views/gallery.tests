@@ -25,6 +25,22 @@ test "the best try is kept through a worse one and a reload, with its own shadow
   expect path_of(tab, ".best-shadow") == shadow
 }
 
+test "two tabs that play at once keep the better try, whichever finishes last" {
+  set_time_limit(120s)
+  (good, bad) = (open_game(), open_game())
+  freeze_in_place(good, 1)
+  freeze_after(good, 300ms, count: 6)
+  freeze_after(bad, 2s, count: 7)
+  for tab in each([good, bad], [bad, good]) { freeze_after(tab, 300ms) }
+
+  points = figures(good)[2]
+  expect points != figures(bad)[2]
+  for tab in [good, bad] {
+    tab.click("Creatures")
+    expect tab.texts(css(".tile small"))[0] == "Best {points}"
+  }
+}
+
 test "a creature that's left half made isn't saved, and the next one starts clean" {
   tab = open_game()
   freeze_in_place(tab, 2)
