@@ -17,6 +17,24 @@ It's written in Stet, whose pages are experimental, and it has been tried only i
     stet test --scripts    # needs Chromium and Python 3
     stet prove
 
+## Questions for the owner
+
+The spec doesn't settle these, so each is as it was first built.
+
+- **Should a half-made game be kept?** A reload loses it, and so does choosing any creature, even the
+  same one, without asking. It could be saved at each press.
+- **Should a link that's cut short be refused?** One that loses its last digit or two opens as a
+  different monster. New links could end with a checksum, and old ones would still have to open.
+- **Should threads cost points?** Their faint shadows fall outside the outline for free. They could
+  be scored as part of each thing, or not drawn.
+- **May things pass through each other?** They do, and can be frozen that way. Collisions would make
+  some outlines impossible to reach.
+- **Is "beside" met on an upright screen?** The mobile is under the creature there. Side by side,
+  the creature would be about a third smaller.
+- **Is the first star too easy?** Pressing on the right steady beat, without looking, scores from 55
+  to 71 and wakes any creature. The star could come later than 50.
+- **Should a monster be removable?** Every finished one is kept, even if it's then unfrozen.
+
 ## Scoring
 
 Each 1% of the outline that's filled earns a point, rounded down. The same area outside costs half a
@@ -28,7 +46,8 @@ dark if its middle is.
 
 The proofs are about calls that return. They don't rule out a panic. They cover site/src/rules, from
 the corners of a posed thing to the score. Working out a pose takes sines and cosines, so that's only
-tested, and so is all that the page passes to the rules or draws from them.
+tested, and the proofs would pass a thing that never moved. All that the page passes to the rules or
+draws from them is only tested too.
 
 **Shadows follow the true positions of the lamp and the things.** Each thing is made of convex solids
 in three dimensions. One pose gives both its shadow, cast from the lamp, and its picture, cast from
@@ -40,7 +59,8 @@ the eye.
   its corners' shadows, and likewise for its picture.
 - Only tested: that a thing turns steadily, swings twice in each turn, and never stretches. That the
   mobile on the page casts the shadow on the page is tested from the paths that are drawn, all through
-  one sloppy game, on a wide screen and an upright one.
+  one sloppy game, on a wide screen and an upright one. Each creature's pace is tested at four frame
+  rates.
 
 **Nothing reaches the lamp or the wall.**
 
@@ -57,7 +77,8 @@ the eye.
   and any spill costs at least a point, unless the score is 0 already. Filling more or spilling less
   never lowers the score, and only an exact fit gets 100.
 - Only tested: the stars, and that the figures on the page match the areas that it draws. That the
-  outline shows and spill is red, until the end, is tested in screenshots by test/colors.py.
+  outline shows and spill is red, until the end, is tested in screenshots by test/colors.py. That
+  no shadow leaves the picture is tested at sampled moments, for the creatures and for random mobiles.
 
 **Each outline is built from poses that those same things pass through.**
 
@@ -68,19 +89,25 @@ the eye.
 
 **A link opens as the monster that was sent.**
 
-- Proved: given a seed and seven moments, the outline has that seed's things in their poses at those
-  moments, and they move just as they did for the inventor.
-- Only tested: writing those numbers in a link and reading them back. That a link means what it did
-  in the first release is tested against the recorded names and outlines of 101 links.
+- Proved: a seed and seven moments that are written as a code read back the same. The outline has that
+  seed's things in their poses at those moments, and they move just as they did for the inventor.
+- Only tested: putting the code in an address and taking it out. That a link means what it did in the
+  first release is tested against the recorded names and outlines of 101 links.
 
 **One press freezes one thing.**
 
 - Proved: a round starts with nothing frozen. Freezing stops the swinging thing in its present pose
   and leaves the others alone, and unfreezing lets it go on from there.
 - Only tested: the keys, the pointer and touch. A press within a quarter of a second of the last
-  freeze is ignored, and so is a held key.
+  freeze is ignored, and so is a held key. So is a press within half a second of starting a round or
+  closing a dialog, which may be the rest of a double click.
 
-It's also proved that recording a try never lowers a best score. Saving it is only tested.
+**A finished monster or a best score isn't lost.**
+
+- Proved: recording a try never lowers a best score. Keeping a monster adds it if it's new, and loses
+  no other.
+- Only tested: that the page does both at the end of a round, and that they outlast a reload and a
+  second tab.
 
 ## Liberties
 
@@ -96,7 +123,7 @@ saved.stet hold the state, and site/src/views draws it. The lemmas about convex 
 site/src/rules/proofs.
 
 A link holds a seed and seven moments, so changing the things' shapes, how they swing or how random
-mobiles are hung would change the monsters in links that were already sent. The recorded figures in
+mobiles are hung would change the monsters that were already sent or saved. The recorded figures in
 invention.tests and share.tests then fail. Don't record new ones: give new links a format of their own.
 
 The page uses Stet's look, icons and dialog. It leaves widgets/shortcuts, since there are just two

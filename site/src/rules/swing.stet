@@ -36,7 +36,7 @@ pub type Swing {
 // Where a thing and its thread are in the room.
 pub data Pose { hook: Vector, knot: Vector, solids: List<Solid> }
 
-// The marks come at uneven times, so that nobody can win by keeping a beat.
+// The marks come at uneven times, so that keeping a beat earns one star at best.
 pub fn hang(placements: [Placement]) -> List<Swing> {
   List.filled_by(
     placements.size,
