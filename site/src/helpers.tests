@@ -10,6 +10,11 @@ pub fn open_game(address: Str = "/") -> BrowserTab {
   tab
 }
 
+pub fn choose(tab: BrowserTab, title: Str) {
+  tab.click("Creatures")
+  tab.click(css(".tile strong", text: title))
+}
+
 pub fn path_of(tab: BrowserTab, selector: Str) -> Text {
   tab.attribute(css(selector), "d") else panic("{selector} has no path")
 }

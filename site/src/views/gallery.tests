@@ -1,14 +1,9 @@
-import test_tabs { BrowserTab, becomes_true, css, wait }
+import test_tabs { becomes_true, css, wait }
 import ../helpers {
-  figures, freeze_after, freeze_in_place, frozen_count, open_game, path_of, polygons,
+  choose, figures, freeze_after, freeze_in_place, frozen_count, open_game, path_of, polygons,
 }
 
 with test_tabs
-
-fn choose(tab: BrowserTab, title: Str) {
-  tab.click("Creatures")
-  tab.click(css(".tile strong", text: title))
-}
 
 test "the best try is kept through a worse one and a reload, with its own shadow" {
   tab = open_game()
