@@ -1,12 +1,14 @@
 // These ask Chromium where the drawings are, and compare that with the shadow that the page draws.
-import test_tabs { BoundingBox, BrowserTab, css }
-import ../helpers { choose, figures, freeze_after, open_game, path_of, polygons }
+import test_tabs { BoundingBox, BrowserTab, css, wait }
+import ../helpers { choose, figures, freeze_after, freeze_in_place, open_game, path_of, polygons }
+import ../rules/thing { Thing }
 
 type Shape = List<(F64, F64)>
 
 fn start(creature: Creature) -> BrowserTab {
   tab = open_game()
   tab.set_reduced_motion(true)  // Otherwise the drawings blink and flicker.
+  tab.resize(640, 400)          // A small picture is quicker to paint.
   choose(tab, creature.title)
   tab
 }
@@ -35,8 +37,9 @@ fn shadow_of(tab: BrowserTab, creature: Creature, thing: Int) -> List<Shape> {
   polygons(path_of(tab, ".frozen-shadow"))[first..first + counts[thing]]
 }
 
-// Which of a spoon's solids this is.
+// Which of a spoon's solids, and of a sock's, these are.
 const bowl = 2
+const toe = 1
 
 fn holds(shape: Shape, point: (F64, F64)) -> Bool {
   for i, (x1, y1) in shape {
@@ -67,4 +70,87 @@ test "a sloppy snail has its eyes on the teaspoons, and its spiral on the ladle"
   expect holds(shadow_of(tab, :snail, 4)[bowl], left)
   expect holds(shadow_of(tab, :snail, 5)[bowl], right)
   expect distance(middles(tab, spiral)[0], shadow_of(tab, :snail, 0)[bowl]) < 0.1
+}
+
+// Freezes every thing in place, except that `stray` is frozen after `delay`.
+fn play(creature: Creature, stray: Int? = none, delay: Duration = 0s) -> BrowserTab {
+  tab = start(creature)
+  for i, hung in creature.swings() {
+    if i == stray {
+      freeze_after(tab, delay)
+    } else {
+      // Watching is slow in Chromium, so skip to just before the mark.
+      wait(Duration.from_ms((F64(hung.mark) / creature.pace).to_int_clamped()) - 600ms)
+      freeze_in_place(tab, 1)
+    }
+  }
+
+  tab
+}
+
+// At these the thing is small and nearly edge on, and then large and facing the other way.
+fn bad_delays(creature: Creature, thing: Int) -> List<Duration> {
+  mark = creature.swings()[thing].mark
+  [-1_900, 4_800].map(late => Duration.from_ms((F64(mark + late) / creature.pace).to_int_clamped()))
+}
+
+test "each eye is on its own thing's shadow, wherever that's frozen" with test_tabs {
+  set_time_limit(120s)
+  (creature, eye, thing) = each(
+    (Creature.dragon, 0, 1),
+    (Creature.snail, 0, 4),
+    (Creature.snail, 1, 5),
+    (Creature.rabbit, 0, 2),
+    (Creature.roadrunner, 0, 2),
+    (Creature.anglerfish, 0, 2),
+    (Creature.dinosaur, 0, 1),
+  )
+  tab = play(creature, stray: thing, delay: each(bad_delays(creature, thing)))
+  middle = middles(tab, ".eye")[eye]
+  expect shadow_of(tab, creature, thing).any(shape => holds(shape, middle))
+}
+
+// Each limit is a little over that drawing's distance in a perfect game.
+test "each other drawing keeps by its own part of its thing, wherever that's frozen"
+    with test_tabs {
+  set_time_limit(120s)
+  (creature, drawing, thing, solid, limit) = each(
+    (Creature.dragon, ".flame", 1, toe, 4.0),
+    (Creature.snail, spiral, 0, bowl, 0.1),
+    (Creature.snail, ".crayon[stroke='#ff8fab']", 1, toe, 0.8),
+    (Creature.rabbit, ".crayon", 2, bowl, 2.0),
+    (Creature.anglerfish, ".crayon[stroke='#fffbe0']", 6, bowl, 0.5),
+    (Creature.dinosaur, ".crayon", 1, toe, 2.4),
+  )
+  tab = play(creature, stray: thing, delay: each(bad_delays(creature, thing)))
+  expect distance(middles(tab, drawing)[0], shadow_of(tab, creature, thing)[solid]) < limit
+}
+
+test "a dare's eyes are on its body, wherever that's frozen" with test_tabs {
+  set_time_limit(120s)
+  (seed, mark) = (each(0, 1, 42), each(1_650, 6_150))  // At these the body is edge on.
+  tab = open_game("/?dare={seed}-{mark}-900-900-900-900-900-900")
+  tab.set_reduced_motion(true)
+  freeze_in_place(tab, 7)
+  body = polygons(path_of(tab, ".frozen-shadow"))[..Thing.woolly_sock.solids().size]
+  expect middles(tab, ".eye").count(middle => body.any(shape => holds(shape, middle))) == 2
+}
+
+// The left, top, width and height of each drawing, as they were in the first release.
+table first_release(creature: Creature) -> Str {
+  :dragon     => "1990 415 620 390, 1696 386 88 88"
+  :snail      => "770 650 420 380, 1930 780 125 32.7, 1773 272 88 88, 2164 341 88 88"
+  :rabbit     => "1895 620 235 190, 1746 596 88 88"
+  :roadrunner => "190 1130 520 220, 1596 366 88 88"
+  :anglerfish => "1890 10 500 450, 2099.5 700 185 200, 1636 606 88 88"
+  :dinosaur   => "2230 300 230 450, 1716 216 88 88"
+}
+
+test "a perfect game has its drawings where they always were" with test_tabs {
+  set_time_limit(120s)
+  creature = each(Creature.all)
+  tab = play(creature)
+  drawn = boxes(tab, ".flame, .crayon, .eye")
+    .map(box => [box.x, box.y, box.width, box.height].map(it => it.to_fixed(1)).join(" "))
+  expect figures(tab)[2] == "100" and drawn.join(", ").replace(".0", "") == first_release(creature)
 }
