@@ -84,15 +84,30 @@ fn Placement.orient(self, offset: Vector) -> Vector {
   facing.tilted((@to - @from).direction())
 }
 
-pub fn Swing.pose_at(self, tick: Tick) -> Pose {
+// How far the thing has turned, how far it has swung, and where that leaves its knot.
+fn Swing.motion_at(self, tick: Tick) -> (F64, F64, Vector) {
   turn = tau * F64(tick - @placed_at) / F64(ticks_per_turn)
   angle = @widest_angle * (mark_phase + 2.0 * turn).sin()
-  knot = @hook + Vector { y: @thread_length }.swung(angle)
+  (turn, angle, @hook + Vector { y: @thread_length }.swung(angle))
+}
+
+pub fn Swing.pose_at(self, tick: Tick) -> Pose {
+  (turn, angle, knot) = @motion_at(tick)
   Pose {
     hook: @hook,
     knot,
     solids: moved(@hanging, corner => knot + corner.turned(turn).swung(angle)),
   }
+}
+
+// Takes the point, halfway through the thing, whose shadow falls on `spot` when the thing is as it
+// was placed, and gives where that point is in the room at `tick`.
+pub fn Swing.follow(self, spot: Vector, tick: Tick) -> Vector {
+  (_, placed_angle, placed_knot) = @motion_at(@placed_at)
+  bulb = Vector.at(lamp)
+  offset = (spot.toward(bulb, placed_knot.z / bulb.z) - placed_knot).swung(-placed_angle)
+  (turn, angle, knot) = @motion_at(tick)
+  knot + offset.turned(turn).swung(angle)
 }
 
 fn moved(solids: [Solid], move: fn(Vector) -> Vector) -> List<Solid> {

@@ -1,6 +1,8 @@
-// These ask Chromium where the drawings are, and compare that with the shadow that the page draws.
+// The page tests here ask Chromium where the drawings are, and compare that with the drawn shadow.
 import test_tabs { BoundingBox, BrowserTab, css, wait }
 import ../helpers { choose, figures, freeze_after, freeze_in_place, open_game, path_of, polygons }
+import ../rules/invention { Seed }
+import ../rules/swing { Pose, Tick, ticks_per_turn }
 import ../rules/thing { Thing }
 
 type Shape = List<(F64, F64)>
@@ -50,12 +52,12 @@ fn holds(shape: Shape, point: (F64, F64)) -> Bool {
   true
 }
 
-// How far the point is from the middle of the shape, where 1 is half of the shape's height.
+// How far the point is from the middle of the shape, where 1 is as far as its farthest corner.
 fn distance(point: (F64, F64), shape: Shape) -> F64 {
   (across, down) = (shape.map(it => it.0).sorted(), shape.map(it => it.1).sorted())
   last = shape.size - 1
   (x, y) = ((across[0] + across[last]) / 2.0, (down[0] + down[last]) / 2.0)
-  (point.0 - x).hypot(point.1 - y) / (y - down[0])
+  (point.0 - x).hypot(point.1 - y) / shape.map(it => (it.0 - x).hypot(it.1 - y)).sorted()[last]
 }
 
 const spiral = ".crayon[stroke='#ffb45a']"
@@ -88,6 +90,17 @@ fn play(creature: Creature, stray: Int? = none, delay: Duration = 0s) -> Browser
   tab
 }
 
+test "a dragon whose neck is early has its eye there, and its flame at the snout" with test_tabs {
+  set_time_limit(120s)
+  tab = play(:dragon, stray: 1, delay: 1s)
+  sock = shadow_of(tab, :dragon, 1)
+  (eye, flame) = (middles(tab, ".eye")[0], boxes(tab, ".flame")[0])
+  expect sock.any(shape => holds(shape, eye))
+
+  // The flame starts 41% of the way down its box. In a perfect game, this distance is 1.55.
+  expect distance((flame.x, flame.y + 0.41 * flame.height), sock[toe]) < 1.65
+}
+
 // At these the thing is small and nearly edge on, and then large and facing the other way.
 fn bad_delays(creature: Creature, thing: Int) -> List<Duration> {
   mark = creature.swings()[thing].mark
@@ -118,8 +131,8 @@ test "each other drawing keeps by its own part of its thing, wherever that's fro
     (Creature.dragon, ".flame", 1, toe, 4.0),
     (Creature.snail, spiral, 0, bowl, 0.1),
     (Creature.snail, ".crayon[stroke='#ff8fab']", 1, toe, 0.8),
-    (Creature.rabbit, ".crayon", 2, bowl, 2.0),
-    (Creature.anglerfish, ".crayon[stroke='#fffbe0']", 6, bowl, 0.5),
+    (Creature.rabbit, ".crayon", 2, bowl, 1.6),
+    (Creature.anglerfish, ".crayon[stroke='#fffbe0']", 6, bowl, 0.4),
     (Creature.dinosaur, ".crayon", 1, toe, 2.4),
   )
   tab = play(creature, stray: thing, delay: each(bad_delays(creature, thing)))
@@ -153,4 +166,34 @@ test "a perfect game has its drawings where they always were" with test_tabs {
   drawn = boxes(tab, ".flame, .crayon, .eye")
     .map(box => [box.x, box.y, box.width, box.height].map(it => it.to_fixed(1)).join(" "))
   expect figures(tab)[2] == "100" and drawn.join(", ").replace(".0", "") == first_release(creature)
+}
+
+fn shapes_of(pose: Pose) -> List<Shape> {
+  pose.shadow().map(patch => patch.corners.map(spot => (F64(spot.x) / 10.0, F64(spot.y) / 10.0)))
+}
+
+test "each creature's eyes are on their things' shadows at all 9,000 moments" {
+  set_time_limit(120s)
+  creature = each(Creature.all)
+  (swings, eye) = (creature.swings(), each(eyes(creature)))
+  for tick in 0..ticks_per_turn {
+    frozen: List<Tick> = List.filled(swings.size, tick)
+    place = eye.landing(swings, frozen).place
+    expect shapes_of(swings[eye.thing].pose_at(tick)).any(shape => holds(shape, (place.x, place.y)))
+  }
+}
+
+// An invention's eyes are less than 54 mm from the shadow of its body's knot.
+test "an invention's body has room for its eyes" (seed: Seed, first: Tick) {
+  set_time_limit(120s)
+  body = invention.mobile(seed)[0]
+  for tick in first % 500..ticks_per_turn by 500 {
+    pose = body.pose_at(tick)
+    (shapes, knot) = (shapes_of(pose), light.cast(lamp, pose.knot.point()))
+    for degrees in 0..360 by 15 {
+      way = F64(degrees).to_radians()
+      point = (F64(knot.x) / 10.0 + 54.0 * way.cos(), F64(knot.y) / 10.0 + 54.0 * way.sin())
+      expect shapes.any(shape => holds(shape, point))
+    }
+  }
 }
