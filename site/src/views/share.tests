@@ -144,3 +144,19 @@ test "a damaged link says so, and offers the dragon" {
   tab.click(css(".tile strong", text: "Snail"))
   expect tab.is_visible("“Now a snail as big as a bus.”")
 }
+
+// The address that the page gives out for the Ladlesnatch, which an earlier release has kept.
+fn ladlesnatch_address(tab: BrowserTab) -> Text {
+  monster = `{"seed":42,"marks":[0,8999,1200,3000,4500,77,6000]}`
+  tab.store(:unsent, "scrapbook", `{"monsters":[` + monster + "]}")
+  link = link_to_newest_monster(tab)
+  "/?{link.cut('?').1 else panic("{link} has no code")}"
+}
+
+test "a link that has lost its last digit doesn't open as another monster" {
+  set_time_limit(120s)
+  tab = open_game()
+  address = ladlesnatch_address(tab)
+  tab.visit(address.first_bytes(address.size - 1))
+  expect tab.texts(css(".speech")) == ["“That link got tangled. Make me a dragon instead!”"]
+}
