@@ -75,6 +75,17 @@ pub fn Dare.parse(code: Str) -> Dare? {
 // A friend's page reads just the numbers that the inventor's wrote.
 pub proof fn code_reads_back(dare: Dare) { claim Dare.parse(dare.code()) == some(dare) }
 
+pub proof fn cut_code_is_refused(dare: Dare, cut: Str) {
+  require cut.size < dare.code().size and cut.bytes.is_prefix_of(dare.code().bytes)
+  claim Dare.parse(cut) is none
+}
+
+pub proof fn changed_code_is_refused(dare: Dare, changed: Str, at: Int, byte: u8) {
+  require 0 <= at < dare.code().size and byte != dare.code()[at]
+  require changed.bytes == dare.code().bytes.with_item_at(at, byte)
+  claim Dare.parse(changed) is none
+}
+
 // The code is the dare's seed and then its marks, with dashes between them.
 spec fn spells(code: [u8], dare: Dare) -> Bool {
   (first, some(rest)) = code.cut('-') else return false

@@ -60,6 +60,21 @@ test "a damaged code is refused" {
   ) is none
 }
 
+test "a code is refused if it's cut anywhere, or has any character changed" (
+  seed: Seed,
+  marks: [Tick; 7],
+  drawn: Char,
+) {
+  code = Dare { seed, marks: marks[..] }.code()
+  for at in 0..code.size {
+    expect Dare.parse(code[..at]) is none
+    for other in "0123456789-+ é{code}{drawn}".chars {
+      changed = "{code[..at]}{other}{code[at + 1..]}"
+      expect changed == code or Dare.parse(changed) is none
+    }
+  }
+}
+
 // The figures from here down were recorded from the first release. If one changes, so does the
 // monster in a link that somebody has sent, so mend the code and leave the figure alone.
 
