@@ -2,6 +2,7 @@
 import json { Json }
 import math { tau }
 import random
+import ./seal
 import ./swing { Placement, Swing, Tick }
 import ./thing { Thing }
 import ./vector { Vector }
@@ -53,17 +54,31 @@ pub fn Dare.swings(self) -> List<Swing> {
   List.filled_by(hung.size, i => hung[i].marked_at(@marks[i]))
 }
 
-pub fn Dare.code(self) -> Text { "{@seed}-{@marks.map(mark => "{mark}").join("-")}" }
+pub fn Dare.code(self) -> Text { seal.wrap(@numbers()) }
+
+// The first links had no seal, and had dashes between their numbers. New ones have dots, so that
+// one whose seal is damaged can't pass for an old one.
+fn Dare.numbers(self) -> Text { "{@seed}.{@marks.map(mark => "{mark}").join(".")}" }
 
 pub fn Dare.parse(code: Str) -> Dare? {
+  // A link that was sent before there were seals opens as it did.
   claim every dare: Dare {
-    if spells(code, dare) { result == some(dare) }
+    if spells(code, '-', dare) { result == some(dare) }
   }
 
-  (first, some(rest)) = code.cut('-') else return none
+  read_numbers(code, '-') else try read_numbers(try seal.unwrap(code), '.')
+}
+
+fn read_numbers(code: Str, separator: u8) -> Dare? {
+  require separator < 128
+  claim every dare: Dare {
+    if spells(code, separator, dare) { result == some(dare) }
+  }
+
+  (first, some(rest)) = code.cut(separator) else return none
   seed = try Seed.of(try first.to_int())
   var marks = List<Tick>()
-  for at, word in rest.split('-').list() {
+  for at, word in rest.split(separator).list() {
     invariant marks.size == at
 
     marks.push(try Tick.of(try word.to_int()))
@@ -86,10 +101,10 @@ pub proof fn changed_code_is_refused(dare: Dare, changed: Str, at: Int, byte: u8
   claim Dare.parse(changed) is none
 }
 
-// The code is the dare's seed and then its marks, with dashes between them.
-spec fn spells(code: [u8], dare: Dare) -> Bool {
-  (first, some(rest)) = code.cut('-') else return false
-  words = rest.parts('-')
+// The code is the dare's seed and then its marks, with the separator between them.
+spec fn spells(code: [u8], separator: u8, dare: Dare) -> Bool {
+  (first, some(rest)) = code.cut(separator) else return false
+  words = rest.parts(separator)
   parsed_int(first) == some(Int(dare.seed))
     and words.size == dare.marks.size
     and every i in 0..words.size { parsed_int(words[i]) == some(Int(dare.marks[i])) }

@@ -108,7 +108,7 @@ test "the oldest of many monsters can be reached and sent" {
 
   expect tab.count(css(".monster")) == 13 and not tab.is_visible("Older monsters")
   tab.press("enter")
-  expect tab.value("Link").ends_with("?dare=12-1-2-3-4-5-6-7") and tab.is_focused("Copy link")
+  expect tab.value("Link").ends_with("?dare=785x12.1.2.3.4.5.6.7") and tab.is_focused("Copy link")
 }
 
 // invention.tests has more links, but only a page test runs the JavaScript that's shipped. The
@@ -145,6 +145,8 @@ test "a damaged link says so, and offers the dragon" {
   expect tab.is_visible("“Now a snail as big as a bus.”")
 }
 
+const tangled = "“That link got tangled. Make me a dragon instead!”"
+
 // The address that the page gives out for the Ladlesnatch, which an earlier release has kept.
 fn ladlesnatch_address(tab: BrowserTab) -> Text {
   monster = `{"seed":42,"marks":[0,8999,1200,3000,4500,77,6000]}`
@@ -158,5 +160,45 @@ test "a link that has lost its last digit doesn't open as another monster" {
   tab = open_game()
   address = ladlesnatch_address(tab)
   tab.visit(address.first_bytes(address.size - 1))
-  expect tab.texts(css(".speech")) == ["“That link got tangled. Make me a dragon instead!”"]
+  expect tab.texts(css(".speech")) == [tangled]
+}
+
+// Links like this one have been sent, so it mustn't change.
+test "a monster that was kept earlier gives a sealed link, which opens as the same monster" {
+  set_time_limit(120s)
+  tab = open_game()
+  address = ladlesnatch_address(tab)
+  expect address == "/?dare=1598x42.0.8999.1200.3000.4500.77.6000"
+  tab.visit(address)
+  expect tab.is_visible("“I dare you to make the Ladlesnatch.”")
+  expect crc.crc32(0, path_of(tab, ".outline .area")) == 515_540_847
+}
+
+test "an invention's link opens under its name, and gives the dragon if it's cut anywhere" {
+  set_time_limit(4m)
+  tab = open_game()
+  dragon = path_of(tab, ".outline .area")
+  shadow = invent(tab)
+  name = (tab.texts(css("dialog h2"))[0].cut_last(' ').1 else "").replace("?", "")
+  link = tab.value("Link")
+  code = link.cut('=').1 else panic("{link} has no code")
+  tab.visit("/?dare={code}")
+  expect tab.is_visible("“I dare you to make the {name}.”")
+  expect path_of(tab, ".outline .area") == shadow
+  for size in 0..code.size {
+    tab.visit("/?dare={code[..size]}")
+    expect tab.texts(css(".speech")) == [tangled] and path_of(tab, ".outline .area") == dragon
+  }
+}
+
+// invention.tests tries every digit. In an address, a % takes the next two characters with it.
+test "a link that has any one character changed says that it got tangled" {
+  set_time_limit(4m)
+  (code, other) = ("1598x42.0.8999.1200.3000.4500.77.6000", each("5", "%"))
+  tab = open_game()
+  for at in 0..code.size {
+    changed = "{code[..at]}{other}{code[at + 1..]}"
+    tab.visit("/?dare={changed}")
+    expect (tab.texts(css(".speech")) == [tangled]) == (changed != code)
+  }
 }

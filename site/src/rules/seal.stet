@@ -1,0 +1,32 @@
+// A sealed text shows whether it has been cut short or had a byte changed. It's the sum of the
+// text's bytes, then an x, and then the text, which has no x of its own. The sum is written in
+// full, so no such damage can pass by luck.
+
+fn total(text: [u8]) -> Int { text.sum(byte => Int(byte)) }
+
+pub fn wrap(text: Str) -> Text { "{total(text)}x{text}" }
+
+pub fn unwrap(sealed: Str) -> Str? {
+  (check, some(text)) = sealed.cut('x') else return none
+  if check == "{total(text)}" and not text.has('x') { text } else { none }
+}
+
+expect wrap("1.2") == "145x1.2" and unwrap("145x1.2") == "1.2"
+
+pub proof fn whole_opens(text: Str) {
+  require not text.has('x')
+  claim unwrap(wrap(text)) == some(text)
+}
+
+pub proof fn cut_shows(text: Str, cut: Str) {
+  require every byte in text.bytes { byte > 0 }
+  require cut.size < wrap(text).size and cut.bytes.is_prefix_of(wrap(text).bytes)
+  claim unwrap(cut) is none
+}
+
+pub proof fn change_shows(text: Str, changed: Str, at: Int, byte: u8) {
+  require not text.has('x')
+  require 0 <= at < wrap(text).size and byte != wrap(text)[at]
+  require changed.bytes == wrap(text).bytes.with_item_at(at, byte)
+  claim unwrap(changed) is none
+}
