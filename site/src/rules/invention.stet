@@ -71,6 +71,7 @@ pub fn Dare.parse(code: Str) -> Dare? {
 
 fn read_numbers(code: Str, separator: u8) -> Dare? {
   require separator < 128
+  claim if code.bytes.count_of(separator) <= 1 { result is none }
   claim every dare: Dare {
     if spells(code, separator, dare) { result == some(dare) }
   }
@@ -88,17 +89,36 @@ fn read_numbers(code: Str, separator: u8) -> Dare? {
 }
 
 // A friend's page reads just the numbers that the inventor's wrote.
-pub proof fn code_reads_back(dare: Dare) { claim Dare.parse(dare.code()) == some(dare) }
+pub proof fn code_reads_back(dare: Dare) {
+  claim Dare.parse(dare.code()) == some(dare)
+
+  code_has_no_dash(dare)
+  seal.whole_opens(dare.numbers())
+  prove spells(dare.numbers(), '.', dare)
+}
 
 pub proof fn cut_code_is_refused(dare: Dare, cut: Str) {
   require cut.size < dare.code().size and cut.bytes.is_prefix_of(dare.code().bytes)
   claim Dare.parse(cut) is none
+
+  code_has_no_dash(dare)
+  seal.cut_shows(dare.numbers(), cut)
+  prove not cut.has('-')
 }
 
 pub proof fn changed_code_is_refused(dare: Dare, changed: Str, at: Int, byte: u8) {
   require 0 <= at < dare.code().size and byte != dare.code()[at]
   require changed.bytes == dare.code().bytes.with_item_at(at, byte)
   claim Dare.parse(changed) is none
+
+  code_has_no_dash(dare)
+  seal.change_shows(dare.numbers(), changed, at, byte)
+  prove changed.bytes.count_of('-') <= 1
+}
+
+proof fn code_has_no_dash(dare: Dare) {
+  claim every byte in dare.numbers().bytes { byte is '0'..='9' | '.' }
+  claim not dare.code().has('-')
 }
 
 // The code is the dare's seed and then its marks, with the separator between them.
