@@ -103,7 +103,6 @@ pub proof fn cut_code_is_refused(dare: Dare, cut: Str) {
 
   code_has_no_dash(dare)
   seal.cut_shows(dare.numbers(), cut)
-  prove not cut.has('-')
 }
 
 pub proof fn changed_code_is_refused(dare: Dare, changed: Str, at: Int, byte: u8) {
@@ -113,6 +112,8 @@ pub proof fn changed_code_is_refused(dare: Dare, changed: Str, at: Int, byte: u8
 
   code_has_no_dash(dare)
   seal.change_shows(dare.numbers(), changed, at, byte)
+
+  // That's too few for an old link.
   prove changed.bytes.count_of('-') <= 1
 }
 

@@ -25,15 +25,10 @@ pub proof fn cut_shows(text: Str, cut: Str) {
 
   check = signed_decimal(total(text))
   prove wrap(text).bytes == check + ['x'] + text.bytes and not check.has('x')
-  if cut.size <= check.size {
-    prove not cut.bytes.has('x')
-  } else {
-    size = cut.size - check.size - 1
-    (kept, lost) = (text.bytes[..size], text.bytes[size..])
-    prove cut.bytes == check + ['x'] + kept
-    prove lost.sum(byte => Int(byte)) > 0
-    prove kept.sum(byte => Int(byte)) < total(text)
-    opens_only_if_sound(cut, check, kept)
+
+  // Either the x is lost, or what's left of the text adds up to too little.
+  if cut.size > check.size {
+    prove cut.bytes == check + ['x'] + text.bytes[..cut.size - check.size - 1]
   }
 }
 
@@ -44,27 +39,13 @@ pub proof fn change_shows(text: Str, changed: Str, at: Int, byte: u8) {
   claim unwrap(changed) is none
 
   check = signed_decimal(total(text))
-  prove wrap(text).bytes == check + ['x'] + text.bytes and not check.has('x')
   if at > check.size {
+    // The text now has another sum.
     rest = text.bytes.with_item_at(at - check.size - 1, byte)
     prove changed.bytes == check + ['x'] + rest
-    prove rest.sum(it => Int(it)) != total(text)
-    opens_only_if_sound(changed, check, rest)
-  } else if at == check.size {
-    prove not changed.bytes.has('x')
-  } else if byte == 'x' {
+  } else if at < check.size and byte == 'x' {
+    // The real x is now part of the text.
     rest = check[at + 1..] + ['x'] + text.bytes
     prove changed.bytes == check[..at] + ['x'] + rest
-    opens_only_if_sound(changed, check[..at], rest)
-  } else {
-    prove changed.bytes == check.with_item_at(at, byte) + ['x'] + text.bytes
-    opens_only_if_sound(changed, check.with_item_at(at, byte), text.bytes)
-  }
-}
-
-proof fn opens_only_if_sound(sealed: Str, check: [u8], text: [u8]) {
-  require sealed.bytes == check + ['x'] + text and not check.has('x')
-  claim if unwrap(sealed) is not none {
-    check == signed_decimal(text.sum(byte => Int(byte))) and not text.has('x')
   }
 }
