@@ -161,6 +161,28 @@ test "on a phone, everything fits and a long touch freezes one thing" {
   expect frozen_count(tab) == 1 and tab.bounding_box(css(".stage")) == stage
 }
 
+fn expect_in_view(tab: BrowserTab, width: Int, height: Int) {
+  for target in [css(".outline .area"), css("#main-button"), "Creatures"] {
+    box = tab.bounding_box(target)
+    expect box.x >= 0.0 and box.x + box.width <= F64(width)
+    expect box.y >= 0.0 and box.y + box.height <= F64(height)
+  }
+}
+
+test "at 568 by 320, the outline and the buttons are in view all through a game" {
+  set_time_limit(120s)
+  tab = open_game()
+  tab.resize(568, 320)
+  for _ in 0..8 {
+    expect_in_view(tab, 568, 320)
+    freeze_after(tab, 400ms)
+  }
+
+  wait(2s)
+  expect tab.texts(css("#main-button")) == ["Next: Snail"]
+  expect_in_view(tab, 568, 320)
+}
+
 test "Space still works after a click on the wall, and a hidden tab waits" {
   tab = open_game()
   tab.click(css(".stage"))
