@@ -1,5 +1,5 @@
 import test_tabs { BrowserTab, becomes_true, css, open_blank_tab, wait }
-import ./helpers { figures, freeze_after, freeze_in_place, frozen_count, open_game, path_of }
+import ./helpers { expect_in_view, figures, freeze_after, freeze_in_place, frozen_count, open_game, path_of }
 
 with test_tabs
 
@@ -159,14 +159,6 @@ test "on a phone, everything fits and a long touch freezes one thing" {
   wait(400ms)
   tab.finger_up()
   expect frozen_count(tab) == 1 and tab.bounding_box(css(".stage")) == stage
-}
-
-fn expect_in_view(tab: BrowserTab, width: Int, height: Int) {
-  for target in [css(".outline .area"), css("#main-button"), "Creatures"] {
-    box = tab.bounding_box(target)
-    expect box.x >= 0.0 and box.x + box.width <= F64(width)
-    expect box.y >= 0.0 and box.y + box.height <= F64(height)
-  }
 }
 
 test "at 568 by 320, the outline and the buttons are in view all through a game" {

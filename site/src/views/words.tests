@@ -1,5 +1,5 @@
 import test_tabs { css }
-import ../helpers { freeze_after, freeze_in_place, open_game }
+import ../helpers { expect_in_view, freeze_after, freeze_in_place, open_game }
 
 with test_tabs
 
@@ -50,19 +50,14 @@ test "a damaged link says so on a phone that's held sideways" {
 }
 
 // The sizes lie on each side of every width and height at which the layout changes.
-test "in a window of any shape, the child's words and the main button are in sight" {
-  set_time_limit(120s)
+test "in a window of any shape, the outline, the words, the score and the buttons are in sight" {
+  set_time_limit(4m)
   tab = open_game("/?dare=42-900-15")
-  for width in [320, 512, 513, 639, 640, 992, 993] {
-    for height in [330, 480, 481, 800] {
-      // Only a wide window has a layout for so little height.
-      if height < 480 and width < 640 { continue }
+  for width in [320, 479, 480, 512, 513, 639, 640, 992, 993] {
+    for height in [320, 330, 448, 449, 480, 481, 800] {
       tab.resize(width, height)
-      for target in [css(".speech"), css("#main-button")] {
-        expect tab.is_visible(target)
-        box = tab.bounding_box(target)
-        expect box.x + box.width <= F64(width) and box.y + box.height <= F64(height)
-      }
+      expect_in_view(tab, width, height)
+      expect not tab.bounding_box(css(".buttons")).overlaps(tab.bounding_box(css(".scoreboard dl")))
     }
   }
 }
