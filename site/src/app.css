@@ -26,7 +26,13 @@ footer {
   footer { grid-template: "words" "score" "controls" / 1fr; justify-items: center; }
 }
 
-@media (max-height: 30rem) and (min-width: 40rem) {
+@media (max-height: 30rem) and (min-width: 40rem), (max-height: 28rem) {
   header { padding-block: 0.15rem; }
   footer { grid-template: "words words" auto "controls score" auto / auto 1fr; row-gap: 0.2rem; padding-block: 0.3rem; }
+}
+
+/* The score doesn't fit beside the buttons here, so the picture gives way. */
+@media (max-height: 28rem) and (width < 30rem) {
+  main { grid-template-rows: auto minmax(7rem, 1fr) auto; }
+  footer { grid-template: "words" "score" "controls" / 1fr; }
 }

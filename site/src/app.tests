@@ -1,5 +1,7 @@
 import test_tabs { BrowserTab, becomes_true, css, open_blank_tab, wait }
-import ./helpers { expect_in_view, figures, freeze_after, freeze_in_place, frozen_count, open_game, path_of }
+import ./helpers {
+  expect_in_view, figures, freeze_after, freeze_in_place, frozen_count, open_game, path_of,
+}
 
 with test_tabs
 

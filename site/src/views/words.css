@@ -8,4 +8,7 @@ p { margin: 0; }
   .words { min-height: 4rem; text-align: center; }
 }
 
-@media (max-height: 30rem) and (min-width: 40rem) { .advice { display: none; } }
+@media (max-height: 30rem) and (min-width: 40rem), (max-height: 28rem) {
+  .words { min-height: 0; }
+  .advice { display: none; }
+}
