@@ -1,4 +1,6 @@
+import widgets/dialog
 import ./game
+import ./saved
 import ./sound
 import ./views/bedroom { Bedroom }
 import ./views/controls { Controls }
@@ -7,6 +9,9 @@ import ./views/scoreboard { Scoreboard }
 import ./views/share { Share }
 import ./views/toolbar { Toolbar }
 import ./views/words { Words }
+
+// No monster is removed until the player has been asked, and has agreed.
+claim before saved.remove(_) { dialog.confirm returned true }
 
 view Page() {
   <main class="dark" on.keydown={press(event)} on.pointerup={sound.resume()}>
@@ -27,6 +32,7 @@ view Page() {
       some(:share(dare)) => <Share dare={dare}/>
       none => {}
     }
+    <dialog.ConfirmDialog/>
   </main>
 }
 

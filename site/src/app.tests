@@ -90,7 +90,7 @@ test "no double press that leads into the game freezes anything, and the next pr
     tab.click("Creatures")
   }
 
-  if way is :close_share | :own_dare { tab.click(css(".monster")) }
+  if way is :close_share | :own_dare { tab.click(css(".monster .tile")) }
   wait(2s)
   target: Text = match way {
     :next => "Next: Snail"

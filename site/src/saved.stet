@@ -26,6 +26,8 @@ pub fn record(creature: Creature, attempt: Attempt) {
 
 pub fn keep(monster: Dare) { @scrapbook_slot.change(it => it.keep(monster)) }
 
+pub fn remove(monster: Dare) { @scrapbook_slot.change(it => it.remove(monster)) }
+
 pub fn toggle_hints() { @settings_slot.change(it => it.has_hints = not it.has_hints) }
 
 pub fn toggle_sound() { @settings_slot.change(it => it.has_sound = not it.has_sound) }

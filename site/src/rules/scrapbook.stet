@@ -12,8 +12,20 @@ pub fn Scrapbook.keep(edit self, monster: Dare) {
   claim @monsters.has(monster)
   claim every kept in @monsters { kept == monster or (old @monsters).has(kept) }
 
-  // Nobody ever loses a monster.
+  // Keeping one monster never loses another.
   claim every earlier in old @monsters { @monsters.has(earlier) }
 
   if not @monsters.has(monster) { @monsters.insert(0, monster) }
+}
+
+pub fn Scrapbook.remove(edit self, monster: Dare) {
+  // The rest keep their order.
+  claim @monsters == (old @monsters).filter(kept => kept != monster)
+
+  // Only that very monster goes, and not one that shares its name, its seed or its moments.
+  claim every earlier in old @monsters {
+    @monsters.has(earlier) == (earlier.seed != monster.seed or earlier.marks != monster.marks)
+  }
+
+  @monsters.retain(kept => kept != monster)
 }

@@ -64,23 +64,63 @@ view Tile(choice: Creature) {
 view Monsters() {
   var shown = monsters_at_a_time
 
+  // The button that asks for more may go, so the first of them takes the focus.
+  var first_older: Dare? = none
+
+  fn show_older() {
+    @first_older = saved.monsters.get(@shown)
+    @shown += monsters_at_a_time
+  }
+
   <h3>"Your monsters"</h3>
-  <div class="tiles">
-    for i, monster in saved.monsters[..min(@shown, saved.monsters.size)] key i {
-      // The button that asked for more may go, so the first of them takes the focus.
-      <Monster monster={monster} autofocus={i > 0 and i == @shown - monsters_at_a_time}/>
+
+  // This takes the focus from a monster that's removed.
+  <div class="tiles" role="group" aria-label="Your monsters" tabindex="-1">
+    for monster in saved.monsters[..min(@shown, saved.monsters.size)] key monster.code() {
+      <Monster monster={monster} autofocus={monster == @first_older}/>
     }
   </div>
   if @shown < saved.monsters.size {
-    <button class="ghost" on.click={@shown += monsters_at_a_time}>"Older monsters"</button>
+    <button class="ghost" on.click={show_older()}>"Older monsters"</button>
   }
 }
 
 view Monster(monster: Dare, ...button) {
-  <button class="plain tile monster" on.click={game.open_panel(:share(monster))} ...>
-    <svg viewBox={tile_frame} aria-hidden="true">
-      <path class="invented" d={paths.of_shadows(outline_poses(monster.swings()))}/>
-    </svg>
-    <strong>{monster.monster_name()}</strong>
-  </button>
+  <div class="monster">
+    <button class="plain tile" on.click={game.open_panel(:share(monster))} ...>
+      <svg viewBox={tile_frame} aria-hidden="true">
+        <path class="invented" d={paths.of_shadows(outline_poses(monster.swings()))}/>
+      </svg>
+      <strong>{monster.monster_name()}</strong>
+    </button>
+    <button
+      class="ghost remove"
+      aria-label="Remove the {monster.monster_name()}"
+      on.click={ask_to_remove(monster)}
+    >
+      <Icon name={icons.trash_2}/>"Remove"
+    </button>
+  </div>
+}
+
+action ask_to_remove(monster: Dare) {
+  skip if running
+
+  loop {
+    asked_at = Clock.monotonic()
+    is_sure = await dialog.confirm(
+      "Remove the {monster.monster_name()}?",
+      detail: "It will leave Your monsters for good. A link to it will still open.",
+      accept: "Remove it",
+      decline: "Keep it",
+      is_destructive: true,
+    )
+    if not is_sure { return }
+
+    // Stet drops the rest of a double click only if the browser counts it as one. So after a yes
+    // that's this quick, the question stays.
+    if Clock.monotonic() - asked_at < 500ms { continue }
+    saved.remove(monster)
+    return
+  }
 }

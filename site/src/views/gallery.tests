@@ -1,7 +1,9 @@
-import test_tabs { becomes_true, css, wait }
+import json
+import test_tabs { BoundingBox, BrowserTab, becomes_true, css, role, wait }
 import ../helpers {
   choose, figures, freeze_after, freeze_in_place, frozen_count, open_game, path_of, polygons,
 }
+import ./share { invent }
 
 with test_tabs
 
@@ -123,4 +125,197 @@ test "the snail keeps its pace on a screen with 144 frames a second" {
   choose(tab, "Snail")
   wait(4825ms)
   expect becomes_true(150ms, () => path_of(tab, ".swinging-shadow") == path_of(tab, ".hint .area"))
+}
+
+fn monster_of(seed: Int) -> Dare { Dare { seed, marks: [1, 2, 3, 4, 5, 6, 7] } }
+
+fn scrapbook_of(seeds: [Int]) -> Text { `{"monsters":` + json.encode(seeds.map(monster_of)) + "}" }
+
+// Seeds 0 and 42 both give a Socksnatch.
+fn open_monsters(seeds: [Int]) -> BrowserTab {
+  tab = open_game()
+  tab.store(:unsent, "scrapbook", scrapbook_of(seeds))
+  tab.click("Creatures")
+  tab
+}
+
+fn pictures(tab: BrowserTab) -> List<Text> {
+  List.filled_by(
+    tab.count(css(".monster")),
+    i => path_of(tab, ".monster:nth-child({i + 1}) .invented"),
+  )
+}
+
+fn lists(tab: BrowserTab, seeds: [Int]) -> Bool {
+  pictures(tab) == seeds.map(seed => paths.of_shadows(outline_poses(monster_of(seed).swings())))
+}
+
+fn remove_button(place: Int) -> Text { css(".monster:nth-child({place}) .remove") }
+
+fn remove(tab: BrowserTab, place: Int) {
+  tab.click(remove_button(place))
+  wait(1s)
+  tab.click("Remove it")
+  wait(1s)
+}
+
+test "removing asks by name, and declining or Escape keeps the monster" {
+  set_time_limit(120s)
+  tab = open_monsters([0, 1, 42])
+  tab.click(remove_button(3))
+  expect tab.is_visible("Remove the Socksnatch?")
+  wait(1s)
+  if each(true, false) { tab.press("escape") } else { tab.click("Keep it") }
+  expect not tab.is_visible("Remove the Socksnatch?") and tab.is_focused(remove_button(3))
+  expect lists(tab, [0, 1, 42])
+}
+
+test "only the chosen monster goes, and the rest keep their order, also after a reload" {
+  set_time_limit(120s)
+  (place, rest) = each((1, [1, 42]), (2, [0, 42]), (3, [0, 1]))
+  tab = open_monsters([0, 1, 42])
+  remove(tab, place)
+  expect lists(tab, rest)
+  tab.reload()
+  wait(2s)
+  tab.click("Creatures")
+  expect lists(tab, rest)
+}
+
+test "a monster can be removed by touch, and stays gone through an instant reload" {
+  set_time_limit(120s)
+  tab = open_monsters([0, 1, 42])
+  tab.resize(568, 320)
+  tab.tap(remove_button(3))
+  wait(1s)
+  box = tab.bounding_box("Remove it")
+  expect box.y + box.height <= 320.0
+  tab.tap("Remove it")
+  tab.reload()
+  wait(2s)
+  tab.tap("Creatures")
+  expect lists(tab, [0, 1])
+}
+
+fn press_slowly(tab: BrowserTab, keys: List<Text>) {
+  for key in keys {
+    tab.press(key)
+    wait(300ms)
+  }
+}
+
+test "monsters can be removed by the keyboard, but not by pressing one key twice" {
+  set_time_limit(120s)
+  (tab, key) = (open_monsters([0, 1]), each("enter", "space"))
+  tab.press_in(remove_button(1), key)
+  tab.press(key)
+  expect lists(tab, [0, 1])
+  press_slowly(tab, [key, "tab", key])
+  expect lists(tab, [1]) and tab.is_focused(role(:group, "Your monsters"))
+  press_slowly(tab, ["tab", "tab", key, "tab", key])
+  expect lists(tab, []) and not tab.is_visible("Your monsters")
+  wait(1s)
+  tab.press("space")
+  expect frozen_count(tab) == 0
+}
+
+test "a double click only asks, even where the answer appears under the pointer" {
+  set_time_limit(120s)
+  tab = open_monsters([0, 1, 42, 3, 4, 5])
+  tab.resize(568, 320)
+  tab.double_click(remove_button(3))
+  wait(1s)
+  answer = tab.bounding_box("Remove it")
+  tab.press("escape")
+  tab.scroll_by(css(".gallery"), 0.0, tab.bounding_box(remove_button(3)).y - answer.y)
+  wait(1s)
+  button = tab.bounding_box(remove_button(3))
+  expect answer.overlaps(BoundingBox {
+    x: button.x + 15.0,
+    y: button.y + 15.0,
+    width: 1.0,
+    height: 1.0,
+  })
+
+  tab.point_at(remove_button(3), 15.0, 15.0)
+  for pause in [each(80ms, 450ms), 1s] {
+    tab.pointer_down()
+    tab.pointer_up()
+    wait(pause)
+  }
+
+  expect tab.is_visible("Remove the Socksnatch?")
+  tab.press("escape")
+  expect lists(tab, [0, 1, 42, 3, 4, 5])
+}
+
+test "a double click on the answer does nothing to what's under it" {
+  set_time_limit(120s)
+  tab = open_monsters([0, 1, 42])
+  tab.click(remove_button(3))
+  wait(1s)
+  tab.double_click("Remove it")
+  expect tab.count(css("dialog")) == 1 and lists(tab, [0, 1])
+}
+
+test "a removed monster's link still opens, and playing it doesn't put it back" {
+  set_time_limit(120s)
+  tab = open_monsters([0, 1, 42])
+  picture = pictures(tab)[2]
+  tab.click(css(".monster:last-child .tile"))
+  link = tab.value("Link")
+  tab.click("Close")
+  tab.click("Creatures")
+  remove(tab, 3)
+  tab.visit("/?{link.cut('?').1 else panic("{link} has no code")}")
+  expect path_of(tab, ".outline .area") == picture
+  freeze_after(tab, 300ms, count: 7)
+  expect frozen_count(tab) == 7
+  tab.click("Creatures")
+  expect lists(tab, [0, 1])
+}
+
+test "a second tab doesn't bring a monster back, and the best scores stay" {
+  set_time_limit(120s)
+  (one, other) = (open_monsters([42]), open_game())
+  freeze_after(other, 1s, count: 8)
+  best = "Best {figures(other)[2]}"
+  remove(one, 1)
+  expect lists(one, [])
+  shadow = invent(other)
+  other.click("Close")
+  other.click("Creatures")
+  for tab in [one, other] {
+    expect pictures(tab) == [shadow] and tab.texts(css(".tile small"))[0] == best
+  }
+}
+
+test "nor does a tab that never heard of the removal" {
+  set_time_limit(120s)
+  tab = open_monsters([42])
+  tab.click("Close")
+  tab.store(:unsent, "scrapbook", scrapbook_of([]), is_heard: false)
+  shadow = invent(tab)
+  tab.click("Close")
+  tab.click("Creatures")
+  expect pictures(tab) == [shadow]
+}
+
+test "two tabs that ask at the same time each remove the monster that they asked about" {
+  set_time_limit(120s)
+  (one, other) = (open_monsters([0, 1, 42]), open_game())
+  other.click("Creatures")
+  place = each(1, 2)
+  one.click(remove_button(place))
+  remove(other, 1)
+  one.click("Remove it")
+  rest: List<Int> = if place == 1 { [1, 42] } else { [42] }
+  expect lists(one, rest) and lists(other, rest)
+}
+
+test "an older monster moves up when one is removed" {
+  set_time_limit(120s)
+  tab = open_monsters([0, 1, 2, 3, 4, 5, 6])
+  remove(tab, 2)
+  expect lists(tab, [0, 2, 3, 4, 5, 6]) and not tab.is_visible("Older monsters")
 }

@@ -5,7 +5,7 @@ import ../helpers { figures, freeze_after, freeze_in_place, open_game, path_of }
 with test_tabs
 
 // Returns the shadow of the monster.
-fn invent(tab: BrowserTab) -> Text {
+pub fn invent(tab: BrowserTab) -> Text {
   tab.click("Creatures")
   tab.click("Invent your own monster")
   expect tab.count(css(".tracing")) == 0 and figures(tab).is_empty()
@@ -34,7 +34,7 @@ test "the link to an invented monster opens with its shadow as the outline" {
 fn link_to_newest_monster(tab: BrowserTab) -> Text {
   tab.click("Creatures")
   expect tab.count(css(".monster")) > 0
-  tab.click(css(".monster:first-child"))
+  tab.click(css(".monster:first-child .tile"))
   tab.value("Link")
 }
 
@@ -90,8 +90,8 @@ test "two tabs keep each other's monsters, and show them newest first" {
     tab.click("Close")
     tab.click("Creatures")
     expect tab.count(css(".monster")) == 2
-    expect path_of(tab, ".monster:first-child path") == second
-    expect path_of(tab, ".monster:last-child path") == first
+    expect path_of(tab, ".monster:first-child .invented") == second
+    expect path_of(tab, ".monster:last-child .invented") == first
   }
 }
 
