@@ -31,10 +31,12 @@ class Chromium:
 
     def __init__(self, profile):
         program = os.environ.get("CHROME") or os.environ.get("CHROME_PATH") or "chromium"
-
-        # Its sandbox won't start as root, and it loads nothing but this page.
-        flags = ["--headless", "--no-sandbox", "--disable-background-networking"]
+        flags = ["--headless", "--disable-background-networking"]
         flags += ["--remote-debugging-pipe", f"--user-data-dir={profile}"]
+
+        # The page tests go by this too, and `stet test --no-browser-sandbox` sets it for scripts.
+        if os.environ.get("STET_NO_BROWSER_SANDBOX") == "1":
+            flags.append("--no-sandbox")
         command = ["sh", "-c", 'exec "$0" "$@" 3<&0 4>&1 >/dev/null 2>&1', program, *flags]
         self.process = subprocess.Popen(command, stdin=subprocess.PIPE, stdout=subprocess.PIPE)
         self.numbers = itertools.count(1)
