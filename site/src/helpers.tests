@@ -53,7 +53,9 @@ pub fn freeze_after(tab: BrowserTab, delay: Duration, count: Int = 1) {
 
 // All that the player needs is inside a window of this size.
 pub fn expect_in_view(tab: BrowserTab, width: Int, height: Int) {
-  for target in [css(".outline .area"), css("#main-button"), "Creatures", css(".speech"), css(".scoreboard")] {
+  for target in [
+    css(".outline .area"), css("#main-button"), "Creatures", css(".speech"), css(".scoreboard"),
+  ] {
     expect tab.is_visible(target)
     box = tab.bounding_box(target)
     expect box.x >= 0.0 and box.x + box.width <= F64(width)

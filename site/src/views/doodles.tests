@@ -139,6 +139,13 @@ test "each other drawing keeps by its own part of its thing, wherever that's fro
   expect distance(middles(tab, drawing)[0], shadow_of(tab, creature, thing)[solid]) < limit
 }
 
+test "a dragon whose neck has turned around breathes fire the other way" with test_tabs {
+  set_time_limit(120s)
+  tab = play(:dragon, stray: 1, delay: bad_delays(:dragon, 1)[1])
+  flame = middles(tab, ".flame")[0]
+  expect shadow_of(tab, :dragon, 1)[toe].all(corner => flame.0 < corner.0)
+}
+
 test "a dare's eyes are on its body, wherever that's frozen" with test_tabs {
   set_time_limit(120s)
   (seed, mark) = (each(0, 1, 42), each(1_650, 6_150))  // At these the body is edge on.
