@@ -8,7 +8,7 @@ next one starts. At the end the creature wakes up beside the mobile that casts i
 - **Creatures** has six to make, and keeps your best shadow of each in this browser.
 - **Invent your own monster**, also under Creatures, has no outline. What you make becomes the
   outline in a link that you can send to a friend. Each one that you finish is kept in this browser,
-  under **Your monsters**.
+  under **Your monsters**, until you **Remove** it there. A link to it opens even then.
 - **Hints** marks where the swinging thing belongs. Turn it off for a harder game.
 
 It's written in Stet, whose pages are experimental, and it has been tried only in Chromium.
@@ -17,37 +17,22 @@ It's written in Stet, whose pages are experimental, and it has been tried only i
     stet test --scripts    # needs Chromium and Python 3
     stet prove
 
-## Questions for the owner
-
-The spec doesn't settle these, so each is as it was first built.
-
-- **Should a half-made game be kept?** A reload loses it, and so does choosing any creature, even the
-  same one, without asking. It could be saved at each press.
-- **Should a link that's cut short be refused?** One that loses its last digit or two opens as a
-  different monster. New links could end with a checksum, and old ones would still have to open.
-- **Should threads cost points?** Their faint shadows fall outside the outline for free. They could
-  be scored as part of each thing, or not drawn.
-- **May things pass through each other?** They do, and can be frozen that way. Collisions would make
-  some outlines impossible to reach.
-- **Is "beside" met on an upright screen?** The mobile is under the creature there. Side by side,
-  the creature would be about a third smaller.
-- **Is the first star too easy?** Pressing on the right steady beat, without looking, scores from 55
-  to 71 and wakes any creature. The star could come later than 50.
-- **Should a monster be removable?** Every finished one is kept, even if it's then unfrozen.
+The page tests and test/sound.py keep Chromium's sandbox on, unless you pass `--no-browser-sandbox` or
+set `STET_NO_BROWSER_SANDBOX=1`, as root has to.
 
 ## Scoring
 
 Each 1% of the outline that's filled earns a point, rounded down. The same area outside costs half a
 point, rounded up, and shows red until the end. A score never goes below 0. Stars come at 50, 75 and
-90, and a creature needs one to wake. Area is counted in square centimeters of wall, each of which is
-dark if its middle is.
+90, and a creature needs one to wake. The first is that low so that a small child can earn it. Area is
+counted in square centimeters of wall, each of which is dark if its middle is.
 
 ## The rules that it keeps
 
 The proofs are about calls that return. They don't rule out a panic. They cover site/src/rules, from
 the corners of a posed thing to the score. Working out a pose takes sines and cosines, so that's only
 tested, and the proofs would pass a thing that never moved. All that the page passes to the rules or
-draws from them is only tested too.
+draws from them is only tested too, except that it asks before it removes a monster.
 
 **Shadows follow the true positions of the lamp and the things.** Each thing is made of convex solids
 in three dimensions. One pose gives both its shadow, cast from the lamp, and its picture, cast from
@@ -87,12 +72,28 @@ the eye.
 - Only tested: that each creature can score 100, and that a player who watches the page can do so for
   the dragon and for one link.
 
-**A link opens as the monster that was sent.**
+**Every eye is on the player's own shadow, and no drawing changes a score.** Each of the child's
+drawings is pinned to a point of one thing. It follows that point's shadow, shrinks with it, and faces
+the way that the thing does. Speed lines and bubbles stay put. An invention's or a dare's eyes keep
+their size, on each side of the shadow of its body's knot.
 
-- Proved: a seed and seven moments that are written as a code read back the same. The outline has that
+- Only tested: that the middle of each creature's eye is on its thing's shadow, at all 9,000 moments of
+  the swing. For inventions and dares, that's tested at sampled seeds and moments. Where the page
+  puts each drawing is tested in a perfect game, and with its thing early and late. The score's proofs
+  above count only the things' shadows.
+
+**A link opens as the monster that was sent, and a damaged new one never opens as another.** A code
+such as `1598x42.0.8999.1200.3000.4500.77.6000` has a seal, a seed and seven moments. The seal is the
+sum of the bytes after the x. Old codes, such as `42-0-8999-1200-3000-4500-77-6000`, still open. They
+have no seal, so **one that loses its last digits or has a digit changed can open as another monster.**
+
+- Proved: a seed and seven moments that are written as a code read back the same, and so does an old
+  code. A new code that's cut short anywhere, or has one byte changed, is refused. The outline has that
   seed's things in their poses at those moments, and they move just as they did for the inventor.
-- Only tested: putting the code in an address and taking it out. That a link means what it did in the
-  first release is tested against the recorded names and outlines of 101 links.
+- Only tested: a change to a character of several bytes, putting the code in an address and taking it
+  out, and the child's warning. That an old link means what it did in the first release is tested
+  against the recorded names and outlines of 101 links.
+- Not caught: two changes that cancel out, as when two digits are swapped.
 
 **One press freezes one thing.**
 
@@ -102,19 +103,30 @@ the eye.
   freeze is ignored, and so is a held key. So is a press within half a second of starting a round or
   closing a dialog, which may be the rest of a double click.
 
-**A finished monster or a best score isn't lost.**
+**A best score isn't lost, and a monster is lost only when the player removes that very one.**
 
 - Proved: recording a try never lowers a best score. Keeping a monster adds it if it's new, and loses
-  no other.
-- Only tested: that the page does both at the end of a round, and that they outlast a reload and a
-  second tab.
+  no other. Removing one takes just the monster with that seed and those moments, and the rest keep
+  their order. The page takes that step only after a question has been answered with a yes.
+- Only tested: that the page records and keeps at the end of a round, that it removes the monster that
+  it asked about, and that all three outlast a reload and a second tab. A yes within half a second of
+  the question is ignored, since it may be the rest of a double click.
+
+**The outline, the child's line, the score, Freeze and Creatures are in view together.**
+
+- Only tested: on each side of every size at which the layout changes, down to 320 by 320, and all
+  through a game at 568 by 320. A short window leaves out the advice and the row of things.
 
 ## Liberties
 
-Threads and wires cast faint shadows that aren't scored. Things swing more slowly than real ones, and
-pass through each other. The swinging one is always drawn in front. The eyes and the flame at the end
-are the child's drawings, and aren't shadow. On an upright screen the room is seen from above, so the
-mobile is under the creature.
+These are settled.
+
+- A half-made game isn't kept, since a round is short.
+- Threads and wires cast faint shadows that cost no points.
+- Things swing more slowly than real ones, and may pass through each other. The swinging one is always
+  drawn in front.
+- On an upright screen the room is seen from above, so the mobile is under the creature.
+- The eyes and the flame at the end are the child's drawings, and aren't shadow.
 
 ## The code
 
