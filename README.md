@@ -5,11 +5,14 @@ toward the lamp on a thread, turning as it goes. Freeze it when its shadow fits 
 next one starts. At the end the creature wakes up beside the mobile that casts it.
 
 - **Freeze** with Space, the button, or a tap on the picture. **Unfreeze** or Backspace takes it back.
-- **Creatures** has six to make, and keeps your best shadow of each in this browser.
+- **Redo** any frozen thing by choosing it in the row of things, during a round or after it.
+- **Creatures** has six to make, and keeps your best shadow of each in this browser. **Touch up** opens
+  that shadow as a finished game, ready for redoing.
 - **Invent your own monster**, also under Creatures, has no outline. What you make becomes the
   outline in a link that you can send to a friend. Each one that you finish is kept in this browser,
   under **Your monsters**, until you **Remove** it there. A link to it opens even then.
-- **Hints** marks where the swinging thing belongs. Turn it off for a harder game.
+- **Hints** marks where the swinging thing belongs, and at the end says what to fix. Turn it off for a
+  harder game.
 
 It's written in Stet, whose pages are experimental, and it has been tried only in Chromium.
 
@@ -26,6 +29,21 @@ Each 1% of the outline that's filled earns a point, rounded down. The same area 
 point, rounded up, and shows red until the end. A score never goes below 0. Stars come at 50, 75 and
 90, and a creature needs one to wake. The first is that low so that a small child can earn it. Area is
 counted in square centimeters of wall, each of which is dark if its middle is.
+
+## Redoing
+
+Only the chosen thing swings, at half the game's pace. It begins two seconds before it's in place, or in
+an invention from where it was stopped, and choosing it again begins that again. Meanwhile the figures
+count only the things that are still frozen, and a finished creature sleeps.
+
+- **Freeze** stops it in its new pose, for better or worse. A thing that was interrupted then starts its
+  swing from the beginning. If all are frozen, the round ends as any other does.
+- **Put back**, Backspace or Escape returns it to the pose that it had, and records nothing. A thing that
+  was interrupted swings on from where it was. Choosing another thing puts the first back, and Start
+  over or another game drops the redo.
+- **A gain**, such as "+15 early", is how much the score would rise if that thing alone were in place.
+  Gains above zero show when a game with an outline is finished and Hints is on. Early or late goes by
+  the shorter way around the swing, and just half a turn is late. The first of the largest stands out.
 
 ## The rules that it keeps
 
