@@ -3,39 +3,60 @@ import ./patch { Square, squares_under }
 import ./score { Tally }
 import ./swing { Pose, Swing, Tick, ticks_per_turn }
 
-// `frozen` has the moment at which each thing was stopped, and `now` is the next one's.
+// A frozen thing that's swinging again. `thing` counts from 0, in the order of hanging, and
+// `interrupted_at` is the moment that the round's next thing had reached.
+pub data Redo { thing: Int, interrupted_at: Tick }
+
+// `frozen` has the moment at which each thing was last stopped, and `now` is the swinging one's. A
+// thing that's being redone keeps its old moment in `frozen`, until it's given a new one.
 pub type Round {
   pub readonly swings: List<Swing>,
   pub readonly frozen: List<Tick> = [],
   pub readonly now: Tick = 0,
+  pub readonly redo: Redo? = none,
 }
   claim @frozen.size <= @swings.size
+  claim if @redo is some(redo) { 0 <= redo.thing < @frozen.size }
 
 pub fn Round.new(take swings: List<Swing>) -> Round {
   claim identical(result.swings, old swings) and result.frozen.is_empty() and result.now == 0
+  claim result.redo is none
 
   Round { swings }
 }
 
-pub fn Round.is_over(self) -> Bool { @frozen.size == @swings.size }
+pub fn Round.is_over(self) -> Bool {
+  claim result == (@frozen.size == @swings.size and @redo is none)
+
+  @swinging() is none
+}
+
+// Which thing is swinging.
+pub fn Round.swinging(self) -> Int? {
+  claim if @redo is some(redo) { result == some(redo.thing) }
+  claim if @redo is none and @frozen.size < @swings.size { result == some(Int(@frozen.size)) }
+
+  if @redo is some(redo) { return redo.thing }
+  if @frozen.size < @swings.size { @frozen.size } else { none }
+}
 
 // Moves the swinging thing on. A step that would jump over the mark stops on it, so the outline's
 // own pose gets a frame on every turn, however slow the screen is.
 pub fn Round.advance(edit self, ticks: Tick) {
   claim identical(self, Round { ..old self, now: @now })
-  claim if not @is_over() {
+  claim if @swinging() is some(thing) {
     every step in 1..ticks_between(old @now, @now) {
-      (old @now + step) % ticks_per_turn != @swings[@frozen.size].mark
+      (old @now + step) % ticks_per_turn != @swings[thing].mark
     }
   }
 
-  claim if not @is_over() {
+  claim if @swinging() is some(thing) {
     @now == (old @now + ticks) % ticks_per_turn
-      or @now == @swings[@frozen.size].mark and 0 < ticks_between(old @now, @now) < ticks
+      or @now == @swings[thing].mark and 0 < ticks_between(old @now, @now) < ticks
   }
 
-  if @is_over() { return }
-  mark = @swings[@frozen.size].mark
+  thing = @swinging() else return
+  mark = @swings[thing].mark
   @now = if 0 < ticks_between(@now, mark) < ticks { mark } else { (@now + ticks) % ticks_per_turn }
 }
 
@@ -45,40 +66,74 @@ fn ticks_between(from: Tick, to: Tick) -> Tick {
   if to >= from { to - from } else { to + ticks_per_turn - from }
 }
 
-// Stops the swinging thing just where it is, and starts the next.
+// Stops the swinging thing just where it is, and starts the next from the beginning.
 pub fn Round.freeze(edit self) {
-  claim identical(@swings, old @swings)
-  claim if old @frozen.size == @swings.size {
+  claim identical(@swings, old @swings) and @redo is none
+  claim if old @redo is some(redo) {
+    @frozen == (old @frozen).with_item_at(redo.thing, old @now) and @now == 0
+  } else if old @frozen.size == @swings.size {
     identical(self, old self)
   } else {
     @frozen == old @frozen + [old @now] and @now == 0
   }
 
+  // No other thing is ever moved.
+  claim every i, tick in old @frozen { @frozen[i] == tick or old @swinging() == some(Int(i)) }
+
   if @is_over() { return }
-  @frozen.push(@now)
+  if @redo.take() is some(redo) { @frozen[redo.thing] = @now } else { @frozen.push(@now) }
   @now = 0
 }
 
 // Lets the last frozen thing swing on from where it was stopped.
 pub fn Round.thaw(edit self) {
-  claim identical(@swings, old @swings)
-  claim if old @frozen.is_empty() {
+  claim identical(@swings, old @swings) and @redo == old @redo
+  claim if old @frozen.is_empty() or @redo is not none {
     identical(self, old self)
   } else {
     @frozen + [@now] == old @frozen
   }
 
-  if @frozen.pop() is some(tick) { @now = tick }
+  if @redo is none and @frozen.pop() is some(tick) { @now = tick }
+}
+
+// Lets any frozen thing swing again, after putting back one that was being redone. It starts
+// `run_up` before its mark, or with none from where it was stopped.
+pub fn Round.begin_redo(edit self, thing: Int, run_up: Tick?) {
+  require 0 <= thing < @frozen.size
+  claim identical(@swings, old @swings) and @frozen == old @frozen
+  claim @redo == some(Redo { thing, interrupted_at: old @redo?.interrupted_at else old @now })
+  claim if run_up is some(ticks) {
+    (@now + ticks) % ticks_per_turn == @swings[thing].mark
+  } else {
+    @now == @frozen[thing]
+  }
+
+  @put_back()
+  @redo = Redo { thing, interrupted_at: @now }
+  @now = if run_up is some(ticks) {
+    (@swings[thing].mark - ticks).floor_mod(ticks_per_turn)
+  } else {
+    @frozen[thing]
+  }
+}
+
+// Drops a redo, and lets the round go on from where it was interrupted.
+pub fn Round.put_back(edit self) {
+  claim identical(@swings, old @swings) and @frozen == old @frozen and @redo is none
+  claim @now == (old @redo?.interrupted_at else old @now)
+
+  if @redo.take() is some(redo) { @now = redo.interrupted_at }
 }
 
 pub fn Round.swinging_pose(self) -> Pose? {
-  claim if @is_over() {
-    result is none
+  claim if @swinging() is some(thing) {
+    identical(result, some(@swings[thing].pose_at(@now)))
   } else {
-    identical(result, some(@swings[@frozen.size].pose_at(@now)))
+    result is none
   }
 
-  if @is_over() { none } else { @swings[@frozen.size].pose_at(@now) }
+  @swings[try @swinging()].pose_at(@now)
 }
 
 // The poses of the first few swings, each at its own moment.
@@ -88,6 +143,21 @@ pub fn poses(swings: [Swing], ticks: [Tick]) -> List<Pose> {
   claim every i in 0..ticks.size { identical(result[i], swings[i].pose_at(ticks[i])) }
 
   List.filled_by(ticks.size, i => swings[i].pose_at(ticks[i]))
+}
+
+// The poses of the things that are still frozen, which are all but one that's being redone.
+pub fn still_poses(swings: [Swing], frozen: [Tick], redone: Int?) -> List<Pose> {
+  require frozen.size <= swings.size
+  require if redone is some(thing) { 0 <= thing < frozen.size }
+  claim result.size == frozen.size - (if redone is none { 0 } else { 1 })
+  claim every i in 0..result.size {
+    thing = if redone is some(gap) and i >= gap { i + 1 } else { i }
+    identical(result[i], swings[thing].pose_at(frozen[thing]))
+  }
+
+  var still = poses(swings, frozen)
+  if redone is some(thing) { still.remove(thing) }
+  still
 }
 
 // The shadows of these poses are the outline. It isn't stored anywhere else.
@@ -105,11 +175,12 @@ pub spec fn is_dark(square: Square, hung: [Pose]) -> Bool {
   any pose in hung { pose.darkens(square) }
 }
 
-pub fn judge(swings: [Swing], frozen: [Tick]) -> Tally {
+pub fn judge(swings: [Swing], frozen: [Tick], redone: Int? = none) -> Tally {
   require frozen.size <= swings.size
+  require if redone is some(thing) { 0 <= thing < frozen.size }
 
   spec wanted = outline_poses(swings)
-  spec made = poses(swings, frozen)
+  spec made = still_poses(swings, frozen, redone)
 
   // In any game, the figures count the squares that the things really hide from the lamp.
   claim any outline: Set<Square>, dark: Set<Square> {
@@ -127,11 +198,11 @@ pub fn judge(swings: [Swing], frozen: [Tick]) -> Tally {
     == any square: Square { is_dark(square, wanted) and not is_dark(square, made) }
 
   // Freezing every thing at its mark fills the whole outline, and spills nothing.
-  claim if frozen == swings.map(swing => swing.mark) {
+  claim if frozen == swings.map(swing => swing.mark) and redone is none {
     result.filled == result.outline and result.spilled == 0
   }
 
-  score.tally(shaded_by(outline_poses(swings)), shaded_by(poses(swings, frozen)))
+  score.tally(shaded_by(outline_poses(swings)), shaded_by(still_poses(swings, frozen, redone)))
 }
 
 fn shaded_by(hung: [Pose]) -> Set<Square> {
