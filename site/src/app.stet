@@ -39,9 +39,10 @@ view Page() {
 fn press(event: KeyEvent) {
   match event.key {
     // A key that's held down is still just one press.
-    " " | "Enter" | "Backspace" if event.repeat => {}
+    " " | "Enter" | "Backspace" | "Escape" if event.repeat => {}
     // If a button has the focus, Space belongs to that.
     " " if event.target_is_self => game.freeze()
+    "Backspace" | "Escape" if game.redone is not none => game.put_back()
     "Backspace" => game.thaw()
     else => return
   }

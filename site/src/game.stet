@@ -2,7 +2,7 @@
 import router
 import ./rules/album { Attempt }
 import ./rules/invention { Dare }
-import ./rules/round { Round, judge, outline_poses, poses }
+import ./rules/round { Round, judge, outline_poses, still_poses }
 import ./rules/score
 import ./rules/subject { Subject }
 import ./saved
@@ -24,12 +24,14 @@ pub live has_bad_link = router.query("dare") is some(code) and Dare.parse(code) 
 // These change only at a press, so what's worked out from them isn't redone on each frame.
 pub live swings = @current.swings
 pub live frozen = @current.frozen
+pub live redone = @current.redo?.thing
+pub live swinging = @current.swinging()
 
 pub live is_over = @current.is_over()
 pub live outline = outline_poses(@swings)
-pub live frozen_poses = poses(@swings, @frozen)
+pub live frozen_poses = still_poses(@swings, @frozen, @redone)
 pub live swinging_pose = @current.swinging_pose()
-pub live tally = judge(@swings, @frozen)
+pub live tally = judge(@swings, @frozen, redone: @redone)
 
 // An invention can't be wrong, so it gets every star.
 pub live stars = score.stars(if @goal.has_outline() { @tally.score() } else { 100 })
@@ -59,7 +61,8 @@ task keep_swinging {
 
 // Times are rounded, and not the gaps between them, so the errors don't add up on a fast screen.
 fn in_ticks(ms: F64) -> Int {
-  (ms * @goal.pace()).round().to_int() else panic("a frame's time is finite")
+  pace = if @redone is none { @goal.pace() } else { @goal.redo_pace() }
+  (ms * pace).round().to_int() else panic("a frame's time is finite")
 }
 
 // Nothing is frozen while this runs, so that the rest of a double click doesn't waste a thing.
@@ -71,9 +74,9 @@ action ignore_presses(time: Duration) {
 
 pub fn freeze() {
   if ignore_presses.running { return }
-  thing = @swings.get(@frozen.size)?.thing else return
+  stopped = @swinging else return
   @current.freeze()
-  sound.freeze(thing)
+  sound.freeze(@swings[stopped].thing)
   if @is_over { finish() }
   ignore_presses(250ms)
 }
@@ -89,6 +92,17 @@ fn finish() {
 
 pub fn thaw() {
   @current.thaw()
+  focus_main_button()
+}
+
+pub fn redo(thing: Int) {
+  @current.begin_redo(thing, @goal.run_up())
+  ignore_presses(500ms)
+  focus_main_button()
+}
+
+pub fn put_back() {
+  @current.put_back()
   focus_main_button()
 }
 

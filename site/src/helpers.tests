@@ -1,5 +1,8 @@
 // Ways for the page tests to play and to read the picture.
 import test_tabs { BrowserTab, becomes_true, css, open_blank_tab, wait }
+import ./rules/creature { Creature }
+import ./rules/swing { Swing }
+import ./views/paths
 
 // The sound is off, since it would move the test to a real browser, which is much slower.
 pub fn open_game(address: Str = "/") -> BrowserTab {
@@ -50,6 +53,33 @@ pub fn freeze_after(tab: BrowserTab, delay: Duration, count: Int = 1) {
     tab.click("Freeze")
   }
 }
+
+pub const neck_game: List<Int> = [3900, 720, 4200, 3200, 2200, 3500, 2500, 3800]
+
+pub fn dragon() -> List<Swing> { Creature.dragon.swings() }
+
+// The shadow of the first few things, each at its own moment.
+pub fn shadow_of(swings: [Swing], ticks: [Int]) -> Text {
+  paths.of_shadows(List.filled_by(ticks.size, i => swings[i].pose_at(ticks[i])))
+}
+
+pub fn is_swinging_at(tab: BrowserTab, hung: Swing, tick: Int) -> Bool {
+  path_of(tab, ".swinging-shadow") == shadow_of([hung], [tick])
+}
+
+// The moment has to be one on which a frame falls.
+pub fn freeze_at(tab: BrowserTab, hung: Swing, tick: Int) {
+  wanted = shadow_of([hung], [tick])
+  expect becomes_true(13s, () => path_of(tab, ".swinging-shadow") == wanted)
+  tab.click("Freeze")
+}
+
+pub fn freeze_each_at(tab: BrowserTab, swings: [Swing], ticks: [Int]) {
+  for i, tick in ticks { freeze_at(tab, swings[i], tick) }
+}
+
+// The button for a thing in the row, counting from 0.
+pub fn thing_at(place: Int) -> Text { css(".tray li:nth-child({place + 1}) button") }
 
 // All that the player needs is inside a window of this size.
 pub fn expect_in_view(tab: BrowserTab, width: Int, height: Int) {

@@ -1,6 +1,8 @@
 import ./creature { Creature }
 import ./invention { Dare, Seed }
-import ./swing { Swing }
+import ./swing { Swing, Tick }
+
+const run_up_ms = 2000.0
 
 // What the player is trying to make.
 pub type Subject = creature(Creature) | invention(Seed) | dare(Dare)
@@ -15,6 +17,14 @@ pub fn Subject.swings(self) -> List<Swing> {
 
 pub fn Subject.pace(self) -> F64 {
   if self is :creature(wanted) { wanted.pace } else { 0.9 }
+}
+
+pub fn Subject.redo_pace(self) -> F64 { @pace() / 2.0 }
+
+// How far before its mark a redo begins. An invention has no place to run up to.
+pub fn Subject.run_up(self) -> Tick? {
+  if not @has_outline() { return none }
+  (run_up_ms * @redo_pace()).round().to_int() else panic("a pace is finite")
 }
 
 pub fn Subject.has_outline(self) -> Bool { self is not :invention(_) }

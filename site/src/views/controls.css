@@ -1,11 +1,5 @@
 .controls { display: grid; gap: 0.5rem; justify-items: center; grid-area: controls; }
 
-.tray { display: flex; gap: 0.2rem; margin: 0; padding: 0; list-style: none; }
-.tray li { width: min(2.6rem, 9.4vw); margin: 0; padding: 0.2rem; border-radius: 50%; }
-.tray svg { display: block; width: 100%; overflow: visible; rotate: -40deg; }
-.tray:not(.finished) .frozen { opacity: 0.3; }
-.tray [aria-current="step"] { background: var(--dusk); box-shadow: 0 0 0 2px var(--lamplight); }
-
 .buttons { display: grid; grid-template-columns: 1fr auto 1fr; gap: 0.5rem; }
 .buttons button { min-height: 2.9rem; border-radius: 2rem; touch-action: manipulation; user-select: none; }
 .buttons .primary { width: 12.5rem; font-size: 1.1rem; font-weight: 700; }
@@ -20,5 +14,3 @@
 @media (max-height: 28rem) and (30rem <= width < 40rem) {
   .buttons .primary { width: min(12.5rem, 100vw - 21.5rem); padding-inline: 0; font-size: min(1.1rem, 3.1vw); }
 }
-
-@media (max-height: 30rem) { .tray { display: none; } }

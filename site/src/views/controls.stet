@@ -1,25 +1,48 @@
 // The row of things, and the buttons that play them.
 import icons { Icon }
 import ../game
-import ../rules/light { Point }
-import ../rules/swing { Pose }
-import ../rules/thing { Thing }
-import ../rules/vector { Vector }
-import ./mobile { Painted }
+import ./tray { Tray }
 
 pub view Controls() {
   <div class="controls">
     <Tray/>
     <div class="buttons">
-      <button class="ghost" disabled={game.frozen.is_empty()} on.click={game.thaw()}>
-        <Icon name={icons.undo_2}/><span>"Unfreeze"</span>
-      </button>
+      <UndoButton/>
       if game.is_over { <NextButton/> } else { <FreezeButton/> }
       <button class="ghost" disabled={game.frozen.is_empty()} on.click={game.start_over()}>
         <Icon name={icons.rotate_ccw}/><span>"Start over"</span>
       </button>
     </div>
   </div>
+}
+
+view UndoButton() {
+  // Nothing is unfrozen while this runs, so that a double click on Put back moves nothing.
+  action settle() {
+    restart if running
+
+    await sleep(500ms)
+  }
+
+  if game.redone is none {
+    <button
+      class="ghost"
+      disabled={game.frozen.is_empty()}
+      on.click={if not settle.running { game.thaw() }}
+    >
+      <Icon name={icons.undo_2}/><span>"Unfreeze"</span>
+    </button>
+  } else {
+    <button
+      class="ghost"
+      on.click={
+        game.put_back()
+        settle()
+      }
+    >
+      <Icon name={icons.undo_2}/><span>"Put back"</span>
+    </button>
+  }
 }
 
 // A click comes only when the button is let go, which is too late. So the click is just for keys
@@ -76,26 +99,4 @@ view NextButton() {
       "More creatures"
     }
   </button>
-}
-
-view Tray() {
-  <ol class="tray" class.finished={game.is_over} aria-label="Things to hang">
-    for i, hung in game.swings key i {
-      <li
-        class.frozen={i < game.frozen.size}
-        aria-current={if i == game.frozen.size { "step" } else { "false" }}
-      >
-        <Portrait thing={hung.thing}/>
-      </li>
-    }
-  </ol>
-}
-
-view Portrait(thing: Thing) {
-  live laid_flat = Pose { hook: Vector {}, knot: Vector {}, solids: thing.solids() }
-  live side = thing.length + 50.0
-
-  <svg viewBox="-12 {15.0 - @side / 2.0} {@side} {@side}" role="img" aria-label={thing.label}>
-    <Painted pose={@laid_flat} eye={Point { x: 0, y: 0, z: 100_000 }}/>
-  </svg>
 }

@@ -57,10 +57,13 @@ pub view Words() {
 }
 
 fn advice() -> Text {
-  next = game.swings.get(game.frozen.size)
+  swinging = game.swinging
     else return "All that from {thing.inventory(game.swings.map(it => it.thing))}."
+  next = game.swings[swinging]
   if not game.goal.has_outline() {
     "There's no outline. Freeze the {next.thing.label} wherever you like."
+  } else if game.redone is not none {
+    "Freeze the {next.thing.label} when its shadow fits the outline, or put it back."
   } else if game.frozen.is_empty() {
     "Tap or press Space when the {next.thing.label}'s shadow fits the outline."
   } else {

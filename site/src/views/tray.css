@@ -1,0 +1,32 @@
+.tray { display: grid; gap: 0.2rem; }
+.caption { height: 1rem; margin: 0; color: var(--moonlight); font-size: 0.8rem; line-height: 1rem; text-align: center; white-space: nowrap; }
+.redoing { color: var(--lamplight); }
+
+ol { display: flex; justify-content: center; margin: 0; padding: 0; list-style: none; }
+li { width: min(3rem, 10vw); height: 3rem; margin: 0; }
+
+/* The gap between two buttons is their clear borders, so a finger can't miss them both. */
+button {
+  display: flex;
+  flex-direction: column;
+  align-items: center;
+  justify-content: center;
+  gap: 0;
+  width: 100%;
+  height: 100%;
+  padding: 0.1rem 0;
+  border: 2px solid transparent;
+  border-radius: var(--radius);
+  background-clip: padding-box;
+  opacity: 0.4;
+  touch-action: manipulation;
+  user-select: none;
+}
+
+svg { flex: 0 1 2.2rem; width: 2.2rem; min-height: 0; overflow: visible; rotate: -40deg; }
+.frozen button { background-color: #3d3169; box-shadow: inset 0 0 0 1px #8a7cba; opacity: 1; }
+[aria-current="step"] button { background-color: var(--dusk); box-shadow: inset 0 0 0 3px var(--lamplight); opacity: 1; }
+
+@media (hover: hover) { .frozen button:hover { background-color: #54458c; } }
+
+@media (max-height: 30rem) { .tray { display: none; } }

@@ -1,0 +1,202 @@
+import test_tabs { BrowserTab, becomes_true, css, wait }
+import ../helpers {
+  choose, dragon, figures, freeze_after, freeze_at, freeze_each_at, frozen_count, is_swinging_at,
+  neck_game, open_game, path_of, shadow_of, thing_at,
+}
+import ../rules/creature { Creature }
+import ../rules/invention { Dare }
+
+with test_tabs
+
+fn play_dragon(ticks: [Int]) -> BrowserTab {
+  tab = open_game()
+  freeze_each_at(tab, dragon(), ticks)
+  tab
+}
+
+fn best_dragon(tab: BrowserTab) -> Text {
+  tab.click("Creatures")
+  tab.texts(css(".tile small"))[0]
+}
+
+test "redoing the neck puts the dragon to sleep, and then mends it" {
+  set_time_limit(120s)
+  tab = play_dragon(neck_game)
+  expect figures(tab) == ["+86", "−1", "85"] and tab.count(css(".eye, .flame, .unmarked")) == 3
+  expect tab.is_visible("Pick a thing to redo it")
+  tab.click("Redo the striped sock")
+  expect figures(tab) == ["+85", "−0", "85"] and tab.count(css(".eye, .flame, .unmarked")) == 0
+  expect tab.is_visible("Redoing the striped sock") and is_swinging_at(tab, dragon()[1], 2180)
+  expect tab.name_of(css("[aria-current=step] button")) == "Redo the striped sock"
+  expect path_of(tab, ".hint .area") == shadow_of([dragon()[1]], [2900])
+  freeze_at(tab, dragon()[1], 2900)
+  expect figures(tab) == ["+100", "−0", "100"] and tab.count(css(".won")) == 3
+  expect tab.is_visible("“It's REAL! Don't let it burn the curtains.”")
+  tab.reload()
+  expect best_dragon(tab) == "Best 100"
+}
+
+test "a redo that's put back changes nothing, and a worse one doesn't lower the best" {
+  set_time_limit(120s)
+  tab = play_dragon(neck_game)
+  tab.click("Redo the comb")
+  expect figures(tab) == ["+68", "−1", "67"] and not tab.is_visible("Unfreeze")
+  wait(1s)
+  way = each("escape", "backspace", "Put back")
+  if way == "Put back" { tab.click(way) } else { tab.press(way) }
+  expect figures(tab)[2] == "85" and tab.count(css(".eye")) == 1
+  expect path_of(tab, ".frozen-shadow") == shadow_of(dragon(), neck_game)
+  wait(2s)
+  expect tab.is_focused("Next: Snail")
+  tab.click("Redo the comb")
+  freeze_at(tab, dragon()[2], 4560)
+  expect figures(tab)[2] == "73" and tab.count(css(".won")) == 1
+  expect best_dragon(tab) == "Best 85"
+}
+
+test "a redo interrupts a half-made round, whose next thing then starts again" {
+  set_time_limit(120s)
+  tab = play_dragon([720, 2900, 4200])
+  expect figures(tab)[2] == "55"
+  wait(1s)
+  tab.click("Redo the woolly sock")
+  expect figures(tab)[2] == "41" and is_swinging_at(tab, dragon()[0], 3180)
+  expect tab.count(css(".hanging")) == 3 and tab.count(css(".swinging-shadow")) == 1
+  for place in 0..8 { expect tab.is_disabled(thing_at(place)) == (place >= 3) }
+
+  freeze_at(tab, dragon()[0], 3900)
+  expect figures(tab)[2] == "66" and tab.stored(:local, "album") is none
+  expect is_swinging_at(tab, dragon()[3], 0)
+  wait(1s)
+  expect is_swinging_at(tab, dragon()[3], 720)
+  tab.click("Unfreeze")
+  expect frozen_count(tab) == 2 and is_swinging_at(tab, dragon()[2], 4200)
+}
+
+test "after Put back, the interrupted thing swings on, and Space freezes it" {
+  tab = play_dragon([720])
+  wait(1s)
+  tab.click("Redo the woolly sock")
+  wait(1s)
+  tab.click("Put back")
+  expect is_swinging_at(tab, dragon()[1], 720)
+  wait(1s)
+  tab.press("space")
+  expect path_of(tab, ".frozen-shadow") == shadow_of(dragon(), [720, 1440])
+}
+
+test "a redo is in place after two seconds, and choosing it again begins the run-up again" {
+  set_time_limit(120s)
+  (creature, rate) = (each(Creature.all), each(4, 60))
+  tab = open_game()
+  choose(tab, creature.title)
+  freeze_after(tab, 600ms)
+  tab.set_frame_rate(rate)
+  for _ in 0..2 {
+    wait(400ms)
+    tab.click(thing_at(0))
+    chosen_at = Clock.monotonic()
+    expect becomes_true(3s, () => path_of(tab, ".swinging-shadow") == path_of(tab, ".hint .area"))
+    expect 2s - 1s / rate <= Clock.monotonic() - chosen_at <= 2s + 1s / rate
+  }
+}
+
+test "a redo shows its thing in place even at one frame a second" {
+  tab = play_dragon([720])
+  tab.set_frame_rate(1)
+  tab.click("Redo the woolly sock")
+  freeze_at(tab, dragon()[0], 3900)
+}
+
+test "choosing by any means freezes nothing, and nor does a press in the next half second" {
+  tab = play_dragon([720, 720])
+  wait(1s)
+  match each("click", "double click", "space", "enter") {
+    "click" => tab.click(thing_at(0))
+    "double click" => tab.double_click(thing_at(0))
+    key => tab.press_in(thing_at(0), key)
+  }
+
+  wait(490ms)
+  tab.press("space")
+  expect frozen_count(tab) == 1
+  wait(20ms)
+  tab.press("space")
+  expect frozen_count(tab) == 2 and tab.is_visible("Unfreeze")
+}
+
+test "neither a second press on Put back nor a held key unfreezes anything" {
+  tab = play_dragon([720, 720])
+  tab.click(thing_at(0))
+  tab.click("Put back")
+  wait(450ms)
+  tab.click("Unfreeze")
+  tab.click(thing_at(0))
+  tab.key_down("backspace")
+  tab.key_repeat("backspace")
+  tab.key_up("backspace")
+  tab.press("escape")
+  expect path_of(tab, ".frozen-shadow") == shadow_of(dragon(), [720, 720])
+  wait(100ms)
+  tab.click("Unfreeze")
+  expect frozen_count(tab) == 1
+}
+
+test "Escape closes Creatures and leaves the redo, which has waited" {
+  tab = play_dragon([720])
+  tab.click(thing_at(0))
+  tab.click("Creatures")
+  wait(1s)
+  tab.key_down("escape")
+  tab.key_repeat("escape")
+  expect tab.is_visible("Put back") and is_swinging_at(tab, dragon()[0], 3180)
+}
+
+test "Start over or another game drops a redo, and records nothing" {
+  tab = open_game()
+  freeze_after(tab, 1s, count: 8)
+  album = tab.stored(:local, "album")
+  tab.click(thing_at(7))
+  expect becomes_true(3s, () => is_swinging_at(tab, dragon()[7], 3800))
+  if each(true, false) { tab.click("Start over") } else { choose(tab, "Snail") }
+  expect frozen_count(tab) == 0 and tab.is_disabled("Unfreeze")
+  expect album is not none and tab.stored(:local, "album") == album
+}
+
+fn link_of_newest(tab: BrowserTab) -> Dare {
+  tab.click("Creatures")
+  tab.click(css(".monster:first-child .tile"))
+  link = tab.value("Link")
+  tab.click("Close")
+  Dare.parse(link.cut('=').1 else "") else panic("{link} doesn't open")
+}
+
+test "an invention is kept again by a redo that's frozen, but not by one that's put back" {
+  set_time_limit(120s)
+  tab = open_game()
+  tab.click("Creatures")
+  tab.click("Invent your own monster")
+  freeze_after(tab, 800ms, count: 7)
+  first = link_of_newest(tab)
+  tab.click("Creatures")
+  tab.click(css(".remove"))
+  wait(1s)
+  tab.click("Remove it")
+  wait(1s)
+  tab.click("Close")
+
+  tab.click(thing_at(2))
+  expect is_swinging_at(tab, first.swings()[2], first.marks[2]) and tab.count(css(".tracing")) == 0
+  wait(1s)
+  tab.click("Put back")
+  expect path_of(tab, ".frozen-shadow") == shadow_of(first.swings(), first.marks)
+  tab.click("Creatures")
+  expect tab.count(css(".monster")) == 0
+  tab.click("Close")
+
+  tab.click(thing_at(2))
+  var marks = first.marks
+  marks[2] += 450
+  freeze_at(tab, first.swings()[2], marks[2])
+  expect link_of_newest(tab) == Dare { seed: first.seed, marks }
+}
