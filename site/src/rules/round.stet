@@ -208,5 +208,9 @@ pub fn judge(swings: [Swing], frozen: [Tick], redone: Int? = none) -> Tally {
 fn shaded_by(hung: [Pose]) -> Set<Square> {
   claim every square: Square { result.has(square) == is_dark(square, hung) }
 
-  score.darkness(hung.map(pose => squares_under(pose.shadow())))
+  score.darkness(squares_of_each(hung))
+}
+
+pub fn squares_of_each(hung: [Pose]) -> List<Set<Square>> {
+  hung.map(pose => squares_under(pose.shadow()))
 }
