@@ -1,6 +1,7 @@
 // The game in progress.
 import router
 import ./rules/album { Attempt }
+import ./rules/gain { Gain }
 import ./rules/invention { Dare }
 import ./rules/round { Round, judge, outline_poses, still_poses }
 import ./rules/score
@@ -36,6 +37,9 @@ pub live tally = judge(@swings, @frozen, redone: @redone)
 // An invention can't be wrong, so it gets every star.
 pub live stars = score.stars(if @goal.has_outline() { @tally.score() } else { 100 })
 pub live is_awake = @is_over and @stars > 0
+
+live shows_gains = @is_over and @goal.has_outline() and saved.settings.has_hints
+pub live gains: List<Gain?>? = if @shows_gains { gain.gains(@swings, @frozen) } else { none }
 
 pub live invented: Dare? = if @is_over and @goal is :invention(seed) {
   Dare { seed, marks: @frozen }

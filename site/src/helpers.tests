@@ -81,6 +81,18 @@ pub fn freeze_each_at(tab: BrowserTab, swings: [Swing], ticks: [Int]) {
 // The button for a thing in the row, counting from 0.
 pub fn thing_at(place: Int) -> Text { css(".tray li:nth-child({place + 1}) button") }
 
+// The gains that show, each after its thing's place. The one that stands out has a star.
+pub fn gains_shown(tab: BrowserTab) -> List<Text> {
+  var found = List<Text>()
+  for place in 0..tab.count(css(".tray li")) {
+    item = ".tray li:nth-child({place + 1})"
+    star = "*".repeat(tab.count(css("{item} .largest")))
+    for text in tab.texts(css("{item} .gain")) { found.push("{place}: {text}{star}") }
+  }
+
+  found
+}
+
 // All that the player needs is inside a window of this size.
 pub fn expect_in_view(tab: BrowserTab, width: Int, height: Int) {
   for target in [

@@ -27,6 +27,10 @@ svg { flex: 0 1 2.2rem; width: 2.2rem; min-height: 0; overflow: visible; rotate:
 .frozen button { background-color: #3d3169; box-shadow: inset 0 0 0 1px #8a7cba; opacity: 1; }
 [aria-current="step"] button { background-color: var(--dusk); box-shadow: inset 0 0 0 3px var(--lamplight); opacity: 1; }
 
-@media (hover: hover) { .frozen button:hover { background-color: #54458c; } }
+.gain { flex: none; color: #fff3dc; font-size: 0.75rem; font-weight: 700; line-height: 0.95; white-space: normal; }
+.frozen .largest { background-color: var(--lamplight); box-shadow: none; }
+.largest .gain { color: var(--night); }
+
+@media (hover: hover) { .frozen button:not(.largest):hover { background-color: #54458c; } }
 
 @media (max-height: 30rem) { .tray { display: none; } }

@@ -1,5 +1,6 @@
 // The row of things. Each one that's been frozen can be chosen, to redo it.
 import ../game
+import ../rules/gain { Gain }
 import ../rules/light { Point }
 import ../rules/swing { Pose }
 import ../rules/thing { Thing }
@@ -22,6 +23,7 @@ fn caption() -> Text {
 
 view Choice(place: Int, thing: Thing) {
   live can_redo = place < game.frozen.size
+  live gain = if game.gains is some(gains) { gains[place] } else { none }
 
   <li
     class.frozen={@can_redo and place != game.redone}
@@ -29,13 +31,25 @@ view Choice(place: Int, thing: Thing) {
   >
     <button
       class="plain"
-      aria-label={if @can_redo { "Redo the {thing.label}" } else { thing.label }}
+      class.largest={@gain?.stands_out == true}
+      aria-label={if @can_redo { offer(thing, @gain) } else { thing.label }}
       disabled={not @can_redo}
       on.click={game.redo(place)}
     >
       <Portrait thing={thing}/>
+      if @gain is some(gain) { <span class="gain">{describe(gain)}</span> }
     </button>
   </li>
+}
+
+fn describe(gain: Gain) -> Text {
+  "+{gain.points} {if gain.is_late { "late" } else { "early" }}"
+}
+
+// What a screen reader says for a thing that can be redone.
+fn offer(thing: Thing, shown: Gain?) -> Text {
+  gain = shown else return "Redo the {thing.label}"
+  "Redo the {thing.label}, {describe(gain)}{if gain.stands_out { ", the largest gain" } else { "" }}"
 }
 
 view Portrait(thing: Thing) {

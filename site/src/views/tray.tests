@@ -1,7 +1,7 @@
 import test_tabs { BrowserTab, becomes_true, css, wait }
 import ../helpers {
-  choose, dragon, figures, freeze_after, freeze_at, freeze_each_at, frozen_count, is_swinging_at,
-  neck_game, open_game, path_of, shadow_of, thing_at,
+  choose, dragon, figures, freeze_after, freeze_at, freeze_each_at, frozen_count, gains_shown,
+  is_swinging_at, neck_game, open_game, path_of, shadow_of, thing_at,
 }
 import ../rules/creature { Creature }
 import ../rules/invention { Dare }
@@ -24,13 +24,16 @@ test "redoing the neck puts the dragon to sleep, and then mends it" {
   tab = play_dragon(neck_game)
   expect figures(tab) == ["+86", "−1", "85"] and tab.count(css(".eye, .flame, .unmarked")) == 3
   expect tab.is_visible("Pick a thing to redo it")
-  tab.click("Redo the striped sock")
+  expect gains_shown(tab) == ["1: +15 early*"]
+  tab.click("Redo the striped sock, +15 early, the largest gain")
+  expect gains_shown(tab).is_empty()
   expect figures(tab) == ["+85", "−0", "85"] and tab.count(css(".eye, .flame, .unmarked")) == 0
   expect tab.is_visible("Redoing the striped sock") and is_swinging_at(tab, dragon()[1], 2180)
   expect tab.name_of(css("[aria-current=step] button")) == "Redo the striped sock"
   expect path_of(tab, ".hint .area") == shadow_of([dragon()[1]], [2900])
   freeze_at(tab, dragon()[1], 2900)
   expect figures(tab) == ["+100", "−0", "100"] and tab.count(css(".won")) == 3
+  expect gains_shown(tab).is_empty()
   expect tab.is_visible("“It's REAL! Don't let it burn the curtains.”")
   tab.reload()
   expect best_dragon(tab) == "Best 100"
@@ -51,7 +54,63 @@ test "a redo that's put back changes nothing, and a worse one doesn't lower the 
   tab.click("Redo the comb")
   freeze_at(tab, dragon()[2], 4560)
   expect figures(tab)[2] == "73" and tab.count(css(".won")) == 1
+  expect gains_shown(tab) == ["1: +14 early*", "2: +12 late"]
+  expect tab.name_of(thing_at(2)) == "Redo the comb, +12 late"
   expect best_dragon(tab) == "Best 85"
+}
+
+test "choosing another thing puts the first back, and with Hints off no gain shows" {
+  set_time_limit(120s)
+  tab = open_game()
+  tab.set_frame_rate(10)
+  freeze_each_at(tab, dragon(), [3900, 720, 4200, 3416, 2200, 3500, 2500, 3800])
+  expect figures(tab)[2] == "77" and gains_shown(tab) == ["1: +13 early*", "3: +8 late"]
+  tab.click(thing_at(3))
+  wait(1s)
+  tab.click(thing_at(1))
+  expect path_of(tab, ".frozen-shadow").contains(shadow_of([dragon()[3]], [3416]))
+  freeze_at(tab, dragon()[1], 2900)
+  expect figures(tab)[2] == "90" and gains_shown(tab) == ["3: +10 late*"]
+  tab.click("Hints")
+  expect gains_shown(tab).is_empty() and tab.name_of(thing_at(3)) == "Redo the long sock"
+  tab.click(thing_at(3))
+  expect tab.count(css(".hint")) == 0
+  freeze_at(tab, dragon()[3], 3200)
+  expect figures(tab)[2] == "100"
+}
+
+test "a heap that sleeps shows every gain, but only once it's finished" {
+  tab = play_dragon([720; 7])
+  expect gains_shown(tab).is_empty()
+  freeze_at(tab, dragon()[7], 720)
+  expect figures(tab)[2] == "19" and tab.count(css(".eye")) == 0
+  expect gains_shown(tab) == [
+    "0: +14 early", "1: +20 early*", "2: +18 early", "3: +14 early", "4: +9 early", "5: +8 early",
+    "6: +4 early", "7: +5 early",
+  ]
+}
+
+test "a dare's gains and run-up go around the end of the swing" {
+  set_time_limit(120s)
+  swings = Dare { seed: 42, marks: [0, 8999, 1200, 3000, 4500, 77, 6000] }.swings()
+  tab = open_game("/?dare=1598x42.0.8999.1200.3000.4500.77.6000")
+  tab.set_frame_rate(10)
+  freeze_each_at(tab, swings, [8820, 270, 1200, 3000, 4500])
+
+  // This one is first in place too soon after the last press.
+  wait(1s)
+  freeze_at(tab, swings[5], 77)
+  freeze_at(tab, swings[6], 6000)
+  expect figures(tab)[2] == "94" and gains_shown(tab) == ["0: +3 early*", "1: +2 late"]
+  tab.click(thing_at(0))
+  expect is_swinging_at(tab, swings[0], 8100)
+  freeze_at(tab, swings[0], 0)
+  expect figures(tab)[2] == "97"
+  tab.click(thing_at(1))
+  freeze_at(tab, swings[1], 8999)
+  tab.click(thing_at(0))
+  freeze_at(tab, swings[0], 4500)
+  expect figures(tab)[2] == "63" and gains_shown(tab) == ["0: +37 late*"]
 }
 
 test "a redo interrupts a half-made round, whose next thing then starts again" {
@@ -177,6 +236,7 @@ test "an invention is kept again by a redo that's frozen, but not by one that's 
   tab.click("Creatures")
   tab.click("Invent your own monster")
   freeze_after(tab, 800ms, count: 7)
+  expect gains_shown(tab).is_empty()
   first = link_of_newest(tab)
   tab.click("Creatures")
   tab.click(css(".remove"))
