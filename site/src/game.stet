@@ -1,6 +1,7 @@
 // The game in progress.
 import router
 import ./rules/album { Attempt }
+import ./rules/creature { Creature }
 import ./rules/gain { Gain }
 import ./rules/invention { Dare }
 import ./rules/round { Round, judge, outline_poses, still_poses }
@@ -119,6 +120,14 @@ pub fn start(choice: Subject) {
 }
 
 pub fn start_over() { start(@goal) }
+
+pub fn touch_up(made: Creature, best: Attempt) {
+  start(:creature(made))
+  @current = Round.finished(made.swings(), best.frozen)
+
+  // The main button would lead away to the next creature.
+  Window.focus("thing-0")
+}
 
 pub fn invent() { start(:invention(Random.below(invention.seed_count))) }
 

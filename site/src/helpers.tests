@@ -56,6 +56,10 @@ pub fn freeze_after(tab: BrowserTab, delay: Duration, count: Int = 1) {
 
 pub const neck_game: List<Int> = [3900, 720, 4200, 3200, 2200, 3500, 2500, 3800]
 
+// This is how the release before Touch up saved the neck game.
+pub const neck_album: Text =
+  `{"best":{"dragon":{"points":85,"frozen":[3900,720,4200,3200,2200,3500,2500,3800]}}}`
+
 pub fn dragon() -> List<Swing> { Creature.dragon.swings() }
 
 // The shadow of the first few things, each at its own moment.

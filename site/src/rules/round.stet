@@ -25,6 +25,14 @@ pub fn Round.new(take swings: List<Swing>) -> Round {
   Round { swings }
 }
 
+// A round that was played to its end earlier.
+pub fn Round.finished(take swings: List<Swing>, take frozen: List<Tick>) -> Round {
+  require frozen.size == swings.size
+  claim identical(result.swings, old swings) and result.frozen == old frozen and result.is_over()
+
+  Round { swings, frozen }
+}
+
 pub fn Round.is_over(self) -> Bool {
   claim result == (@frozen.size == @swings.size and @redo is none)
 

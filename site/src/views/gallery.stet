@@ -38,27 +38,40 @@ view Tile(choice: Creature) {
   live swings = choice.swings()
   live best = saved.best_at(choice)
 
-  <button
-    class="plain tile"
-    autofocus={game.goal == :creature(choice)}
-    on.click={game.start(:creature(choice))}
-  >
-    <svg viewBox={tile_frame} aria-hidden="true">
-      <path class="wanted" d={paths.of_shadows(outline_poses(@swings))}/>
-      // A save from another version of the page may not fit this mobile.
-      if @best is some(best) and best.frozen.size == @swings.size {
-        <path class="best-shadow" d={paths.of_shadows(poses(@swings, best.frozen))}/>
-      }
-    </svg>
-    <strong>{choice.title}</strong>
-    <small>
-      if @best is some(best) {
-        <Stars points={best.points}/>"Best {best.points}"
-      } else {
-        "Not made yet"
-      }
-    </small>
-  </button>
+  // A save from another version of the page may not fit this mobile.
+  live fits = @best?.frozen.size == @swings.size
+
+  <div class="creature">
+    <button
+      class="plain tile"
+      autofocus={game.goal == :creature(choice)}
+      on.click={game.start(:creature(choice))}
+    >
+      <svg viewBox={tile_frame} aria-hidden="true">
+        <path class="wanted" d={paths.of_shadows(outline_poses(@swings))}/>
+        if @fits and @best is some(best) {
+          <path class="best-shadow" d={paths.of_shadows(poses(@swings, best.frozen))}/>
+        }
+      </svg>
+      <strong>{choice.title}</strong>
+      <small>
+        if @best is some(best) {
+          <Stars points={best.points}/>"Best {best.points}"
+        } else {
+          "Not made yet"
+        }
+      </small>
+    </button>
+    if @fits and @best is some(best) {
+      <button
+        class="touch-up"
+        aria-label="Touch up the {choice.name}"
+        on.click={game.touch_up(choice, best)}
+      >
+        <Icon name={icons.paintbrush}/>"Touch up"
+      </button>
+    }
+  </div>
 }
 
 view Monsters() {

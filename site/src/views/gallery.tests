@@ -1,7 +1,8 @@
 import json
 import test_tabs { BoundingBox, BrowserTab, becomes_true, css, role, wait }
 import ../helpers {
-  choose, figures, freeze_after, freeze_in_place, frozen_count, open_game, path_of, polygons,
+  choose, dragon, figures, freeze_after, freeze_at, freeze_in_place, frozen_count, gains_shown,
+  neck_album, neck_game, open_game, path_of, polygons, shadow_of, thing_at,
 }
 import ./share { invent }
 
@@ -84,6 +85,7 @@ test "a damaged save doesn't break the gallery" {
   tab.reload()
   tab.click("Creatures")
   expect tab.count(css(".tile")) == 6 and tab.count(css(".best-shadow")) == 0
+  expect tab.count(css(".touch-up")) == 0
 }
 
 test "a tile shows its creature's outline, and the stars that were won" {
@@ -91,8 +93,8 @@ test "a tile shows its creature's outline, and the stars that were won" {
   choose(tab, "Dinosaur")
   freeze_in_place(tab, 7)
   tab.click("Creatures")
-  expect path_of(tab, ".tile:last-child .wanted") == path_of(tab, ".outline .area")
-  expect tab.count(css(".tile:last-child .won")) == 3 and tab.count(css(".tile .won")) == 3
+  expect path_of(tab, ".creature:last-child .wanted") == path_of(tab, ".outline .area")
+  expect tab.count(css(".creature:last-child .won")) == 3 and tab.count(css(".tile .won")) == 3
 }
 
 test "a tile has room for the whole of a best try that was badly timed" {
@@ -101,7 +103,7 @@ test "a tile has room for the whole of a best try that was badly timed" {
   frozen = "3900,3200,4500,3500,2200,3500,2800,3800"
   tab.store(:local, "album", `{"best":{"dragon":{"points":60,"frozen":[` + frozen + "]}}}")
   tab.click("Creatures")
-  frame = tab.attribute(css(".tile:first-child > svg"), "viewBox") else ""
+  frame = tab.attribute(css(".creature:first-child .tile > svg"), "viewBox") else ""
   [left, top, across, down] =
     frame.split(' ').list().filter_map(word => word.to_float()) else panic("bad frame {frame}")
   for corners in polygons(path_of(tab, ".best-shadow")) {
@@ -125,6 +127,83 @@ test "the snail keeps its pace on a screen with 144 frames a second" {
   choose(tab, "Snail")
   wait(4825ms)
   expect becomes_true(150ms, () => path_of(tab, ".swinging-shadow") == path_of(tab, ".hint .area"))
+}
+
+fn touch_up_dragon(tab: BrowserTab) {
+  tab.click("Creatures")
+  tab.click("Touch up the dragon")
+}
+
+test "Touch up opens an old best as a finished game, from any game, and records nothing" {
+  way = each("dare", "redo", "finished snail")
+  tab = open_game(if way == "dare" { "/?dare=1598x42.0.8999.1200.3000.4500.77.6000" } else { "/" })
+  if way != "dare" {
+    choose(tab, "Snail")
+    freeze_in_place(tab, 6)
+    if way == "redo" { tab.click(thing_at(5)) }
+  }
+
+  // Recording would raise these points to 85.
+  album = neck_album.replace("85", "84")
+  tab.store(:local, "album", album)
+  touch_up_dragon(tab)
+  expect figures(tab) == ["+86", "−1", "85"] and gains_shown(tab) == ["1: +15 early*"]
+  expect path_of(tab, ".frozen-shadow") == shadow_of(dragon(), neck_game)
+  expect tab.count(css(".eye")) == 1 and not tab.address().contains("dare")
+  tab.click(thing_at(1))
+  tab.click("Put back")
+  wait(2s)
+  expect tab.stored(:local, "album") == album
+}
+
+test "only a creature with a best offers Touch up, and its tile still starts afresh" {
+  tab = open_game()
+  tab.store(:local, "album", neck_album)
+  touch_up_dragon(tab)
+  tab.click("Creatures")
+  expect tab.texts(css(".touch-up")) == ["Touch up"]
+  tab.click(css(".tile strong", text: "Dragon"))
+  expect frozen_count(tab) == 0
+}
+
+test "a double click on Touch up does nothing to what's under it" {
+  tab = open_game()
+  tab.store(:local, "album", neck_album)
+  tab.resize(568, 320)
+  tab.click("Creatures")
+  tab.double_click("Touch up the dragon")
+  expect frozen_count(tab) == 8
+}
+
+test "two tabs that touch up at once keep the better shadow, whichever finishes last" {
+  (good, bad) = (open_game(), open_game())
+  good.store(:local, "album", neck_album)
+  for tab in [good, bad] { touch_up_dragon(tab) }
+
+  for tab in each([good, bad], [bad, good]) {
+    tab.click(thing_at(1))
+    freeze_at(tab, dragon()[1], if tab == good { 2900 } else { 2828 })
+  }
+
+  expect figures(bad)[2] != "85" and figures(bad)[2] != "100"
+  touch_up_dragon(bad)
+  expect figures(bad)[2] == "100"
+}
+
+test "the neck can be touched up by the keyboard alone" {
+  tab = open_game()
+  tab.resize(1280, 800)
+  tab.store(:local, "album", neck_album)
+  tab.press("tab")
+  expect tab.is_focused("Creatures")
+  press_slowly(tab, ["enter", "tab", "enter"])
+  wait(2s)
+  expect gains_shown(tab) == ["1: +15 early*"]
+  press_slowly(tab, ["tab", each("enter", "space")])
+  wanted = shadow_of([dragon()[1]], [2900])
+  expect becomes_true(3s, () => path_of(tab, ".swinging-shadow") == wanted)
+  tab.press("space")
+  expect figures(tab)[2] == "100"
 }
 
 fn monster_of(seed: Int) -> Dare { Dare { seed, marks: [1, 2, 3, 4, 5, 6, 7] } }

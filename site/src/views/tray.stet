@@ -30,6 +30,7 @@ view Choice(place: Int, thing: Thing) {
     aria-current={if place == game.swinging { "step" } else { "false" }}
   >
     <button
+      id="thing-{place}"
       class="plain"
       class.largest={@gain?.stands_out == true}
       aria-label={if @can_redo { offer(thing, @gain) } else { thing.label }}

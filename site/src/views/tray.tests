@@ -57,6 +57,8 @@ test "a redo that's put back changes nothing, and a worse one doesn't lower the 
   expect gains_shown(tab) == ["1: +14 early*", "2: +12 late"]
   expect tab.name_of(thing_at(2)) == "Redo the comb, +12 late"
   expect best_dragon(tab) == "Best 85"
+  tab.click("Touch up the dragon")
+  expect path_of(tab, ".frozen-shadow") == shadow_of(dragon(), neck_game)
 }
 
 test "choosing another thing puts the first back, and with Hints off no gain shows" {
