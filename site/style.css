@@ -5,6 +5,7 @@
 :root {
   --night: #17112b;
   --dusk: #2a2148;
+  --raised: #3d3169;
   --lamplight: #ffd98a;
   --moonlight: #bdb2dc;
   --spill: #ff97a0;

@@ -26,6 +26,12 @@ footer {
   footer { grid-template: "words" "score" "controls" / 1fr; justify-items: center; }
 }
 
+/* The second column is for the row of things, which has no room in the footer. */
+@media (max-height: 30rem), (max-width: 32rem) and (max-height: 38rem) {
+  main { position: relative; grid-template-columns: minmax(0, 1fr) clamp(8.75rem, 28vw, 12.5rem); }
+  header, footer { grid-column: 1 / -1; }
+}
+
 @media (max-height: 30rem) and (min-width: 40rem), (max-height: 28rem) {
   header { padding-block: 0.15rem; }
   footer { grid-template: "words words" auto "controls score" auto / auto 1fr; row-gap: 0.2rem; padding-block: 0.3rem; }
@@ -33,6 +39,6 @@ footer {
 
 /* The score doesn't fit beside the buttons here, so the picture gives way. */
 @media (max-height: 28rem) and (width < 30rem) {
-  main { grid-template-rows: auto minmax(7rem, 1fr) auto; }
-  footer { grid-template: "words" "score" "controls" / 1fr; }
+  main { grid-template-rows: auto minmax(8.25rem, 1fr) auto; }
+  footer { grid-template: "words" "score" "controls" / 1fr; row-gap: 0.1rem; }
 }

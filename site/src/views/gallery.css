@@ -8,7 +8,7 @@ h2 { margin: 0; }
 .tile > svg { width: 100%; height: auto; margin-bottom: 0.2rem; border-radius: var(--radius); background: radial-gradient(#fff0c4, #eab578); }
 .tile:hover > svg { background: #fff0c4; }
 .creature { display: grid; align-content: start; gap: 0.4rem; }
-.touch-up { justify-self: center; min-height: 2.75rem; }
+.touch-up { justify-self: center; min-height: 2.75rem; background: var(--raised); }
 .monster { display: grid; gap: 0.2rem; }
 .remove { justify-self: center; color: var(--moonlight); }
 .wanted { fill: #7a3f1d; opacity: 0.3; }

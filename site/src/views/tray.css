@@ -2,8 +2,9 @@
 .caption { height: 1rem; margin: 0; color: var(--moonlight); font-size: 0.8rem; line-height: 1rem; text-align: center; white-space: nowrap; }
 .redoing { color: var(--lamplight); }
 
-ol { display: flex; justify-content: center; margin: 0; padding: 0; list-style: none; }
-li { width: min(3rem, 10vw); height: 3rem; margin: 0; }
+/* No thing is less than a fingertip across, so a narrow screen may need two rows. */
+ol { margin: 0; padding: 0; line-height: 0; list-style: none; text-align: center; text-wrap: balance; }
+li { display: inline-block; width: clamp(2.75rem, 5.4vw, 4.3rem); height: 3.6rem; margin: 0; vertical-align: top; }
 
 /* The gap between two buttons is their clear borders, so a finger can't miss them both. */
 button {
@@ -24,13 +25,27 @@ button {
 }
 
 svg { flex: 0 1 2.2rem; width: 2.2rem; min-height: 0; overflow: visible; rotate: -40deg; }
-.frozen button { background-color: #3d3169; box-shadow: inset 0 0 0 1px #8a7cba; opacity: 1; }
+.frozen button { background-color: var(--raised); box-shadow: inset 0 0 0 1px #8a7cba; opacity: 1; }
 [aria-current="step"] button { background-color: var(--dusk); box-shadow: inset 0 0 0 3px var(--lamplight); opacity: 1; }
 
-.gain { flex: none; color: #fff3dc; font-size: 0.75rem; font-weight: 700; line-height: 0.95; white-space: normal; }
+.gain { flex: none; padding-inline: 2px; color: #fff3dc; font-size: 0.75rem; font-weight: 700; line-height: 0.95; white-space: normal; }
 .frozen .largest { background-color: var(--lamplight); box-shadow: none; }
 .largest .gain { color: var(--night); }
 
 @media (hover: hover) { .frozen button:not(.largest):hover { background-color: #54458c; } }
 
-@media (max-height: 30rem) { .tray { display: none; } }
+@media (max-width: 32rem) { ol { margin-inline: calc(-1 * var(--edge)); } }
+
+/* In a short window the things go beside the picture, in the column that app.css leaves. */
+@media (max-height: 30rem), (max-width: 32rem) and (max-height: 38rem) {
+  .tray { position: absolute; inset: 0 0.25rem; grid-area: 2 / 2 / 3 / 3; grid-template: auto minmax(0, 11.4rem) / minmax(0, 1fr); align-content: center; gap: 0.1rem; }
+  .caption { font-size: 0.72rem; }
+  ol { display: grid; grid-template: repeat(3, minmax(2.75rem, 1fr)) / repeat(3, 1fr); margin: 0; }
+  li { width: auto; height: auto; }
+}
+
+/* Here there's room only for the things, but a screen reader still gets the caption. */
+@media (max-height: 22rem) and (width < 30rem) {
+  .tray { grid-template-rows: 0 minmax(0, 11.4rem); gap: 0; }
+  .caption { opacity: 0; }
+}

@@ -1,7 +1,7 @@
-import test_tabs { BrowserTab, becomes_true, css, wait }
+import test_tabs { BoundingBox, BrowserTab, becomes_true, css, open_blank_tab, wait }
 import ../helpers {
-  choose, dragon, figures, freeze_after, freeze_at, freeze_each_at, frozen_count, gains_shown,
-  is_swinging_at, neck_game, open_game, path_of, shadow_of, thing_at,
+  choose, dragon, expect_in_view, figures, freeze_after, freeze_at, freeze_each_at, frozen_count,
+  gains_shown, is_swinging_at, neck_album, neck_game, open_game, path_of, shadow_of, thing_at,
 }
 import ../rules/creature { Creature }
 import ../rules/invention { Dare }
@@ -261,4 +261,73 @@ test "an invention is kept again by a redo that's frozen, but not by one that's 
   marks[2] += 450
   freeze_at(tab, first.swings()[2], marks[2])
   expect link_of_newest(tab) == Dare { seed: first.seed, marks }
+}
+
+fn is_inside(inner: BoundingBox, outer: BoundingBox) -> Bool {
+  outer.x <= inner.x <= outer.x + outer.width - inner.width
+    and outer.y <= inner.y <= outer.y + outer.height - inner.height
+}
+
+// Each of these is a fingertip across, is in the window, and covers nothing else.
+fn expect_in_reach(tab: BrowserTab, targets: Str, width: Int, height: Int) {
+  others = tab.bounding_boxes(css("header, .stage, .words p, .scoreboard > *, #main-button"))
+  boxes = tab.bounding_boxes(css(targets))
+  expect not boxes.is_empty()
+  for box in boxes {
+    expect box.width >= 44.0 and box.height >= 44.0
+    expect is_inside(box, BoundingBox { x: 0.0, y: 0.0, width: F64(width), height: F64(height) })
+    expect not others.any(other => other.overlaps(box))
+  }
+}
+
+test "on a phone, the neck can be touched up by touch alone" {
+  set_time_limit(120s)
+  (width, height) = each((568, 320), (390, 800))
+  tab = open_blank_tab()
+  tab.add_touch_screen()
+  tab.set_frame_rate(5)
+  tab.resize(width, height)
+  tab.store(:local, "album", neck_album)
+  tab.visit("/")
+  tab.tap("Creatures")
+  wait(1s)
+  expect tab.bounding_box("Touch up the dragon").height >= 44.0
+  tab.tap("Touch up the dragon")
+  wait(1s)
+  expect tab.is_visible("+15 early")
+  sock = tab.bounding_box(thing_at(1))
+  for _ in 0..2 {
+    tab.tap(thing_at(1))
+    wait(200ms)
+  }
+
+  expect frozen_count(tab) == 7 and tab.bounding_box(thing_at(1)) == sock
+  expect tab.is_visible("Put back")
+  expect_in_view(tab, width, height)
+  expect_in_reach(tab, ".tray button, .buttons .ghost", width, height)
+  expect becomes_true(3s, () => is_swinging_at(tab, dragon()[1], 2900))
+  tab.tap("Freeze")
+  expect figures(tab)[2] == "100"
+}
+
+// The roadrunner has the most things. The sizes are those of the test in words.tests.
+test "in a window of any shape, a finger can reach every thing, and each gain fits its button" {
+  set_time_limit(4m)
+  tab = open_game()
+  frozen = "720,720,720,720,720,720,720,720,720"
+  tab.store(:local, "album", `{"best":{"roadrunner":{"points":20,"frozen":[` + frozen + "]}}}")
+  tab.click("Creatures")
+  tab.click("Touch up the roadrunner")
+  is_redoing = each(false, true)
+  if is_redoing { tab.click(thing_at(1)) }
+  expect gains_shown(tab).size == if is_redoing { 0 } else { 9 }
+  for width in [320, 479, 480, 512, 513, 639, 640, 992, 993] {
+    for height in [320, 352, 353, 448, 449, 480, 481, 608, 609, 800] {
+      tab.resize(width, height)
+      expect_in_reach(tab, ".tray button, .buttons .ghost", width, height)
+      if is_redoing { continue }
+      buttons = tab.bounding_boxes(css(".tray button"))
+      for i, label in tab.bounding_boxes(css(".gain")) { expect is_inside(label, buttons[i]) }
+    }
+  }
 }

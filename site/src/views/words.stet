@@ -57,8 +57,8 @@ pub view Words() {
 }
 
 fn advice() -> Text {
-  swinging = game.swinging
-    else return "All that from {thing.inventory(game.swings.map(it => it.thing))}."
+  swinging =
+    game.swinging else return "All that from {thing.inventory(game.swings.map(it => it.thing))}."
   next = game.swings[swinging]
   if not game.goal.has_outline() {
     "There's no outline. Freeze the {next.thing.label} wherever you like."

@@ -54,7 +54,7 @@ test "in a window of any shape, the outline, the words, the score and the button
   set_time_limit(4m)
   tab = open_game("/?dare=42-900-15")
   for width in [320, 479, 480, 512, 513, 639, 640, 992, 993] {
-    for height in [320, 330, 448, 449, 480, 481, 800] {
+    for height in [320, 330, 352, 353, 448, 449, 480, 481, 608, 609, 800] {
       tab.resize(width, height)
       expect_in_view(tab, width, height)
       expect not tab.bounding_box(css(".buttons")).overlaps(tab.bounding_box(css(".scoreboard dl")))
