@@ -1,5 +1,6 @@
 import widgets/dialog
 import ./game
+import ./rules/round { Round }
 import ./saved
 import ./sound
 import ./views/bedroom { Bedroom }
@@ -12,6 +13,10 @@ import ./views/words { Words }
 
 // No monster is removed until the player has been asked, and has agreed.
 claim before saved.remove(_) { dialog.confirm returned true }
+
+// Only a freeze records a best or keeps a monster, and not putting back or opening a best.
+claim before saved.record(_, _) { Round.freeze called }
+claim before saved.keep(_) { Round.freeze called }
 
 view Page() {
   <main class="dark" on.keydown={press(event)} on.pointerup={sound.resume()}>

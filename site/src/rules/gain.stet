@@ -42,26 +42,39 @@ fn rises(swings: [Swing], frozen: [Tick]) -> List<Int> {
   claim result.size == swings.size
   claim every i in 0..swings.size {
     every mended: List<Tick> {
-      if mended == frozen.with_item_at(i, swings[i].mark) {
-        judge(swings, frozen).score() + result[i] == judge(swings, mended).score()
+      if mended == frozen.with_item_at(i, swings[i].mark)
+          and judge(swings, frozen) returns was
+          and judge(swings, mended) returns would_be {
+        was.score() + result[i] == would_be.score()
       }
     }
   }
 
   in_place = squares_of_each(outline_poses(swings))
   made = squares_of_each(poses(swings, frozen))
+  prove identical(made, squares_of_each(round.still_poses(swings, frozen, none)))
   outline = score.darkness(in_place)
   before = score.tally(outline, score.darkness(made)).score()
   List.filled_by(swings.size, i => {
     var mended = copy made
     mended[i] = in_place[i]
+    prove every ticks: List<Tick> {
+      if ticks == frozen.with_item_at(i, swings[i].mark)
+          and round.still_poses(swings, ticks, none) returns hung
+          and squares_of_each(hung) returns squares {
+        identical(mended, squares)
+      }
+    }
+
     score.tally(outline, score.darkness(mended)).score() - before
   })
 }
 
 // This goes by the shorter way around the swing, and just half a turn counts as late.
 fn is_late(tick: Tick, mark: Tick) -> Bool {
-  claim result == any ticks in 1..=4500 { (mark + ticks) % 9000 == tick }
+  claim every ticks: Tick {
+    if (mark + ticks) % 9000 == tick { result == (0 < ticks <= 4500) }
+  }
 
   0 < (tick - mark).floor_mod(ticks_per_turn) <= ticks_per_turn / 2
 }
