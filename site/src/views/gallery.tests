@@ -171,7 +171,11 @@ test "a double click on Touch up does nothing to what's under it" {
   tab.store(:local, "album", neck_album)
   tab.resize(568, 320)
   tab.click("Creatures")
+  offer = tab.bounding_box("Touch up the dragon")
+  spot = BoundingBox { x: offer.x + 6.0, y: offer.y + 36.0, width: 1.0, height: 1.0 }
+  tab.point_at("Touch up the dragon", 6.0, 36.0)
   tab.double_click("Touch up the dragon")
+  expect tab.bounding_box("Unfreeze").overlaps(spot)
   expect frozen_count(tab) == 8
 }
 
