@@ -1,5 +1,5 @@
 .tray { display: grid; gap: 0.2rem; }
-.caption { height: 1rem; margin: 0; color: var(--moonlight); font-size: 0.8rem; line-height: 1rem; text-align: center; white-space: nowrap; }
+.caption { height: 1rem; margin: 0; color: var(--moonlight); font-size: 0.8rem; line-height: 1rem; text-align: center; white-space: nowrap; overflow: hidden; text-overflow: ellipsis; }
 .redoing { color: var(--lamplight); }
 
 /* No thing is less than a fingertip across, so a narrow screen may need two rows. */

@@ -17,7 +17,7 @@ pub view Tray() {
 }
 
 fn caption() -> Text {
-  if game.redone is some(place) { return "Redoing the {game.swings[place].thing.label}" }
+  if game.redone is some(place) { return "Redoing: {game.swings[place].thing.label}" }
   if game.frozen.is_empty() { "Things to hang" } else { "Pick a thing to redo it" }
 }
 

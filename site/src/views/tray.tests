@@ -28,7 +28,7 @@ test "redoing the neck puts the dragon to sleep, and then mends it" {
   tab.click("Redo the striped sock, +15 early, the largest gain")
   expect gains_shown(tab).is_empty()
   expect figures(tab) == ["+85", "−0", "85"] and tab.count(css(".eye, .flame, .unmarked")) == 0
-  expect tab.is_visible("Redoing the striped sock") and is_swinging_at(tab, dragon()[1], 2180)
+  expect tab.is_visible("Redoing: striped sock") and is_swinging_at(tab, dragon()[1], 2180)
   expect tab.name_of(css("[aria-current=step] button")) == "Redo the striped sock"
   expect path_of(tab, ".hint .area") == shadow_of([dragon()[1]], [2900])
   freeze_at(tab, dragon()[1], 2900)
@@ -325,6 +325,8 @@ test "in a window of any shape, a finger can reach every thing, and each gain fi
     for height in [320, 352, 353, 448, 449, 480, 481, 608, 609, 800] {
       tab.resize(width, height)
       expect_in_reach(tab, ".tray button, .buttons .ghost", width, height)
+      expect not tab.overflows_horizontally(css("html"))
+      expect not tab.overflows_horizontally(css(".caption"))
       if is_redoing { continue }
       buttons = tab.bounding_boxes(css(".tray button"))
       for i, label in tab.bounding_boxes(css(".gain")) { expect is_inside(label, buttons[i]) }
