@@ -50,7 +50,8 @@ count only the things that are still frozen, and a finished creature sleeps.
 The proofs are about calls that return. They don't rule out a panic. They cover site/src/rules, from
 the corners of a posed thing to the score. Working out a pose takes sines and cosines, so that's only
 tested, and the proofs would pass a thing that never moved. All that the page passes to the rules or
-draws from them is only tested too, except that it asks before it removes a monster.
+draws from them is only tested too, except that it asks before it removes a monster, and records or
+keeps only after a freeze.
 
 **Shadows follow the true positions of the lamp and the things.** Each thing is made of convex solids
 in three dimensions. One pose gives both its shadow, cast from the lamp, and its picture, cast from
@@ -75,10 +76,10 @@ the eye.
 **Overlapping shadow counts once, and shadow outside the outline costs points.**
 
 - Proved: in any game, a square is dark just when its middle is in the shadow of some frozen thing, in
-  the pose for the moment when it was stopped. The figures count each such square once, as filled if
-  it's in the outline and as spilled if it isn't. Filling and spilling are worth what's said above,
-  and any spill costs at least a point, unless the score is 0 already. Filling more or spilling less
-  never lowers the score, and only an exact fit gets 100.
+  the pose for the moment when it was stopped. A thing that's being redone isn't frozen. The figures
+  count each such square once, as filled if it's in the outline and as spilled if it isn't. Filling
+  and spilling are worth what's said above, and any spill costs at least a point, unless the score is
+  0 already. Filling more or spilling less never lowers the score, and only an exact fit gets 100.
 - Only tested: the stars, and that the figures on the page match the areas that it draws. That the
   outline shows and spill is red, until the end, is tested in screenshots by test/colors.py. That
   no shadow leaves the picture is tested at sampled moments, for the creatures and for random mobiles.
@@ -118,22 +119,42 @@ have no seal, so **one that loses its last digits or has a digit changed can ope
 - Proved: a round starts with nothing frozen. Freezing stops the swinging thing in its present pose
   and leaves the others alone, and unfreezing lets it go on from there.
 - Only tested: the keys, the pointer and touch. A press within a quarter of a second of the last
-  freeze is ignored, and so is a held key. So is a press within half a second of starting a round or
-  closing a dialog, which may be the rest of a double click.
+  freeze is ignored, and so is a held key. So is a press within half a second of starting a round,
+  choosing a thing or closing a dialog, which may be the rest of a double click.
+
+**Redoing one thing never moves another, and putting it back leaves everything as it was.**
+
+- Proved: choosing a thing, letting it swing and putting it back change no frozen thing's moment, and
+  those moments are all that the score goes by. Freezing it changes just its own. After Put back the
+  interrupted thing goes on from where it was, and after Freeze it starts from the beginning.
+- Only tested: the row of things and the keys, the half pace, and the two seconds of run-up. The page is
+  compared with a plain model through 240 random steps. Put back turns into Unfreeze, so that button
+  then ignores presses for half a second.
+
+**A gain is exactly what the player gets by freezing that thing in place, and a redo passes that pose.**
+
+- Proved: a gain is the score with that one thing in place, less the score now. A thing has one just
+  when that's above zero. Early, late and which one stands out are as Redoing says. No step of a redo
+  jumps over the thing's place, however long the step is.
+- Only tested: when the page shows the gains, their words, and what a screen reader is given. That the
+  pose gets a frame of its own is tested down to one frame a second.
 
 **A best score isn't lost, and a monster is lost only when the player removes that very one.**
 
 - Proved: recording a try never lowers a best score. Keeping a monster adds it if it's new, and loses
   no other. Removing one takes just the monster with that seed and those moments, and the rest keep
-  their order. The page takes that step only after a question has been answered with a yes.
-- Only tested: that the page records and keeps at the end of a round, that it removes the monster that
-  it asked about, and that all three outlast a reload and a second tab. A yes within half a second of
-  the question is ignored, since it may be the rest of a double click.
+  their order. The page takes that step only after a question has been answered with a yes. It
+  records or keeps only in a press that freezes, so Put back, Start over and Touch up never do.
+- Only tested: that the page records and keeps at the end of a round, that what it records is the whole
+  shadow that was frozen, and that Touch up opens that shadow. So is that it removes the monster that
+  it asked about, and that all of these outlast a reload and a second tab. A yes within half a second
+  of the question is ignored, since it may be the rest of a double click.
 
 **The outline, the child's line, the score, Freeze and Creatures are in view together.**
 
 - Only tested: on each side of every size at which the layout changes, down to 320 by 320, and all
-  through a game at 568 by 320. A short window leaves out the advice and the row of things.
+  through a game at 568 by 320. A short window leaves out the advice, and has the things in three rows
+  beside the picture. Each thing, and Put back, is in view too, and at least 44 pixels each way.
 
 ## Liberties
 
@@ -156,6 +177,7 @@ A link holds a seed and seven moments, so changing the things' shapes, how they 
 mobiles are hung would change the monsters that were already sent or saved. The recorded figures in
 invention.tests and share.tests then fail. Don't record new ones: give new links a format of their own.
 
-The page uses Stet's look, icons and dialog. It leaves widgets/shortcuts, since there are just two
+The page uses Stet's look, icons and dialog. It leaves widgets/shortcuts, since there are just three
 keys, and Space has to depend on what has the focus. It leaves tooltips, since the buttons show their
-names on all but a narrow screen.
+names on all but a narrow screen, and a finger couldn't see a gain in one. It leaves widgets/list_keys,
+since the things are at most nine plain buttons, which Tab reaches.
