@@ -11,6 +11,7 @@ next one starts. At the end the creature wakes up beside the mobile that casts i
 - **Invent your own monster**, also under Creatures, has no outline. What you make becomes the
   outline in a link that you can send to a friend. Each one that you finish is kept in this browser,
   under **Your monsters**, until you **Remove** it there. A link to it opens even then.
+- **Name** your monster in the dialog that shares it. Its link carries the name to your friend.
 - **Hints** marks where the swinging thing belongs, and at the end says what to fix. Turn it off for a
   harder game.
 
@@ -44,6 +45,20 @@ count only the things that are still frozen, and a finished creature sleeps.
 - **A gain**, such as "+15 early", is how much the score would rise if that thing alone were in place.
   Gains above zero show when a game with an outline is finished and Hints is on. Early or late goes by
   the shorter way around the swing, and just half a turn is late. The first of the largest stands out.
+
+## Naming
+
+A name is any text of up to 20 characters, without spaces at its ends. A character is what a reader
+would count as one, so a letter with its marks is one, and so is a flag. The field holds 20, spaces
+included, and leaves out whatever part of a key or a paste doesn't fit. A blank field brings back the
+made-up name, and so does typing that name. The monster then has the link that it had at first.
+
+- A name is saved at each key. The monster keeps its place in Your monsters, and two may share a name.
+- A monster is its seed and its moments. So one that a redo has changed is new, and has a made-up name.
+- A link keeps the name that it was sent with, also in the inventor's browser, and opening it renames
+  nothing. A game that began with Try it myself follows a later change of name.
+- A monster that's been removed can still be named and sent while it's on the wall or its dialog is
+  open. That doesn't put it back in Your monsters, so only its link outlasts a reload.
 
 ## The rules that it keeps
 
