@@ -2,6 +2,7 @@
 import json { Json }
 import math { tau }
 import random
+import ./name { Name }
 import ./seal
 import ./swing { Placement, Swing, Tick }
 import ./thing { Thing }
@@ -42,7 +43,10 @@ fn arrange(seed: Seed) -> List<Placement> {
 }
 
 // A finished invention, for someone else to match. The inventor's moments become its marks.
-pub data Dare { seed: Seed, marks: List<Tick> } where marks.size == limb_count + 1
+// Without a name of its own, it goes by one that the child makes up.
+pub data Dare { seed: Seed, marks: List<Tick>, name: Name? = none }
+  where marks.size == limb_count + 1
+
 pub Dare is Json
 
 pub fn Dare.swings(self) -> List<Swing> {
@@ -54,7 +58,12 @@ pub fn Dare.swings(self) -> List<Swing> {
   List.filled_by(hung.size, i => hung[i].marked_at(@marks[i]))
 }
 
-pub fn Dare.code(self) -> Text { seal.wrap(@numbers()) }
+pub fn Dare.code(self) -> Text { seal.wrap(@contents()) }
+
+// The name is inside the seal, so a link that has lost it is refused.
+fn Dare.contents(self) -> Text {
+  if @name is some(given) { "{@numbers()}n{name.to_hex(given)}" } else { @numbers() }
+}
 
 // The first links had no seal, and had dashes between their numbers. New ones have dots, so that
 // one whose seal is damaged can't pass for an old one.
@@ -66,7 +75,14 @@ pub fn Dare.parse(code: Str) -> Dare? {
     if spells(code, '-', dare) { result == some(dare) }
   }
 
-  read_numbers(code, '-') else try read_numbers(try seal.unwrap(code), '.')
+  read_numbers(code, '-') else try read_contents(try seal.unwrap(code))
+}
+
+fn read_contents(contents: Str) -> Dare? {
+  (numbers, written_name) = contents.cut('n')
+  dare = try read_numbers(numbers, '.')
+  digits = written_name else return dare
+  Dare { ..dare, name: try name.from_hex(digits) }
 }
 
 fn read_numbers(code: Str, separator: u8) -> Dare? {
@@ -88,13 +104,13 @@ fn read_numbers(code: Str, separator: u8) -> Dare? {
   if marks.size == limb_count + 1 { Dare { seed, marks } } else { none }
 }
 
-// A friend's page reads just the numbers that the inventor's wrote.
+// A friend's page reads just the numbers and the name that the inventor's wrote.
 pub proof fn code_reads_back(dare: Dare) {
   claim Dare.parse(dare.code()) == some(dare)
 
   code_has_no_dash(dare)
-  seal.whole_opens(dare.numbers())
-  prove spells(dare.numbers(), '.', dare)
+  seal.whole_opens(dare.contents())
+  prove spells(dare.numbers(), '.', Dare { ..dare, name: none })
 }
 
 pub proof fn cut_code_is_refused(dare: Dare, cut: Str) {
@@ -102,7 +118,7 @@ pub proof fn cut_code_is_refused(dare: Dare, cut: Str) {
   claim Dare.parse(cut) is none
 
   code_has_no_dash(dare)
-  seal.cut_shows(dare.numbers(), cut)
+  seal.cut_shows(dare.contents(), cut)
 }
 
 pub proof fn changed_code_is_refused(dare: Dare, changed: Str, at: Int, byte: u8) {
@@ -111,7 +127,7 @@ pub proof fn changed_code_is_refused(dare: Dare, changed: Str, at: Int, byte: u8
   claim Dare.parse(changed) is none
 
   code_has_no_dash(dare)
-  seal.change_shows(dare.numbers(), changed, at, byte)
+  seal.change_shows(dare.contents(), changed, at, byte)
 
   // That's too few for an old link.
   prove changed.bytes.count_of('-') <= 1
@@ -122,11 +138,12 @@ proof fn code_has_no_dash(dare: Dare) {
   claim not dare.code().has('-')
 }
 
-// The code is the dare's seed and then its marks, with the separator between them.
+// The code is the dare's seed and then its marks, with the separator between them, and no name.
 spec fn spells(code: [u8], separator: u8, dare: Dare) -> Bool {
   (first, some(rest)) = code.cut(separator) else return false
   words = rest.parts(separator)
-  parsed_int(first) == some(Int(dare.seed))
+  dare.name is none
+    and parsed_int(first) == some(Int(dare.seed))
     and words.size == dare.marks.size
     and every i in 0..words.size { parsed_int(words[i]) == some(Int(dare.marks[i])) }
 }
@@ -134,7 +151,9 @@ spec fn spells(code: [u8], separator: u8, dare: Dare) -> Bool {
 const name_starts: List<Text> = ["Sock", "Spoon", "Snaggle", "Grumble", "Ladle", "Wobble", "Fluff"]
 const name_ends: List<Text> = ["osaurus", "wump", "zilla", "opotamus", "snatch", "beast"]
 
-pub fn Dare.monster_name(self) -> Text {
+pub fn Dare.monster_name(self) -> Text { @name else @made_up_name() }
+
+pub fn Dare.made_up_name(self) -> Text {
   number = @seed + @marks.sum(mark => Int(mark))
   name_starts[number % name_starts.size] + name_ends[number % name_ends.size]
 }

@@ -1,5 +1,6 @@
 import crc
 import ./creature { expect_room_to_swing }
+import ./name { odd_names }
 import ./round { judge, outline_poses, poses }
 import ./swing { Pose, has_room }
 
@@ -73,6 +74,31 @@ test "a code is refused if it's cut anywhere, or has any character changed" (
       expect changed == code or Dare.parse(changed) is none
     }
   }
+}
+
+test "a name survives being written in a link" (seed: Seed, marks: [Tick; 7], drawn: Text) {
+  for text in odd_names + [drawn] {
+    dare = Dare { seed, marks: marks[..], name: Name.of(text) }
+    expect Dare.parse(dare.code()) == dare
+  }
+}
+
+test "a named code is refused if it's cut anywhere, or has any character changed" {
+  code = Dare { ..example, name: Name.of(each("Bob", "x-1.n", "恐竜 🦖")) }.code()
+  expect Dare.parse(code)?.name is not none
+  for at in 0..code.size {
+    expect Dare.parse(code[..at]) is none
+    for other in "0123456789abcdefABCDEFnx.-+ é".chars {
+      changed = "{code[..at]}{other}{code[at + 1..]}"
+      expect changed == code or Dare.parse(changed) is none
+    }
+  }
+}
+
+test "a code that's sealed by hand is refused if no inventor could have given its name" {
+  digits = each("", "4", "4g", "ff", "2042", "420a42", "42n42", "42".repeat(21))
+  expect Dare.parse(seal.wrap("12.1.2.3.4.5.6.7n{digits}")) is none
+  expect Dare.parse(seal.wrap("12.1.2.3.4.5.6.7n{"42".repeat(20)}"))?.name == "B".repeat(20)
 }
 
 // The figures from here down were recorded from the first release. If one changes, so does the

@@ -202,3 +202,23 @@ test "a link that has any one character changed says that it got tangled" {
     expect (tab.texts(css(".speech")) == [tangled]) == (changed != code)
   }
 }
+
+// Links like this one have been sent, so it mustn't change.
+const bob_address = "/?dare=1257x12.1.2.3.4.5.6.7n426f62"
+
+test "a link with a name opens under that name, with the same outline" {
+  tab = open_game("/?dare=785x12.1.2.3.4.5.6.7")
+  outline = path_of(tab, ".outline .area")
+  tab.visit(bob_address)
+  expect tab.texts(css(".speech")) == ["“I dare you to make the Bob.”"]
+  expect path_of(tab, ".outline .area") == outline
+}
+
+test "a link that has lost any of its name says that it got tangled" {
+  set_time_limit(120s)
+  tab = open_game()
+  for lost in 1..=7 {
+    tab.visit(bob_address[..bob_address.size - lost])
+    expect tab.texts(css(".speech")) == [tangled]
+  }
+}

@@ -1,0 +1,23 @@
+// What an inventor may call a monster. A character is what a reader counts as one, such as a letter
+// with its marks, so that the limit is fair in any language.
+import codec
+import unicode
+
+pub const max_characters = 20
+
+pub type Name = Text where is_name(it)
+
+// No field gives a line break, but a link that's made by hand could.
+fn is_name(text: Str) -> Bool {
+  1 <= unicode.grapheme_count(text) <= max_characters
+    and unicode.trim(text) == text
+    and not text.has('\n')
+}
+
+// In a link a name is in hex, which has nothing that an address or a seal would take for its own.
+pub fn to_hex(name: Name) -> Text { codec.hex(name.bytes) }
+
+pub fn from_hex(digits: Str) -> Name? {
+  bytes = try codec.from_hex(digits.bytes)
+  Name.of(try bytes.utf8())
+}
