@@ -49,6 +49,13 @@ pub data Dare { seed: Seed, marks: List<Tick>, name: Name? = none }
 
 pub Dare is Json
 
+// It's the same monster whatever it's called.
+pub fn Dare.is_same_monster(self, other: Dare) -> Bool {
+  claim result == (Dare { ..self, name: other.name } == other)
+
+  @seed == other.seed and @marks == other.marks
+}
+
 pub fn Dare.swings(self) -> List<Swing> {
   // A friend gets the inventor's own things, marked at the inventor's moments.
   claim result.size == mobile(@seed).size

@@ -8,24 +8,52 @@ pub Scrapbook is Json
 
 pub fn Scrapbook.new() -> Scrapbook { Scrapbook {} }
 
+// The monster under the name that it has here.
+pub fn Scrapbook.find(self, monster: Dare) -> read Dare? {
+  claim (result is none) == not @monsters.any(kept => kept.is_same_monster(monster))
+  claim if result is some(found) { @monsters.has(found) and found.is_same_monster(monster) }
+
+  @monsters.first_where(kept => kept.is_same_monster(monster))
+}
+
 pub fn Scrapbook.keep(edit self, monster: Dare) {
-  claim @monsters.has(monster)
-  claim every kept in @monsters { kept == monster or (old @monsters).has(kept) }
+  // One that's here already isn't listed twice, and keeps its name.
+  spec is_new = every earlier in old @monsters { not earlier.is_same_monster(monster) }
+  claim @monsters == if is_new { [monster] + old @monsters } else { old @monsters }
 
   // Keeping one monster never loses another.
   claim every earlier in old @monsters { @monsters.has(earlier) }
 
-  if not @monsters.has(monster) { @monsters.insert(0, monster) }
+  if @find(monster) is none { @monsters.insert(0, monster) }
+}
+
+// Gives the monster that's here the name of this one.
+pub fn Scrapbook.rename(edit self, named: Dare) {
+  claim @monsters
+    == (old @monsters).map(kept => if kept.is_same_monster(named) { named } else { kept })
+
+  // No monster comes, goes, moves or changes its shape, and no other's name changes.
+  claim @monsters.size == old @monsters.size
+  claim every i, earlier in old @monsters {
+    @monsters[i].seed == earlier.seed
+      and @monsters[i].marks == earlier.marks
+      and (@monsters[i].name == earlier.name
+        or earlier.seed == named.seed and earlier.marks == named.marks)
+  }
+
+  for edit kept in @monsters {
+    if kept.is_same_monster(named) { kept.name = named.name }
+  }
 }
 
 pub fn Scrapbook.remove(edit self, monster: Dare) {
   // The rest keep their order.
-  claim @monsters == (old @monsters).filter(kept => kept != monster)
+  claim @monsters == (old @monsters).filter(kept => not kept.is_same_monster(monster))
 
   // Only that very monster goes, and not one that shares its name, its seed or its moments.
   claim every earlier in old @monsters {
     @monsters.has(earlier) == (earlier.seed != monster.seed or earlier.marks != monster.marks)
   }
 
-  @monsters.retain(kept => kept != monster)
+  @monsters.retain(kept => not kept.is_same_monster(monster))
 }
