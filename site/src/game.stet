@@ -6,6 +6,7 @@ import ./rules/gain { Gain }
 import ./rules/invention { Dare }
 import ./rules/round { Round, judge, outline_poses, still_poses }
 import ./rules/score
+import ./rules/scrapbook { Scrapbook }
 import ./rules/subject { Subject }
 import ./saved
 import ./sound
@@ -20,6 +21,9 @@ var current = Round(@goal.swings())
 
 // The dialog that's open. The game waits for it.
 pub var panel: Panel? = none
+
+// A monster that isn't saved any more can still be on the wall, and goes by its name here.
+var named_in_this_tab = Scrapbook()
 
 pub live has_bad_link = router.query("dare") is some(code) and Dare.parse(code) is none
 
@@ -43,9 +47,18 @@ live shows_gains = @is_over and @goal.has_outline() and saved.settings.has_hints
 pub live gains: List<Gain?>? = if @shows_gains { gain.gains(@swings, @frozen) } else { none }
 
 pub live invented: Dare? = if @is_over and @goal is :invention(seed) {
-  Dare { seed, marks: @frozen }
+  with_present_name(Dare { seed, marks: @frozen })
 } else {
   none
+}
+
+// A dare that came by a link keeps the name that it was sent with.
+pub fn name_of(dare: Dare) -> Text {
+  if router.query("dare") is none { with_present_name(dare).monster_name() } else { dare.monster_name() }
+}
+
+fn with_present_name(monster: Dare) -> Dare {
+  saved.find(monster) else @named_in_this_tab.find(monster) else monster
 }
 
 fn first_goal() -> Subject {
@@ -130,6 +143,12 @@ pub fn touch_up(made: Creature, best: Attempt) {
 }
 
 pub fn invent() { start(:invention(Random.below(invention.seed_count))) }
+
+pub fn rename(named: Dare) {
+  saved.rename(named)
+  @named_in_this_tab.keep(named)
+  @named_in_this_tab.rename(named)
+}
 
 pub fn open_panel(choice: Panel) { @panel = choice }
 

@@ -5,8 +5,8 @@ import ./rules/swing { Swing }
 import ./views/paths
 
 // The sound is off, since it would move the test to a real browser, which is much slower.
-pub fn open_game(address: Str = "/") -> BrowserTab {
-  tab = open_blank_tab()
+pub fn open_game(address: Str = "/", browser: Str = "tab") -> BrowserTab {
+  tab = open_blank_tab(browser: browser)
   tab.set_frame_rate(5)
   tab.store(:local, "settings", `{"has_sound":false}`)
   tab.visit(address)

@@ -24,7 +24,11 @@ pub fn record(creature: Creature, attempt: Attempt) {
   @album_slot.change(it => it.record(creature.name, attempt))
 }
 
+pub fn find(monster: Dare) -> Dare? { @scrapbook_slot.value.find(monster) }
+
 pub fn keep(monster: Dare) { @scrapbook_slot.change(it => it.keep(monster)) }
+
+pub fn rename(named: Dare) { @scrapbook_slot.change(it => it.rename(named)) }
 
 pub fn remove(monster: Dare) { @scrapbook_slot.change(it => it.remove(monster)) }
 

@@ -160,6 +160,15 @@ const name_ends: List<Text> = ["osaurus", "wump", "zilla", "opotamus", "snatch",
 
 pub fn Dare.monster_name(self) -> Text { @name else @made_up_name() }
 
+// A monster that's given its made-up name has none of its own, so its link is as it was at first.
+pub fn Dare.named(self, given: Name?) -> Dare {
+  claim result.seed == @seed and result.marks == @marks
+  claim result.monster_name() == (given else @made_up_name())
+  claim (result.name is none) == (result.monster_name() == @made_up_name())
+
+  Dare { ..self, name: if given == @made_up_name() { none } else { given } }
+}
+
 pub fn Dare.made_up_name(self) -> Text {
   number = @seed + @marks.sum(mark => Int(mark))
   name_starts[number % name_starts.size] + name_ends[number % name_ends.size]

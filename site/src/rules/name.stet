@@ -14,6 +14,12 @@ fn is_name(text: Str) -> Bool {
     and not text.has('\n')
 }
 
+// This is none if the field is blank.
+pub fn from_field(typed: Str) -> Name? { Name.of(unicode.trim(fit(typed))) }
+
+// As much of the text as the field holds.
+pub fn fit(typed: Str) -> Str { unicode.first_graphemes(typed, max_characters) }
+
 // In a link a name is in hex, which has nothing that an address or a seal would take for its own.
 pub fn to_hex(name: Name) -> Text { codec.hex(name.bytes) }
 

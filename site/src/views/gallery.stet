@@ -89,7 +89,7 @@ view Monsters() {
 
   // This takes the focus from a monster that's removed.
   <div class="tiles" role="group" aria-label="Your monsters" tabindex="-1">
-    for monster in saved.monsters[..min(@shown, saved.monsters.size)] key monster.code() {
+    for monster in saved.monsters[..min(@shown, saved.monsters.size)] key monster.named(none).code() {
       <Monster monster={monster} autofocus={monster == @first_older}/>
     }
   </div>

@@ -229,13 +229,13 @@ fn pictures(tab: BrowserTab) -> List<Text> {
   )
 }
 
-fn lists(tab: BrowserTab, seeds: [Int]) -> Bool {
+pub fn lists(tab: BrowserTab, seeds: [Int]) -> Bool {
   pictures(tab) == seeds.map(seed => paths.of_shadows(outline_poses(monster_of(seed).swings())))
 }
 
-fn remove_button(place: Int) -> Text { css(".monster:nth-child({place}) .remove") }
+pub fn remove_button(place: Int) -> Text { css(".monster:nth-child({place}) .remove") }
 
-fn remove(tab: BrowserTab, place: Int) {
+pub fn remove(tab: BrowserTab, place: Int) {
   tab.click(remove_button(place))
   wait(1s)
   tab.click("Remove it")

@@ -2,10 +2,27 @@ import browser
 import widgets/dialog
 import ../game
 import ../rules/invention { Dare }
+import ../rules/name
 
 pub view Share(dare: Dare) {
-  var link = link_to(dare)
+  var typed = dare.monster_name()
   var notice = ""
+  var page = "{window.origin}{window.location.pathname}"
+
+  live named = dare.named(name.from_field(@typed))
+  live link = "{@page}?dare={@named.code()}"
+
+  fn enter_name(text: Str) {
+    @typed = name.fit(text)
+    game.rename(@named)
+  }
+
+  task forget_copy {
+    restart on @link
+
+    copy_link.stop()
+    @notice = ""
+  }
 
   action copy_link() {
     skip if running
@@ -18,7 +35,17 @@ pub view Share(dare: Dare) {
   }
 
   <dialog.Dialog aria-label="Share your monster" on.close={game.close_panel()}>
-    <h2>"Who else can make the {dare.monster_name()}?"</h2>
+    <h2>"Who else can make the {@named.monster_name()}?"</h2>
+    <label>
+      "Name"
+      <input
+        autocomplete="off"
+        spellcheck="false"
+        placeholder={dare.made_up_name()}
+        value={@typed}
+        on.input={enter_name(value)}
+      />
+    </label>
     <p>
       "Whoever opens this link gets the same things to freeze, with your shadow as the outline."
     </p>
@@ -26,12 +53,8 @@ pub view Share(dare: Dare) {
     <p class="notice" role="status">{@notice}</p>
     <footer>
       <button class="ghost" on.click={game.close_panel()}>"Close"</button>
-      <button class="ghost" on.click={game.start(:dare(dare))}>"Try it myself"</button>
+      <button class="ghost" on.click={game.start(:dare(@named))}>"Try it myself"</button>
       <button class="primary" autofocus on.click={copy_link()}>"Copy link"</button>
     </footer>
   </dialog.Dialog>
-}
-
-fn link_to(dare: Dare) -> Text {
-  "{window.origin}{window.location.pathname}?dare={dare.code()}"
 }

@@ -204,7 +204,7 @@ test "a link that has any one character changed says that it got tangled" {
 }
 
 // Links like this one have been sent, so it mustn't change.
-const bob_address = "/?dare=1257x12.1.2.3.4.5.6.7n426f62"
+pub const bob_address = "/?dare=1257x12.1.2.3.4.5.6.7n426f62"
 
 test "a link with a name opens under that name, with the same outline" {
   tab = open_game("/?dare=785x12.1.2.3.4.5.6.7")

@@ -26,7 +26,7 @@ fn request() -> Text {
   match game.goal {
     :creature(wanted) => wish(wanted)
     :invention(_) => "Make me one that nobody has ever seen."
-    :dare(dare) => "I dare you to make the {dare.monster_name()}."
+    :dare(dare) => "I dare you to make the {game.name_of(dare)}."
   }
 }
 
@@ -34,7 +34,7 @@ fn reaction() -> Text {
   match game.goal {
     :creature(made) => verdict(made.name, cheer(made))
     :invention(_) => "I know what that is. It's the {game.invented?.monster_name() else "monster"}!"
-    :dare(dare) => verdict(dare.monster_name(), "That's the very same {dare.monster_name()}!")
+    :dare(dare) => verdict(game.name_of(dare), "That's the very same {game.name_of(dare)}!")
   }
 }
 
