@@ -1,3 +1,4 @@
+import random
 import test_tabs { BrowserTab, css, wait }
 import ../helpers {
   figures, freeze_after, freeze_in_place, frozen_count, open_game, path_of, thing_at,
@@ -171,4 +172,143 @@ test "a monster can be named and tried by touch" {
   tab.reload()
   wait(2s)
   expect listed(tab) == ["Fluffbeast", "Bob", "Ladleopotamus"]
+}
+
+type WayOut = close | escape | click_outside | try_it | reload
+
+test "the name stays however the dialog is left" {
+  set_time_limit(120s)
+  tab = open_the_three()
+  open_monster(tab, 2)
+  tab.type("Name", "Bob")
+  match each(WayOut.all) {
+    :close => tab.click("Close")
+    :escape => tab.press("escape")
+    :click_outside => {
+      wait(1s)
+      tab.point_at(css("dialog"), -20.0, -20.0)
+      tab.pointer_down()
+      tab.pointer_up()
+    }
+    :try_it => tab.click("Try it myself")
+    :reload => tab.reload()
+  }
+
+  wait(1s)
+  expect tab.count(css("dialog")) == 0 and frozen_count(tab) == 0
+  expect listed(tab) == ["Fluffbeast", "Bob", "Ladleopotamus"]
+}
+
+test "naming a monster leaves a redo behind the dialog as it was, and the best scores" {
+  set_time_limit(120s)
+  tab = open_the_three()
+  freeze_after(tab, 1s, count: 8)
+  tab.click(thing_at(2))
+  (shadow, album) = (path_of(tab, ".frozen-shadow"), tab.stored(:local, "album"))
+  open_monster(tab, 2)
+  wait(1s)
+  tab.focus("Name")
+  for key in ["end", "backspace", "space", "enter", "escape"] { tab.press(key) }
+
+  expect tab.is_visible("Put back") and path_of(tab, ".frozen-shadow") == shadow
+  expect album is not none and tab.stored(:local, "album") == album
+  expect listed(tab) == ["Fluffbeast", "Wobblesnatc", "Ladleopotamus"]
+}
+
+test "Try it myself follows a new name, but a link keeps its own" {
+  set_time_limit(120s)
+  tab = open_the_three()
+  tab.visit(bob_address)
+  expect listed(tab) == ["Fluffbeast", "Wobblesnatch", "Ladleopotamus"]
+  rename(tab, 2, "Al")
+  expect says(tab, "I dare you to make the Bob.")
+  open_monster(tab, 2)
+  tab.click("Try it myself")
+  expect says(tab, "I dare you to make the Al.")
+  wait(1s)
+  freeze_after(tab, 300ms, count: 2)
+  rename(tab, 2, "Cy")
+  rename(tab, 1, "Di")
+  expect says(tab, "I dare you to make the Cy.") and frozen_count(tab) == 2
+}
+
+test "an invention that's frozen again just as it was keeps its name, and isn't listed twice" {
+  set_time_limit(120s)
+  tab = open_game()
+  shadow = invent(tab)
+  tab.type("Name", "Bob")
+  tab.click("Close")
+  wait(1s)
+  tab.press("backspace")
+  tab.click("Freeze")
+  expect path_of(tab, ".frozen-shadow") == shadow
+  expect says(tab, "I know what that is. It's the Bob!") and listed(tab) == ["Bob"]
+}
+
+test "an invention that's been removed keeps its name on the wall, and naming doesn't put it back" {
+  set_time_limit(120s)
+  tab = open_the_three()
+  _ = invent(tab)
+  tab.type("Name", "Bob")
+  tab.click("Close")
+  tab.click("Creatures")
+  remove(tab, 1)
+  tab.click("Close")
+  rename(tab, 1, "Al")
+  expect says(tab, "I know what that is. It's the Bob!")
+  tab.click("Dare a friend")
+  expect tab.value("Name") == "Bob"
+  tab.type("Name", "Cy")
+  tab.click("Close")
+  expect says(tab, "I know what that is. It's the Cy!")
+  expect listed(tab) == ["Al", "Wobblesnatch", "Ladleopotamus"]
+}
+
+test "a name still reaches the child and the link when it can't be saved" {
+  set_time_limit(120s)
+  tab = open_the_three()
+  open_monster(tab, 2)
+  tab.set_storage_full(true)
+  tab.type("Name", "Bob")
+  expect address_of(tab.value("Link")) == bob_address
+  tab.click("Try it myself")
+  expect says(tab, "I dare you to make the Bob.")
+}
+
+test "a monster that another tab renames during the question is still the one that's removed" {
+  set_time_limit(120s)
+  (one, other) = (open_the_three(), open_game())
+  one.click("Creatures")
+  one.click(remove_button(2))
+  rename(other, 2, "Bob")
+  wait(1s)
+  one.click("Remove it")
+  expect lists(one, [13, 11])
+}
+
+// The model is the names that were typed last, by place.
+test "two tabs that name monsters at once lose no name, and closing a dialog writes none" {
+  set_time_limit(120s)
+  var rng = random.new(each(0..3))
+  tabs = [open_the_three(), open_game()]
+  made_up: List<Text> = ["Fluffbeast", "Wobblesnatch", "Ladleopotamus"]
+  var names = copy made_up
+  for _ in 0..5 {
+    places = [rng.below(3), rng.below(3)]
+    for i, tab in tabs { open_monster(tab, places[i] + 1) }
+
+    for _ in 0..3 {
+      (i, text) = (rng.below(2), ["Al", "Bob", "Cy"][rng.below(3)])
+      tabs[i].type("Name", text)
+      names[places[i]] = text
+      if rng.chance(0.3) {
+        tabs[i].type("Name", "")
+        names[places[i]] = made_up[places[i]]
+      }
+    }
+
+    for tab in tabs { tab.click("Close") }
+
+    for tab in tabs { expect listed(tab) == names }
+  }
 }
