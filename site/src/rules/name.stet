@@ -15,10 +15,17 @@ fn is_name(text: Str) -> Bool {
 }
 
 // This is none if the field is blank.
-pub fn from_field(typed: Str) -> Name? { Name.of(unicode.trim(fit(typed))) }
+pub fn from_field(typed: Str) -> Name? {
+  Name.of(unicode.trim(unicode.first_graphemes(typed, max_characters)))
+}
 
-// As much of the text as the field holds.
-pub fn fit(typed: Str) -> Str { unicode.first_graphemes(typed, max_characters) }
+// What the field keeps on each side of the caret, which is a byte offset. The text that was just
+// entered ends there, so that's what gives way, and not the end of the name.
+pub fn fit(typed: Str, caret: Int) -> (Str, Str) {
+  if unicode.grapheme_count(typed) <= max_characters { return (typed[..caret], typed[caret..]) }
+  after = unicode.first_graphemes(typed[caret..], max_characters)
+  (unicode.first_graphemes(typed[..caret], max_characters - unicode.grapheme_count(after)), after)
+}
 
 // In a link a name is in hex, which has nothing that an address or a seal would take for its own.
 pub fn to_hex(name: Name) -> Text { codec.hex(name.bytes) }

@@ -3,6 +3,7 @@ import test_tabs { BrowserTab, css, wait }
 import ../helpers {
   figures, freeze_after, freeze_in_place, frozen_count, open_game, path_of, thing_at,
 }
+import ../rules/name { family }
 import ./gallery { lists, remove, remove_button }
 import ./share { bob_address, invent }
 
@@ -311,4 +312,25 @@ test "two tabs that name monsters at once lose no name, and closing a dialog wri
 
     for tab in tabs { expect listed(tab) == names }
   }
+}
+
+test "a full field takes no key, and keeps its caret and the end of its name" {
+  tab = open_the_three()
+  tab.resize(1280, 800)
+  open_monster(tab, 2)
+  tab.type("Name", "Great Grumpy Gobbler")
+  for key in ["home", "right", "x", "y"] { tab.press(key) }
+
+  expect tab.value("Name") == "Great Grumpy Gobbler"
+  for key in ["backspace", "T"] { tab.press(key) }
+
+  expect tab.value("Name") == "Treat Grumpy Gobbler" and is_headed(tab, "Treat Grumpy Gobbler")
+}
+
+test "the field takes 20 characters of a paste, and cuts none in two" {
+  (tab, character) = (open_the_three(), each("恐", "कि", "🦖", family))
+  open_monster(tab, 2)
+  tab.type("Name", "")
+  tab.paste("Name", character.repeat(25))
+  expect tab.value("Name") == character.repeat(20) and is_headed(tab, character.repeat(20))
 }

@@ -12,8 +12,12 @@ pub view Share(dare: Dare) {
   live named = dare.named(name.from_field(@typed))
   live link = "{@page}?dare={@named.code()}"
 
-  fn enter_name(text: Str) {
-    @typed = name.fit(text)
+  fn enter_name(text: Str, entry: TextEvent) {
+    (before, after) = name.fit(text, entry.selection?.1 else text.size)
+
+    // An input method may need many letters to make one character, so it's left to finish.
+    @typed = if entry.is_composing { text } else { before + after }
+    if @typed != text { Window.place_caret("name", before) }
     game.rename(@named)
   }
 
@@ -39,11 +43,13 @@ pub view Share(dare: Dare) {
     <label>
       "Name"
       <input
+        id="name"
         autocomplete="off"
         spellcheck="false"
         placeholder={dare.made_up_name()}
         value={@typed}
-        on.input={enter_name(value)}
+        on.input={enter_name(value, event)}
+        on.compositionend={enter_name(value, event)}
       />
     </label>
     <p>

@@ -1,0 +1,90 @@
+"""Serves the built page, and drives it in Chromium, for the scripts beside this file."""
+import functools
+import http.server
+import itertools
+import json
+import os
+import subprocess
+import sys
+import threading
+import time
+
+
+class Chromium:
+    """Speaks the DevTools protocol, which Chromium takes on file descriptors 3 and 4."""
+
+    def __init__(self, profile):
+        program = os.environ.get("CHROME") or os.environ.get("CHROME_PATH") or "chromium"
+        flags = ["--headless", "--disable-background-networking"]
+        flags += ["--remote-debugging-pipe", f"--user-data-dir={profile}"]
+
+        # The page tests go by this too, and `stet test --no-browser-sandbox` sets it for scripts.
+        if os.environ.get("STET_NO_BROWSER_SANDBOX") == "1":
+            flags.append("--no-sandbox")
+        command = ["sh", "-c", 'exec "$0" "$@" 3<&0 4>&1 >/dev/null 2>&1', program, *flags]
+        self.process = subprocess.Popen(command, stdin=subprocess.PIPE, stdout=subprocess.PIPE)
+        self.numbers = itertools.count(1)
+
+    def call(self, method, session=None, **params):
+        request = {"id": next(self.numbers), "method": method, "params": params}
+        if session:
+            request["sessionId"] = session
+        self.process.stdin.write(json.dumps(request).encode() + b"\0")
+        self.process.stdin.flush()
+        while (reply := self.receive()).get("id") != request["id"]:
+            pass
+        if "error" in reply:
+            sys.exit(f"{method} failed: {reply['error']}")
+        return reply["result"]
+
+    def receive(self):
+        message = bytearray()
+        while (byte := self.process.stdout.read(1)) != b"\0":
+            if not byte:
+                sys.exit("Chromium has gone")
+            message += byte
+        return json.loads(message)
+
+    def open(self, address, first_script=""):
+        """Opens the page for someone who has never touched it, and returns that tab's `call`."""
+        visitor = self.call("Target.createBrowserContext")
+        target = self.call("Target.createTarget", url="about:blank", **visitor)
+        session = self.call("Target.attachToTarget", flatten=True, **target)["sessionId"]
+        tab = functools.partial(self.call, session=session)
+        tab("Page.enable")
+        tab("Emulation.setDeviceMetricsOverride", width=390, height=800, deviceScaleFactor=1, mobile=True)
+        tab("Emulation.setTouchEmulationEnabled", enabled=True)
+        tab("Page.addScriptToEvaluateOnNewDocument", source=first_script)
+        tab("Page.navigate", url=address)
+        if not becomes_true(tab, "!!document.querySelector('.swinging-shadow')"):
+            sys.exit("The page didn't load")
+
+        # Input is dropped until something has been painted.
+        painted = "new Promise(done => requestAnimationFrame(() => requestAnimationFrame(done)))"
+        tab("Runtime.evaluate", expression=painted, awaitPromise=True)
+        return tab
+
+    def close(self):
+        self.process.terminate()
+        self.process.wait()
+
+
+def becomes_true(tab, expression):
+    for _ in range(150):
+        if tab("Runtime.evaluate", expression=expression)["result"].get("value") is True:
+            return True
+        time.sleep(0.1)
+    return False
+
+
+class QuietFiles(http.server.SimpleHTTPRequestHandler):
+    def log_message(self, *_):
+        pass
+
+
+def serve():
+    """Returns the page's address."""
+    files = functools.partial(QuietFiles, directory=os.environ["SITE"])
+    server = http.server.ThreadingHTTPServer(("127.0.0.1", 0), files)
+    threading.Thread(target=server.serve_forever, daemon=True).start()
+    return f"http://127.0.0.1:{server.server_port}/"
