@@ -18,3 +18,6 @@ body { margin: 0; background: var(--night); }
 
 dialog { background: var(--dusk); }
 dialog h2 { color: var(--lamplight); font: italic 700 1.4rem / 1.2 var(--font-heading); }
+
+/* A monster's name keeps every space that it was given, and may be one word that's wider than its box. */
+bdi, dialog h2, .monster strong { white-space: pre-wrap; overflow-wrap: anywhere; }

@@ -54,7 +54,11 @@ pub live invented: Dare? = if @is_over and @goal is :invention(seed) {
 
 // A dare that came by a link keeps the name that it was sent with.
 pub fn name_of(dare: Dare) -> Text {
-  if router.query("dare") is none { with_present_name(dare).monster_name() } else { dare.monster_name() }
+  if router.query("dare") is none {
+    with_present_name(dare).monster_name()
+  } else {
+    dare.monster_name()
+  }
 }
 
 fn with_present_name(monster: Dare) -> Dare {

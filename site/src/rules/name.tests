@@ -4,7 +4,7 @@ pub const odd_names: List<Text> = [
   "<img src=x>",
   "&amp; %41+#?=&dare=",
   `"\{}'`,
-  "x-1.2n",
+  "x-1.2n_",
   "Noodle   Dog",
   "恐竜 🦖",
   "e\u{301} é",

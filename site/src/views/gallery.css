@@ -9,7 +9,8 @@ h2 { margin: 0; }
 .tile:hover > svg { background: #fff0c4; }
 .creature { display: grid; align-content: start; gap: 0.4rem; }
 .touch-up { justify-self: center; min-height: 2.75rem; background: var(--raised); }
-.monster { display: grid; gap: 0.2rem; }
+.monster { display: grid; grid-template-rows: 1fr auto; gap: 0.2rem; }
+.monster .tile { align-content: start; text-align: center; }
 .remove { justify-self: center; color: var(--moonlight); }
 .wanted { fill: #7a3f1d; opacity: 0.3; }
 .best-shadow, .invented { fill: #1d1430; }

@@ -89,7 +89,8 @@ view Monsters() {
 
   // This takes the focus from a monster that's removed.
   <div class="tiles" role="group" aria-label="Your monsters" tabindex="-1">
-    for monster in saved.monsters[..min(@shown, saved.monsters.size)] key monster.named(none).code() {
+    for monster in saved.monsters[..min(@shown, saved.monsters.size)]
+        key monster.named(none).code() {
       <Monster monster={monster} autofocus={monster == @first_older}/>
     }
   </div>
@@ -104,7 +105,7 @@ view Monster(monster: Dare, ...button) {
       <svg viewBox={tile_frame} aria-hidden="true">
         <path class="invented" d={paths.of_shadows(outline_poses(monster.swings()))}/>
       </svg>
-      <strong>{monster.monster_name()}</strong>
+      <strong dir="auto">{monster.monster_name()}</strong>
     </button>
     <button
       class="ghost remove"

@@ -1,9 +1,11 @@
 import random
 import test_tabs { BrowserTab, css, wait }
 import ../helpers {
-  figures, freeze_after, freeze_in_place, frozen_count, open_game, path_of, thing_at,
+  expect_in_view, figures, freeze_after, freeze_in_place, frozen_count, open_game, path_of,
+  thing_at,
 }
-import ../rules/name { family }
+import ../rules/invention { Dare }
+import ../rules/name { Name, family, odd_names }
 import ./gallery { lists, remove, remove_button }
 import ./share { bob_address, invent }
 
@@ -333,4 +335,69 @@ test "the field takes 20 characters of a paste, and cuts none in two" {
   tab.type("Name", "")
   tab.paste("Name", character.repeat(25))
   expect tab.value("Name") == character.repeat(20) and is_headed(tab, character.repeat(20))
+}
+
+test "a friend sees any name as it was given, and as plain text" {
+  set_time_limit(120s)
+  (tab, friend) = (open_the_three(), open_game(browser: "friend"))
+  for text in odd_names {
+    open_monster(tab, 2)
+    tab.type("Name", text)
+    friend.visit(address_of(tab.value("Link")))
+    tab.reload()
+
+    // `texts` reads a run of spaces as one. The next test measures them.
+    shown = text.replace("   ", " ")
+    expect says(friend, "I dare you to make the {shown}.")
+    expect friend.texts(css(".speech *")) == [shown] and friend.count(css(".speech *")) == 1
+    expect listed(tab) == ["Fluffbeast", shown, "Ladleopotamus"]
+  }
+}
+
+fn address_for(text: Str) -> Text {
+  "/?dare={Dare { seed: 12, marks: [1, 2, 3, 4, 5, 6, 7], name: Name.of(text) }.code()}"
+}
+
+test "the spaces inside a name all show" {
+  [one, three] = ["Noodle Dog", "Noodle   Dog"].map(text => {
+    open_game(address_for(text)).bounding_box(css(".speech bdi")).width
+  }) else panic("there are two names")
+
+  expect three > one + 5.0
+}
+
+test "a wide name leaves the game in view, in a window of any shape" {
+  set_time_limit(4m)
+  text = each("W".repeat(15), "W".repeat(20), "🦖".repeat(20))
+  tab = open_game(address_for(text))
+  for is_over in [false, true] {
+    if is_over {
+      freeze_in_place(tab, 3)
+      freeze_after(tab, 2s, count: 4)
+      expect says(tab, "It's my {text}! It's only a bit wonky.")
+    }
+
+    for width in [320, 480, 513, 640, 993] {
+      for height in [320, 449, 481, 609] {
+        tab.resize(width, height)
+        expect_in_view(tab, width, height)
+      }
+    }
+  }
+}
+
+test "a wide name fits its dialog, its tile and the question on a narrow screen" {
+  set_time_limit(120s)
+  tab = open_the_three()
+  tab.resize(320, 568)
+  open_monster(tab, 2)
+  tab.type("Name", "W".repeat(20))
+  expect not tab.overflows_horizontally(css("dialog"))
+  tab.click("Close")
+  tab.click("Creatures")
+  expect not tab.overflows_horizontally(css("dialog"))
+  tiles = tab.bounding_boxes(css(".monster .tile > svg"))
+  expect tiles[0].y == tiles[1].y and tiles[0].width == tiles[1].width
+  tab.click(remove_button(2))
+  expect not tab.overflows_horizontally(css("dialog:not(.gallery)"))
 }

@@ -39,11 +39,12 @@ pub view Share(dare: Dare) {
   }
 
   <dialog.Dialog aria-label="Share your monster" on.close={game.close_panel()}>
-    <h2>"Who else can make the {@named.monster_name()}?"</h2>
+    <h2>"Who else can make the "<bdi>{@named.monster_name()}</bdi>"?"</h2>
     <label>
       "Name"
       <input
         id="name"
+        dir="auto"
         autocomplete="off"
         spellcheck="false"
         placeholder={dare.made_up_name()}

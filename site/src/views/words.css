@@ -12,3 +12,8 @@ p { margin: 0; }
   .words { min-height: 0; }
   .advice { display: none; }
 }
+
+/* One more line would push the buttons out of a small window. */
+@media (max-height: 38rem) and (width < 40rem) {
+  .long { font-size: 0.8rem; }
+}

@@ -3,6 +3,9 @@ import ../game
 import ../rules/creature { Creature }
 import ../rules/thing
 
+// No made-up name is longer. It's in bytes, since most wide characters take several.
+const usual_name_size = 15
+
 table wish(creature: Creature) -> Str {
   :dragon     => "I want a dragon. An ENORMOUS one."
   :snail      => "Now a snail as big as a bus."
@@ -21,37 +24,58 @@ table cheer(creature: Creature) -> Str {
   :dinosaur   => "RAAAR! I'm not sleepy at all now."
 }
 
-fn request() -> Text {
+// In these lines, a _ stands for the name of what's being made.
+fn request() -> Str {
   if game.has_bad_link { return "That link got tangled. Make me a dragon instead!" }
   match game.goal {
     :creature(wanted) => wish(wanted)
     :invention(_) => "Make me one that nobody has ever seen."
-    :dare(dare) => "I dare you to make the {game.name_of(dare)}."
+    :dare(_) => "I dare you to make the _."
   }
 }
 
-fn reaction() -> Text {
+fn reaction() -> Str {
   match game.goal {
-    :creature(made) => verdict(made.name, cheer(made))
-    :invention(_) => "I know what that is. It's the {game.invented?.monster_name() else "monster"}!"
-    :dare(dare) => verdict(game.name_of(dare), "That's the very same {game.name_of(dare)}!")
+    :creature(made) => verdict(cheer(made))
+    :invention(_) => "I know what that is. It's the _!"
+    :dare(_) => verdict("That's the very same _!")
   }
 }
 
-fn verdict(name: Str, praise: Str) -> Text {
+fn verdict(praise: Str) -> Str {
   match game.stars {
     0 => "That's not a monster. That's laundry."
-    1 => "I think the {name} has had an accident."
-    2 => "It's my {name}! It's only a bit wonky."
+    1 => "I think the _ has had an accident."
+    2 => "It's my _! It's only a bit wonky."
     else => praise
   }
 }
 
+fn goal_name() -> Text {
+  match game.goal {
+    :creature(made) => made.name
+    :invention(_) => game.invented?.monster_name() else "monster"
+    :dare(dare) => game.name_of(dare)
+  }
+}
+
 pub view Words() {
-  live speech = if game.is_over { reaction() } else { request() }
+  live speech: Text = if game.is_over { reaction() } else { request() }
+
+  (start, end) = @speech.cut('_')
 
   <div class="words" aria-live="polite">
-    <p class="speech">"“{@speech}”"</p>
+    <p
+      class="speech"
+      class.long={end is not none and goal_name().size > usual_name_size}
+      aria-atomic="true"
+    >
+      "“{start}"
+
+      // A name may run from right to left, and mustn't mix with the words around it.
+      if end is some(rest) { <bdi>{goal_name()}</bdi>{rest} }
+      "”"
+    </p>
     <p class="advice">{advice()}</p>
   </div>
 }
