@@ -117,7 +117,19 @@ pub proof fn code_reads_back(dare: Dare) {
 
   code_has_no_dash(dare)
   seal.whole_opens(dare.contents())
+  contents_read_back(dare)
+}
+
+proof fn contents_read_back(dare: Dare) {
+  claim read_contents(dare.contents()) == some(dare)
+
+  code_has_no_dash(dare)
   prove spells(dare.numbers(), '.', Dare { ..dare, name: none })
+  if dare.name is some(given) {
+    name.hex_reads_back(given)
+    prove dare.contents().cut('n').0 == dare.numbers()
+    prove dare.contents().cut('n').1 == some(name.to_hex(given))
+  }
 }
 
 pub proof fn cut_code_is_refused(dare: Dare, cut: Str) {

@@ -34,3 +34,5 @@ pub fn from_hex(digits: Str) -> Name? {
   bytes = try codec.from_hex(digits.bytes)
   Name.of(try bytes.utf8())
 }
+
+pub proof fn hex_reads_back(name: Name) { claim from_hex(to_hex(name)) == some(name) }
