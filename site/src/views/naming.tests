@@ -401,3 +401,15 @@ test "a wide name fits its dialog, its tile and the question on a narrow screen"
   tab.click(remove_button(2))
   expect not tab.overflows_horizontally(css("dialog:not(.gallery)"))
 }
+
+test "the heading, the field and the buttons show together on a phone that's held sideways" {
+  tab = open_the_three()
+  tab.resize(568, 320)
+  open_monster(tab, 2)
+  wait(1s)
+  frame = tab.bounding_box(css("dialog"))
+  for target in [css("dialog h2"), "Name", "Copy link"] {
+    box = tab.bounding_box(target)
+    expect frame.y <= box.y and box.y + box.height <= frame.y + frame.height
+  }
+}
