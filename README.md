@@ -21,7 +21,7 @@ It's written in Stet, whose pages are experimental, and it has been tried only i
     stet test --scripts    # needs Chromium and Python 3
     stet prove
 
-The page tests and test/sound.py keep Chromium's sandbox on, unless you pass `--no-browser-sandbox` or
+The page tests and the scripts keep Chromium's sandbox on, unless you pass `--no-browser-sandbox` or
 set `STET_NO_BROWSER_SANDBOX=1`, as root has to.
 
 ## Scoring
@@ -50,13 +50,15 @@ count only the things that are still frozen, and a finished creature sleeps.
 
 A name is any text of up to 20 characters, without spaces at its ends. A character is what a reader
 would count as one, so a letter with its marks is one, and so is a flag. The field holds 20, spaces
-included, and leaves out whatever part of a key or a paste doesn't fit. A blank field brings back the
-made-up name, and so does typing that name. The monster then has the link that it had at first.
+included, and leaves out whatever part of a key or a paste doesn't fit. An input method may hold more
+until it has finished a word. A blank field brings back the made-up name, and so does typing that name.
+The monster then has the link that it had at first.
 
 - A name is saved at each key. The monster keeps its place in Your monsters, and two may share a name.
 - A monster is its seed and its moments. So one that a redo has changed is new, and has a made-up name.
 - A link keeps the name that it was sent with, also in the inventor's browser, and opening it renames
-  nothing. A game that began with Try it myself follows a later change of name.
+  nothing. A game that began with Try it myself follows a later change of name, unless that very link
+  was open already.
 - A monster that's been removed can still be named and sent while it's on the wall or its dialog is
   open. That doesn't put it back in Your monsters, so only its link outlasts a reload.
 
@@ -118,16 +120,35 @@ their size, on each side of the shadow of its body's knot.
 
 **A link opens as the monster that was sent, and a damaged new one never opens as another.** A code
 such as `1598x42.0.8999.1200.3000.4500.77.6000` has a seal, a seed and seven moments. The seal is the
-sum of the bytes after the x. Old codes, such as `42-0-8999-1200-3000-4500-77-6000`, still open. They
-have no seal, so **one that loses its last digits or has a digit changed can open as another monster.**
+sum of the bytes after the x. If the inventor gave a name, the code ends in an n and that name's UTF-8
+in hex, as `1257x12.1.2.3.4.5.6.7n426f62` does for Bob. Old codes, such as
+`42-0-8999-1200-3000-4500-77-6000`, still open. They have no seal, so **one that loses its last digits
+or has a digit changed can open as another monster.**
 
-- Proved: a seed and seven moments that are written as a code read back the same, and so does an old
-  code. A new code that's cut short anywhere, or has one byte changed, is refused. The outline has that
-  seed's things in their poses at those moments, and they move just as they did for the inventor.
+- Proved: a seed, seven moments and any name that are written as a code read back the same, and so does
+  an old code. A new code that's cut short anywhere, or has one byte changed, is refused. The outline
+  has that seed's things in their poses at those moments, and they move just as they did for the
+  inventor.
 - Only tested: a change to a character of several bytes, putting the code in an address and taking it
   out, and the child's warning. That an old link means what it did in the first release is tested
   against the recorded names and outlines of 101 links.
 - Not caught: two changes that cancel out, as when two digits are swapped.
+
+**A friend sees the name exactly as the inventor gave it, and only ever as plain text.**
+
+- Proved: a monster that's given a name goes by that very text, and one that's given none goes by its
+  made-up name. Its code reads back with the same name, as above.
+- Only tested: getting the name from the field, with its limit and its trimming, and showing it. That's
+  tried with markup, runs of spaces, emoji and several scripts, and with Chromium's input method by
+  test/composing.py. So is refusing a link, made by hand, whose name is too long or has a line break.
+
+**Naming a monster changes nothing but that monster's name, and the name outlasts a reload.**
+
+- Proved: renaming gives the name to the kept monster that has that seed and those moments. No monster
+  comes, goes, moves in the list or changes its shape, and no other's name changes. Keeping a monster
+  that's there already changes nothing, so it isn't listed twice and keeps its name.
+- Only tested: that the page renames the monster whose dialog is open, and leaves the game and the best
+  scores alone. So is that the name outlasts each way of leaving the dialog, a reload and a second tab.
 
 **One press freezes one thing.**
 
@@ -170,6 +191,7 @@ have no seal, so **one that loses its last digits or has a digit changed can ope
 - Only tested: on each side of every size at which the layout changes, down to 320 by 320, and all
   through a game at 568 by 320. A short window leaves out the advice, and has the things in three rows
   beside the picture. Each thing, and Put back, is in view too, and at least 44 pixels each way.
+  In a small window a line with a long name is in smaller type, which is tested with 20 Ws and 20 emoji.
 
 ## Liberties
 
