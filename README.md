@@ -4,7 +4,8 @@ A child wants a dragon on the bedroom wall, and has only spoons, socks and a com
 toward the lamp on a thread, turning as it goes. Freeze it when its shadow fits the outline, and the
 next one starts. At the end the creature wakes up beside the mobile that casts it.
 
-- **Freeze** with Space, the button, or a tap on the picture. **Unfreeze** or Backspace takes it back.
+- **Freeze** with Space, the button, or a tap on the picture. **Unfreeze** or Backspace lets the last
+  frozen thing in the row swing again.
 - **Redo** any frozen thing by choosing it in the row of things, during a round or after it.
 - **Creatures** has six to make, and keeps your best shadow of each in this browser. **Touch up** opens
   that shadow as a finished game, ready for redoing.
@@ -64,11 +65,14 @@ The monster then has the link that it had at first.
 
 ## The rules that it keeps
 
-The proofs are about calls that return. They don't rule out a panic. They cover site/src/rules, from
-the corners of a posed thing to the score. Working out a pose takes sines and cosines, so that's only
-tested, and the proofs would pass a thing that never moved. All that the page passes to the rules or
-draws from them is only tested too, except that it asks before it removes a monster, and records or
-keeps only after a freeze.
+The proofs cover the rules in site/src/rules, and don't rule out a panic. Three gaps apply throughout:
+
+- How a thing moves is only tested. The proofs start from the corners of a thing in a given pose, so
+  they would pass one that never moved.
+- What the page hands to the rules, and what it draws from their answers, is only tested.
+- Saving is only tested. The proofs about best scores, monsters and names are about the lists, and not
+  about the browser keeping them. A crash can lose a best score that was just made. If storage is full
+  the page says so, and what's new is gone after a reload. A damaged list shows as empty, with no warning.
 
 **Shadows follow the true positions of the lamp and the things.** Each thing is made of convex solids
 in three dimensions. One pose gives both its shadow, cast from the lamp, and its picture, cast from
@@ -127,11 +131,11 @@ or has a digit changed can open as another monster.**
 
 - Proved: a seed, seven moments and any name that are written as a code read back the same, and so does
   an old code. A new code that's cut short anywhere, or has one byte changed, is refused. The outline
-  has that seed's things in their poses at those moments, and they move just as they did for the
-  inventor.
-- Only tested: a change to a character of several bytes, putting the code in an address and taking it
-  out, and the child's warning. That an old link means what it did in the first release is tested
-  against the recorded names and outlines of 101 links.
+  has that seed's things in their poses at those moments, and the moments don't change how they move.
+- Only tested: that a link has the seed and the moments that its inventor played, putting the code in an
+  address and taking it out, and the child's warning. So is refusing a change to a character of several
+  bytes. That an old link means what it did in the first release is tested against the recorded names
+  and outlines of 101 links.
 - Not caught: two changes that cancel out, as when two digits are swapped.
 
 **A friend sees the name exactly as the inventor gave it, and only ever as plain text.**
@@ -153,7 +157,8 @@ or has a digit changed can open as another monster.**
 **One press freezes one thing.**
 
 - Proved: a round starts with nothing frozen. Freezing stops the swinging thing in its present pose
-  and leaves the others alone, and unfreezing lets it go on from there.
+  and leaves the others alone. Unfreezing lets the last frozen thing in the row go on from where it was
+  stopped, so it doesn't undo a redo of an earlier one.
 - Only tested: the keys, the pointer and touch. A press within a quarter of a second of the last
   freeze is ignored, and so is a held key. So is a press within half a second of starting a round,
   choosing a thing or closing a dialog, which may be the rest of a double click.
@@ -179,12 +184,13 @@ or has a digit changed can open as another monster.**
 
 - Proved: recording a try never lowers a best score. Keeping a monster adds it if it's new, and loses
   no other. Removing one takes just the monster with that seed and those moments, and the rest keep
-  their order. The page takes that step only after a question has been answered with a yes. It
-  records or keeps only in a press that freezes, so Put back, Start over and Touch up never do.
-- Only tested: that the page records and keeps at the end of a round, that what it records is the whole
-  shadow that was frozen, and that Touch up opens that shadow. So is that it removes the monster that
-  it asked about, and that all of these outlast a reload and a second tab. A yes within half a second
-  of the question is ignored, since it may be the rest of a double click.
+  their order. The page removes one only after the player has answered yes to a question. It records a
+  try or keeps a monster only as part of a freeze.
+- Only tested: that the page records and keeps at the end of a round, and never on Put back, Start over
+  or Touch up. So is that it records the whole shadow that was frozen, that Touch up opens that shadow,
+  and that it removes the monster that it asked about. Best scores and monsters are tested through a
+  reload and with a second tab. A yes within half a second of the question is ignored, since it may be
+  the rest of a double click.
 
 **The outline, the child's line, the score, Freeze and Creatures are in view together.**
 
