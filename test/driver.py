@@ -25,12 +25,14 @@ class Chromium:
         self.process = subprocess.Popen(command, stdin=subprocess.PIPE, stdout=subprocess.PIPE)
         self.numbers = itertools.count(1)
 
-    def call(self, method, session=None, **params):
+    def call(self, method, session=None, waits=True, **params):
         request = {"id": next(self.numbers), "method": method, "params": params}
         if session:
             request["sessionId"] = session
         self.process.stdin.write(json.dumps(request).encode() + b"\0")
         self.process.stdin.flush()
+        if not waits:
+            return None
         while (reply := self.receive()).get("id") != request["id"]:
             pass
         if "error" in reply:
@@ -67,6 +69,20 @@ class Chromium:
     def close(self):
         self.process.terminate()
         self.process.wait()
+
+
+def evaluate(tab, expression):
+    reply = tab("Runtime.evaluate", expression=expression, awaitPromise=True, returnByValue=True)
+    if "exceptionDetails" in reply:
+        sys.exit(f"{expression} failed: {reply['result'].get('description')}")
+    return reply["result"].get("value")
+
+
+def middle_of(tab, selector):
+    """Scrolls to an element, if that's needed, and returns the place to press it."""
+    found = f"document.querySelector({json.dumps(selector)})"
+    box = evaluate(tab, f"{found}.scrollIntoViewIfNeeded(); {found}.getBoundingClientRect().toJSON()")
+    return {"x": box["x"] + box["width"] / 2, "y": box["y"] + box["height"] / 2}
 
 
 def becomes_true(tab, expression):
