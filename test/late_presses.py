@@ -1,0 +1,114 @@
+#!/usr/bin/env python3
+"""Checks that each pause goes by when the player pressed, and not by when the page heard of it.
+
+A slow device is late by any amount, which a page test can't be. So each press here carries its own
+time. A second press that's too quick arrives long after the first, and one that's late enough
+arrives right behind it.
+"""
+import json
+import sys
+import tempfile
+import time
+from concurrent.futures import ThreadPoolExecutor
+
+sys.dont_write_bytecode = True
+from driver import Chromium, becomes_true, evaluate, middle_of, serve
+
+MARGIN = 0.05
+SAVES = """
+localStorage.album = '{"best":{"dragon":{"points":85,"frozen":[3900,720,4200,3200,2200,3500,2500,3800]}}}'
+localStorage["stet-account/:unsent/scrapbook"] = '{"monsters":[{"seed":42,"marks":[1,2,3,4,5,6,7]}]}'
+"""
+FIGURES = "['.tray .frozen', '.monster', 'dialog'].map(it => document.querySelectorAll(it).length)"
+DRAWN = "new Promise(done => requestAnimationFrame(() => requestAnimationFrame(done)))"
+
+CREATURES, CLOSE = "header button", "dialog [aria-label=Close]"
+MAIN, UNDO, START_OVER = "#main-button", ".buttons > :first-child", ".buttons > :last-child"
+FINISHED = [CREATURES, ".touch-up"]
+
+
+def tap(target):
+    def press(tab, at):
+        place = middle_of(tab, target) if isinstance(target, str) else target
+        tab("Input.dispatchTouchEvent", type="touchStart", touchPoints=[place], timestamp=at)
+        tab("Input.dispatchTouchEvent", type="touchEnd", touchPoints=[], timestamp=at)
+
+    return press
+
+
+def click(target):
+    def press(tab, at):
+        place = middle_of(tab, target)
+        for kind in ["mousePressed", "mouseReleased"]:
+            tab("Input.dispatchMouseEvent", type=kind, button="left", clickCount=1, timestamp=at, **place)
+
+    return press
+
+
+def key(name, focus=None):
+    code, text = {" ": (32, " "), "Enter": (13, "\r"), "Escape": (27, "")}[name]
+
+    def press(tab, at):
+        if focus:
+            evaluate(tab, f"document.querySelector({json.dumps(focus)}).focus()")
+        for kind in ["keyDown", "keyUp"]:
+            tab("Input.dispatchKeyEvent", type=kind, key=name, text=text, windowsVirtualKeyCode=code, timestamp=at)
+
+    return press
+
+
+# Each has what's clicked beforehand, the two presses, and the pause between them in seconds.
+CASES = {
+    "Freeze, by touch": ([], tap(MAIN), tap(MAIN), 0.25),
+    "the picture, by mouse": ([], click(".stage"), click(".stage"), 0.25),
+    "Space, then Enter": ([], key(" "), key("Enter", focus=MAIN), 0.25),
+    "Start over, then Space": (FINISHED, tap(START_OVER), key(" "), 0.5),
+    "Next, then Freeze": (FINISHED, tap(MAIN), tap(MAIN), 0.5),
+    "a thing, then the picture": (FINISHED, tap("#thing-1"), tap(".stage"), 0.5),
+    "a tile, then Freeze": ([CREATURES], tap(".tile"), tap(MAIN), 0.5),
+    "Close, then the picture": ([CREATURES], tap(CLOSE), tap(".stage"), 0.5),
+    "outside a dialog, then the picture": ([CREATURES], tap({"x": 4, "y": 300}), tap(".stage"), 0.5),
+    "Escape, then Space": ([CREATURES, ".monster .tile"], key("Escape"), key(" "), 0.5),
+    "Put back, then Unfreeze": ([*FINISHED, "#thing-1"], tap(UNDO), tap(UNDO), 0.5),
+    "Remove, then yes": ([CREATURES], tap(".remove"), tap(".confirm .danger"), 0.5),
+    "Remove, then yes by key": ([CREATURES], tap(".remove"), key("Enter", focus=".confirm .danger"), 0.5),
+}
+
+
+def second_press_counts(tab, clicks, first, second, gap, delay):
+    for selector in clicks:
+        found = f"document.querySelector({json.dumps(selector)})"
+        if not becomes_true(tab, f"!!{found}"):
+            sys.exit(f"{selector} didn't appear")
+        evaluate(tab, f"{found}.click()")
+    start = time.time() + 0.6
+    becomes_true(tab, f"!document.querySelector('{MAIN}').disabled")
+    time.sleep(max(0, start + gap - time.time()))
+    first(tab, start)
+    evaluate(tab, DRAWN)
+    before = evaluate(tab, FIGURES)
+    time.sleep(delay)
+    second(tab, start + gap)
+    evaluate(tab, DRAWN)
+    return evaluate(tab, FIGURES) != before
+
+
+def check(should_count):
+    wrong = []
+    with tempfile.TemporaryDirectory(ignore_cleanup_errors=True) as profile:
+        browser = Chromium(profile)
+        try:
+            for name, (clicks, first, second, pause) in CASES.items():
+                gap, delay = (pause + MARGIN, 0) if should_count else (pause - MARGIN, pause + MARGIN)
+                tab = browser.open(address, SAVES)
+                if second_press_counts(tab, clicks, first, second, gap, delay) != should_count:
+                    wrong.append(f"{name}: a press after {gap:.2f} s {'was ignored' if should_count else 'counted'}")
+                tab("Page.close")
+        finally:
+            browser.close()
+    return wrong
+
+
+address = serve()
+with ThreadPoolExecutor() as pool:
+    sys.exit("\n".join(sum(pool.map(check, [False, True]), [])) or 0)
