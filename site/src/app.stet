@@ -1,5 +1,7 @@
 import widgets/dialog
 import ./game
+import ./presses
+import ./rules/pause { Press }
 import ./rules/round { Round }
 import ./saved
 import ./sound
@@ -18,13 +20,29 @@ claim before saved.remove(_) { dialog.confirm returned true }
 claim before saved.record(_, _) { Round.freeze called }
 claim before saved.keep(_) { Round.freeze called }
 
+// No press gets around its pause.
+claim before Round.freeze() { presses.allow(move: :freeze) returned true }
+claim before Round.thaw() { presses.allow(move: :unfreeze) returned true }
+claim before saved.remove(_) { presses.allow(move: :remove) returned true }
+
 view Page() {
-  <main class="dark" on.keydown={press(event)} on.pointerup={sound.resume()}>
+  <main
+    class="dark"
+    on.keydown={press(event)}
+    on.pointerdown={presses.follow_down(event)}
+    on.pointerup={
+      presses.follow_up(event)
+      sound.resume()
+    }
+  >
     <header>
       <h1>"A Monster Made of Spoons"</h1>
       <Toolbar/>
     </header>
-    <div class="stage" on.pointerdown={if event.button == 0 { game.freeze() }}>
+    <div
+      class="stage"
+      on.pointerdown={if event.button == 0 { game.freeze(presses.of_down(event)) }}
+    >
       <Bedroom/>
     </div>
     <footer>
@@ -46,11 +64,13 @@ fn press(event: KeyEvent) {
     // A key that's held down is still just one press.
     " " | "Enter" | "Backspace" | "Escape" if event.repeat => {}
     // If a button has the focus, Space belongs to that.
-    " " if event.target_is_self => game.freeze()
-    "Backspace" | "Escape" if game.redone is not none => game.put_back()
-    "Backspace" => game.thaw()
+    " " if event.target_is_self => game.freeze(shortcut())
+    "Backspace" | "Escape" if game.redone is not none => game.put_back(shortcut())
+    "Backspace" => game.thaw(shortcut())
     else => return
   }
 
   event.prevent_default()
 }
+
+fn shortcut() -> Press { Press { ..presses.current(), means: :shortcut } }

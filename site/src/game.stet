@@ -1,9 +1,11 @@
 // The game in progress.
 import router
+import ./presses
 import ./rules/album { Attempt }
 import ./rules/creature { Creature }
 import ./rules/gain { Gain }
 import ./rules/invention { Dare }
+import ./rules/pause { Press }
 import ./rules/round { Round, judge, outline_poses, still_poses }
 import ./rules/score
 import ./rules/scrapbook { Scrapbook }
@@ -87,20 +89,13 @@ fn in_ticks(ms: F64) -> Int {
   (ms * pace).round().to_int() else panic("a frame's time is finite")
 }
 
-// Nothing is frozen while this runs, so that the rest of a double click doesn't waste a thing.
-action ignore_presses(time: Duration) {
-  restart if running
-
-  await sleep(time)
-}
-
-pub fn freeze() {
-  if ignore_presses.running { return }
+pub fn freeze(press: Press) {
+  if not presses.allow(:freeze, press) { return }
   stopped = @swinging else return
   @current.freeze()
   sound.freeze(@swings[stopped].thing)
   if @is_over { finish() }
-  ignore_presses(250ms)
+  presses.pause_for(:froze, press)
 }
 
 fn finish() {
@@ -112,41 +107,46 @@ fn finish() {
   sound.finish(@stars)
 }
 
-pub fn thaw() {
+pub fn thaw(press: Press) {
+  if not presses.allow(:unfreeze, press) { return }
   @current.thaw()
   focus_main_button()
 }
 
-pub fn redo(thing: Int) {
+pub fn redo(thing: Int, press: Press) {
   @current.begin_redo(thing, @goal.run_up())
-  ignore_presses(500ms)
+  presses.pause_for(:began_swing, press)
   focus_main_button()
 }
 
-pub fn put_back() {
+pub fn put_back(press: Press) {
   @current.put_back()
+
+  // The button has turned into Unfreeze.
+  if press.means != :shortcut { presses.pause_for(:put_back, press) }
   focus_main_button()
 }
 
-pub fn start(choice: Subject) {
+pub fn start(choice: Subject, press: Press) {
   // A reload shouldn't bring back a dare that the player has left.
   if choice != @goal and router.query("dare") is not none { router.replace("?") }
   @goal = choice
   @current = Round(choice.swings())
-  close_panel()
+  presses.pause_for(:began_swing, press)
+  close_panel(press)
 }
 
-pub fn start_over() { start(@goal) }
+pub fn start_over(press: Press) { start(@goal, press) }
 
-pub fn touch_up(made: Creature, best: Attempt) {
-  start(:creature(made))
+pub fn touch_up(made: Creature, best: Attempt, press: Press) {
+  start(:creature(made), press)
   @current = Round.finished(made.swings(), best.frozen)
 
   // The main button would lead away to the next creature.
   Window.focus("thing-0")
 }
 
-pub fn invent() { start(:invention(Random.below(invention.seed_count))) }
+pub fn invent(press: Press) { start(:invention(Random.below(invention.seed_count)), press) }
 
 pub fn rename(named: Dare) {
   saved.rename(named)
@@ -156,9 +156,8 @@ pub fn rename(named: Dare) {
 
 pub fn open_panel(choice: Panel) { @panel = choice }
 
-pub fn close_panel() {
-  @panel = none
-  ignore_presses(500ms)
+pub fn close_panel(press: Press) {
+  if @panel.take() is not none { presses.pause_for(:closed_dialog, press) }
   focus_main_button()
 }
 

@@ -1,15 +1,23 @@
 // The row of things, and the buttons that play them.
 import icons { Icon }
 import ../game
+import ../presses
+import ../rules/pause { Press }
 import ./tray { Tray }
 
+// The buttons that have pauses of their own do without Stet's guard against a double press. That
+// goes by when the page hears of a press, so on a slow device it would drop one that should count.
 pub view Controls() {
   <div class="controls">
     <Tray/>
     <div class="buttons">
       <UndoButton/>
       if game.is_over { <NextButton/> } else { <FreezeButton/> }
-      <button class="ghost" disabled={game.frozen.is_empty()} on.click={game.start_over()}>
+      <button
+        class="ghost"
+        disabled={game.frozen.is_empty()}
+        on.click={game.start_over(presses.of_click(event))}
+      >
         <Icon name={icons.rotate_ccw}/><span>"Start over"</span>
       </button>
     </div>
@@ -17,29 +25,17 @@ pub view Controls() {
 }
 
 view UndoButton() {
-  // Nothing is unfrozen while this runs, so that a double click on Put back moves nothing.
-  action settle() {
-    restart if running
-
-    await sleep(500ms)
-  }
-
   if game.redone is none {
     <button
       class="ghost"
       disabled={game.frozen.is_empty()}
-      on.click={if not settle.running { game.thaw() }}
+      data-allow-double-press=""
+      on.click={game.thaw(presses.of_click(event))}
     >
       <Icon name={icons.undo_2}/><span>"Unfreeze"</span>
     </button>
   } else {
-    <button
-      class="ghost"
-      on.click={
-        game.put_back()
-        settle()
-      }
-    >
+    <button class="ghost" on.click={game.put_back(presses.of_click(event))}>
       <Icon name={icons.undo_2}/><span>"Put back"</span>
     </button>
   }
@@ -51,9 +47,9 @@ view FreezeButton() {
   <button
     id="main-button"
     class="primary"
-    on.pointerdown={if event.button == 0 { game.freeze() }}
-    on.click={if event.click_count == 0 { game.freeze() }}
-    on.keydown.space.prevent={if not event.repeat { game.freeze() }}
+    on.pointerdown={if event.button == 0 { game.freeze(presses.of_down(event)) }}
+    on.click={if event.click_count == 0 { game.freeze(presses.of_click(event)) }}
+    on.keydown.space.prevent={if not event.repeat { game.freeze(presses.current()) }}
   >
     <Icon name={icons.snowflake}/>"Freeze"
   </button>
@@ -74,11 +70,12 @@ view NextButton() {
 
   live next = game.goal.next()
 
-  fn go_on() {
+  fn go_on(press: Press) {
+    if not presses.allow(:go_on, press) { return }
     if game.invented is some(dare) {
       game.open_panel(:share(dare))
     } else if @next is some(next) {
-      game.start(:creature(next))
+      game.start(:creature(next), press)
     } else {
       game.open_panel(:gallery)
     }
@@ -89,7 +86,7 @@ view NextButton() {
     class="primary"
     disabled={not @is_ready}
     autofocus={@takes_focus}
-    on.click={go_on()}
+    on.click={go_on(presses.of_click(event))}
   >
     if game.invented is not none {
       "Dare a friend"

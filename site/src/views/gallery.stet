@@ -3,8 +3,10 @@
 import icons { Icon }
 import widgets/dialog
 import ../game
+import ../presses
 import ../rules/creature { Creature }
 import ../rules/invention { Dare }
+import ../rules/pause { Press }
 import ../rules/round { outline_poses, poses }
 import ../saved
 import ./paths
@@ -17,17 +19,25 @@ const tile_frame: Literal = "-200 -180 2850 1870"
 const monsters_at_a_time = 6
 
 pub view Gallery() {
-  <dialog.Dialog class="gallery" aria-label="Creatures" on.close={game.close_panel()}>
+  <dialog.Dialog
+    class="gallery"
+    aria-label="Creatures"
+    on.close={game.close_panel(presses.current())}
+  >
     <header>
       <h2>"What's on the wall tonight?"</h2>
-      <button class="ghost icon" aria-label="Close" on.click={game.close_panel()}>
+      <button
+        class="ghost icon"
+        aria-label="Close"
+        on.click={game.close_panel(presses.of_click(event))}
+      >
         <Icon name={icons.x}/>
       </button>
     </header>
     <div class="tiles">
       for choice in Creature.all { <Tile choice={choice}/> }
     </div>
-    <button class="primary invent" on.click={game.invent()}>
+    <button class="primary invent" on.click={game.invent(presses.of_click(event))}>
       <Icon name={icons.sparkles}/>"Invent your own monster"
     </button>
     if not saved.monsters.is_empty() { <Monsters/> }
@@ -45,7 +55,7 @@ view Tile(choice: Creature) {
     <button
       class="plain tile"
       autofocus={game.goal == :creature(choice)}
-      on.click={game.start(:creature(choice))}
+      on.click={game.start(:creature(choice), presses.of_click(event))}
     >
       <svg viewBox={tile_frame} aria-hidden="true">
         <path class="wanted" d={paths.of_shadows(outline_poses(@swings))}/>
@@ -66,7 +76,7 @@ view Tile(choice: Creature) {
       <button
         class="touch-up"
         aria-label="Touch up the {choice.name}"
-        on.click={game.touch_up(choice, best)}
+        on.click={game.touch_up(choice, best, presses.of_click(event))}
       >
         <Icon name={icons.paintbrush}/>"Touch up"
       </button>
@@ -110,18 +120,18 @@ view Monster(monster: Dare, ...button) {
     <button
       class="ghost remove"
       aria-label="Remove the {monster.monster_name()}"
-      on.click={ask_to_remove(monster)}
+      on.click={ask_to_remove(monster, presses.of_click(event))}
     >
       <Icon name={icons.trash_2}/>"Remove"
     </button>
   </div>
 }
 
-action ask_to_remove(monster: Dare) {
+action ask_to_remove(monster: Dare, press: Press) {
   skip if running
 
+  presses.pause_for(:asked, press)
   loop {
-    asked_at = Clock.monotonic()
     is_sure = await dialog.confirm(
       "Remove the {monster.monster_name()}?",
       detail: "It will leave Your monsters for good. A link to it will still open.",
@@ -129,12 +139,16 @@ action ask_to_remove(monster: Dare) {
       decline: "Keep it",
       is_destructive: true,
     )
+    answer = presses.current()
     if not is_sure { return }
 
     // Stet drops the rest of a double click only if the browser counts it as one. So after a yes
     // that's this quick, the question stays.
-    if Clock.monotonic() - asked_at < 500ms { continue }
-    saved.remove(monster)
-    return
+    if presses.allow(:remove, answer) {
+      saved.remove(monster)
+      return
+    }
+
+    presses.pause_for(:asked, answer)
   }
 }

@@ -1,6 +1,7 @@
 import browser
 import widgets/dialog
 import ../game
+import ../presses
 import ../rules/invention { Dare }
 import ../rules/name
 
@@ -38,7 +39,7 @@ pub view Share(dare: Dare) {
     }
   }
 
-  <dialog.Dialog aria-label="Share your monster" on.close={game.close_panel()}>
+  <dialog.Dialog aria-label="Share your monster" on.close={game.close_panel(presses.current())}>
     <h2>"Who else can make the "<bdi>{@named.monster_name()}</bdi>"?"</h2>
     <label>
       "Name"
@@ -59,8 +60,10 @@ pub view Share(dare: Dare) {
     <input aria-label="Link" readonly value={@link}/>
     <p class="notice" role="status">{@notice}</p>
     <footer>
-      <button class="ghost" on.click={game.close_panel()}>"Close"</button>
-      <button class="ghost" on.click={game.start(:dare(@named))}>"Try it myself"</button>
+      <button class="ghost" on.click={game.close_panel(presses.of_click(event))}>"Close"</button>
+      <button class="ghost" on.click={game.start(:dare(@named), presses.of_click(event))}>
+        "Try it myself"
+      </button>
       <button class="primary" autofocus on.click={copy_link()}>"Copy link"</button>
     </footer>
   </dialog.Dialog>

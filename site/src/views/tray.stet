@@ -1,5 +1,6 @@
 // The row of things. Each one that's been frozen can be chosen, to redo it.
 import ../game
+import ../presses
 import ../rules/gain { Gain }
 import ../rules/light { Point }
 import ../rules/swing { Pose }
@@ -35,7 +36,7 @@ view Choice(place: Int, thing: Thing) {
       class.largest={@gain?.stands_out == true}
       aria-label={if @can_redo { offer(thing, @gain) } else { thing.label }}
       disabled={not @can_redo}
-      on.click={game.redo(place)}
+      on.click={game.redo(place, presses.of_click(event))}
     >
       <Portrait thing={thing}/>
       if @gain is some(gain) { <span class="gain">{describe(gain)}</span> }
