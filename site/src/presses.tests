@@ -1,5 +1,8 @@
+import json
 import test_tabs { BrowserTab, css, open_blank_tab, wait }
-import ./helpers { freeze_after, frozen_count, path_of, thing_at }
+import ./helpers { freeze_after, frozen_count, neck_album, open_game, path_of, thing_at }
+import ./rules/invention { Dare }
+import ./rules/scrapbook { Scrapbook }
 
 with test_tabs
 
@@ -48,4 +51,140 @@ test "a slow double tap that closes Creatures leaves the game alone, and a later
   }
 
   expect frozen_count(tab) == left and tab.is_visible("Redoing: comb") == (width == 932)
+}
+
+type WayOut = close | escape | outside | close_share | touch_up
+
+// The dragon is finished, or with `is_redoing` its neck is swinging again.
+fn close_dialog_over_game(way: WayOut, is_redoing: Bool) -> BrowserTab {
+  tab = open_touched_up()
+  if is_redoing { tab.click(thing_at(1)) }
+  tab.click("Creatures")
+  if way == :close_share { tab.click(css(".monster:first-child .tile")) }
+  wait(1s)
+  match way {
+    :close | :close_share => tab.click("Close")
+    :escape => tab.press("escape")
+    :touch_up => tab.click("Touch up the dragon")
+    :outside => {
+      tab.point_at(css("dialog"), -20.0, -20.0)
+      tab.pointer_down()
+      tab.pointer_up()
+    }
+  }
+
+  tab
+}
+
+fn open_touched_up() -> BrowserTab {
+  tab = open_game()
+  tab.store(:local, "album", neck_album)
+  tab.store(:unsent, "scrapbook", json.encode(two_monsters()))
+  tab.click("Creatures")
+  tab.click("Touch up the dragon")
+  wait(2s)
+  tab
+}
+
+fn two_monsters() -> Scrapbook {
+  var book = Scrapbook()
+  for seed in [11, 12] { book.keep(Dare { seed, marks: [1, 2, 3, 4, 5, 6, 7] }) }
+
+  book
+}
+
+fn game_shown(tab: BrowserTab) -> List<Text> {
+  tab.texts(css(".words p, .caption, .score")) + [path_of(tab, ".frozen-shadow")]
+}
+
+// This finds the buttons on the page, so it covers any that are added later.
+test "for half a second after a dialog closes, no click on the game changes it" {
+  set_time_limit(120s)
+  (way, is_redoing) = (each(WayOut.all), each(false, true))
+  tab = close_dialog_over_game(way, is_redoing)
+  before = game_shown(tab)
+  wait(400ms)
+  tab.click(css(".stage"))
+  for row in [".buttons > button", ".tray li"] {
+    for place in 1..=tab.count(css(row)) {
+      target = css("{row}:nth-child({place}){if row == ".tray li" { " button" } else { "" }}")
+      if tab.is_enabled(target) { tab.click(target) }
+      expect game_shown(tab) == before
+    }
+  }
+}
+
+test "a click counts once that half second is over, and a key needn't wait" {
+  (target, is_redoing) = each(
+    ("Unfreeze", false),
+    ("Start over", false),
+    ("Next: Snail", false),
+    ("Redo the comb", false),
+    ("Put back", true),
+  )
+  tab = close_dialog_over_game(:close, is_redoing)
+  before = game_shown(tab)
+  if each(true, false) {
+    wait(500ms)
+    tab.click(target)
+  } else {
+    tab.press_in(target, "enter")
+  }
+
+  expect game_shown(tab) != before
+}
+
+test "a click that begins in that half second is ignored, however long it's held" {
+  tab = close_dialog_over_game(:close, false)
+  wait(490ms)
+  tab.hover("Start over")
+  tab.pointer_down()
+  wait(1s)
+  tab.pointer_up()
+  expect frozen_count(tab) == 8
+}
+
+test "for half a second after the question closes, no click on Creatures starts another game" {
+  target =
+    each(css(".tile strong", text: "Snail"), "Touch up the dragon", "Invent your own monster")
+  tab = open_touched_up()
+  tab.press("backspace")
+  tab.click("Creatures")
+  tab.click(css(".monster:first-child .remove"))
+  wait(1s)
+  answer = each("Keep it", "Remove it", "escape")
+  if answer == "escape" { tab.press(answer) } else { tab.click(answer) }
+  wait(490ms)
+  tab.click(target)
+  expect frozen_count(tab) == 7 and tab.count(css("dialog")) == 1
+  wait(10ms)
+  tab.click(target)
+  expect frozen_count(tab) != 7 and tab.count(css("dialog")) == 0
+}
+
+test "a slow double tap on a monster doesn't try it, where Try it myself takes its place" {
+  set_time_limit(120s)
+  tab = open_touched_up()
+  tab.resize(568, 320)
+  tile = css(".monster:last-child .tile")
+  tab.click("Creatures")
+  tab.click(tile)
+  wait(1s)
+  offer = tab.bounding_box("Try it myself")
+  tab.press("escape")
+  tab.click("Creatures")
+  wait(1s)
+  tab.scroll_by(css(".gallery"), 0.0, tab.bounding_box(tile).y - offer.y)
+  wait(1s)
+  box = tab.bounding_box(tile)
+  tab.finger_down(tile, offer.x + 10.0 - box.x, offer.y + 10.0 - box.y)
+  wait(tap_length)
+  tab.finger_up()
+  for (pause, left) in [(450ms, 8), (800ms, 0)] {
+    wait(pause)
+    tab.finger_down("Try it myself", 10.0, 10.0)
+    wait(tap_length)
+    tab.finger_up()
+    expect frozen_count(tab) == left
+  }
 }
