@@ -15,8 +15,11 @@ sys.dont_write_bytecode = True
 from driver import Chromium, becomes_true, evaluate, middle_of, serve
 
 MARGIN = 0.05
-SAVES = """
+HOLD = 0.08
+ALBUM = """
 localStorage.album = '{"best":{"dragon":{"points":85,"frozen":[3900,720,4200,3200,2200,3500,2500,3800]}}}'
+"""
+MONSTER = """
 localStorage["stet-account/:unsent/scrapbook"] = '{"monsters":[{"seed":42,"marks":[1,2,3,4,5,6,7]}]}'
 """
 FIGURES = "['.tray .frozen', '.monster', 'dialog'].map(it => document.querySelectorAll(it).length)"
@@ -24,6 +27,10 @@ DRAWN = "new Promise(done => requestAnimationFrame(() => requestAnimationFrame(d
 
 CREATURES, CLOSE = "header button", "dialog [aria-label=Close]"
 MAIN, UNDO, START_OVER = "#main-button", ".buttons > :first-child", ".buttons > :last-child"
+
+# These are in pixels. With no monsters, Creatures ends above Start over.
+OUTSIDE, ON_START_OVER = {"x": 4, "y": 300}, {"x": 330, "y": 762}
+
 FINISHED = [CREATURES, ".touch-up"]
 
 
@@ -67,20 +74,27 @@ CASES = {
     "a thing, then the picture": (FINISHED, tap("#thing-1"), tap(".stage"), 0.5),
     "a tile, then Freeze": ([CREATURES], tap(".tile"), tap(MAIN), 0.5),
     "Close, then the picture": ([CREATURES], tap(CLOSE), tap(".stage"), 0.5),
-    "outside a dialog, then the picture": ([CREATURES], tap({"x": 4, "y": 300}), tap(".stage"), 0.5),
+    "outside a dialog, then the picture": ([CREATURES], tap(OUTSIDE), tap(".stage"), 0.5),
     "Escape, then Space": ([CREATURES, ".monster .tile"], key("Escape"), key(" "), 0.5),
+    "outside a dialog, then Start over": ([*FINISHED, CREATURES], tap(OUTSIDE), tap(START_OVER), 0.5),
+    "Escape, then a thing": ([*FINISHED, CREATURES], key("Escape"), tap("#thing-1"), 0.5),
+    "Keep it, then a tile": ([CREATURES, ".remove"], tap(".confirm-buttons button"), tap(".tile"), 0.5),
     "Put back, then Unfreeze": ([*FINISHED, "#thing-1"], tap(UNDO), tap(UNDO), 0.5),
     "Remove, then yes": ([CREATURES], tap(".remove"), tap(".confirm .danger"), 0.5),
     "Remove, then yes by key": ([CREATURES], tap(".remove"), key("Enter", focus=".confirm .danger"), 0.5),
 }
 
 
-def second_press_counts(tab, clicks, first, second, gap, delay):
+def prepare(tab, clicks):
     for selector in clicks:
         found = f"document.querySelector({json.dumps(selector)})"
         if not becomes_true(tab, f"!!{found}"):
             sys.exit(f"{selector} didn't appear")
         evaluate(tab, f"{found}.click()")
+
+
+def second_press_counts(tab, clicks, first, second, gap, delay):
+    prepare(tab, clicks)
     start = time.time() + 0.6
     becomes_true(tab, f"!document.querySelector('{MAIN}').disabled")
     time.sleep(max(0, start + gap - time.time()))
@@ -93,17 +107,38 @@ def second_press_counts(tab, clicks, first, second, gap, delay):
     return evaluate(tab, FIGURES) != before
 
 
+def second_tap_counts_when_busy(tab, gap):
+    """A page that's stuck hears both fingers land before it gets either click."""
+    prepare(tab, [*FINISHED, CREATURES])
+    start = time.time() + 0.6
+    time.sleep(0.7 + gap + 2 * HOLD)
+    tab("Runtime.evaluate", waits=False, expression="for (end = Date.now() + 500; Date.now() < end; );")
+    time.sleep(0.1)
+    for delay, points in [(0, 1), (HOLD, 0), (HOLD + gap, 1), (2 * HOLD + gap, 0)]:
+        kind = "touchStart" if points else "touchEnd"
+        touch = {"type": kind, "touchPoints": [ON_START_OVER] * points, "timestamp": start + delay}
+        tab("Input.dispatchTouchEvent", waits=delay > HOLD + gap, **touch)
+    if not becomes_true(tab, "!document.querySelector('dialog')"):
+        sys.exit("a tap outside the dialog didn't close it")
+    evaluate(tab, DRAWN)
+    return evaluate(tab, FIGURES)[0] == 0
+
+
 def check(should_count):
-    wrong = []
+    wrong, verdict = [], "was ignored" if should_count else "counted"
     with tempfile.TemporaryDirectory(ignore_cleanup_errors=True) as profile:
         browser = Chromium(profile)
         try:
             for name, (clicks, first, second, pause) in CASES.items():
                 gap, delay = (pause + MARGIN, 0) if should_count else (pause - MARGIN, pause + MARGIN)
-                tab = browser.open(address, SAVES)
+                tab = browser.open(address, ALBUM + MONSTER)
                 if second_press_counts(tab, clicks, first, second, gap, delay) != should_count:
-                    wrong.append(f"{name}: a press after {gap:.2f} s {'was ignored' if should_count else 'counted'}")
+                    wrong.append(f"{name}: a press after {gap:.2f} s {verdict}")
                 tab("Page.close")
+
+            gap = 0.5 + MARGIN if should_count else 0.5 - MARGIN
+            if second_tap_counts_when_busy(browser.open(address, ALBUM), gap) != should_count:
+                wrong.append(f"on a busy page, a tap after {gap:.2f} s {verdict}")
         finally:
             browser.close()
     return wrong

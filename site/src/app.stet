@@ -23,6 +23,13 @@ claim before saved.keep(_) { Round.freeze called }
 // No press gets around its pause.
 claim before Round.freeze() { presses.allow(move: :freeze) returned true }
 claim before Round.thaw() { presses.allow(move: :unfreeze) returned true }
+claim before Round.begin_redo(_, _) { presses.allow(move: :change) returned true }
+
+claim before game.begin(_, _, _) {
+  presses.allow(move: :change) returned true or presses.allow(move: :choose) returned true
+}
+
+claim before Round.put_back() { presses.allow(move: :change) returned true }
 claim before saved.remove(_) { presses.allow(move: :remove) returned true }
 
 view Page() {
@@ -30,10 +37,8 @@ view Page() {
     class="dark"
     on.keydown={press(event)}
     on.pointerdown={presses.follow_down(event)}
-    on.pointerup={
-      presses.follow_up(event)
-      sound.resume()
-    }
+    on.pointerup={sound.resume()}
+    on.mouseup={presses.follow_up(event)}
   >
     <header>
       <h1>"A Monster Made of Spoons"</h1>

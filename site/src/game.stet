@@ -24,6 +24,9 @@ var current = Round(@goal.swings())
 // The dialog that's open. The game waits for it.
 pub var panel: Panel? = none
 
+// The press that opened it.
+var opener: Press? = none
+
 // A monster that isn't saved any more can still be on the wall, and goes by its name here.
 var named_in_this_tab = Scrapbook()
 
@@ -114,12 +117,14 @@ pub fn thaw(press: Press) {
 }
 
 pub fn redo(thing: Int, press: Press) {
+  if not presses.allow(:change, press) { return }
   @current.begin_redo(thing, @goal.run_up())
   presses.pause_for(:began_swing, press)
   focus_main_button()
 }
 
 pub fn put_back(press: Press) {
+  if not presses.allow(:change, press) { return }
   @current.put_back()
 
   // The button has turned into Unfreeze.
@@ -128,10 +133,21 @@ pub fn put_back(press: Press) {
 }
 
 pub fn start(choice: Subject, press: Press) {
+  if may_start(press) { begin(choice, Round(choice.swings()), press) }
+}
+
+fn may_start(press: Press) -> Bool {
+  if @panel is none { return presses.allow(:change, press) }
+
+  // A dialog may open with one of its buttons under the finger.
+  presses.allow(:choose, press) and not (@opener is some(first) and press.repeats(first))
+}
+
+fn begin(choice: Subject, take fresh: Round, press: Press) {
   // A reload shouldn't bring back a dare that the player has left.
   if choice != @goal and router.query("dare") is not none { router.replace("?") }
   @goal = choice
-  @current = Round(choice.swings())
+  @current = fresh
   presses.pause_for(:began_swing, press)
   close_panel(press)
 }
@@ -139,8 +155,8 @@ pub fn start(choice: Subject, press: Press) {
 pub fn start_over(press: Press) { start(@goal, press) }
 
 pub fn touch_up(made: Creature, best: Attempt, press: Press) {
-  start(:creature(made), press)
-  @current = Round.finished(made.swings(), best.frozen)
+  if not may_start(press) { return }
+  begin(:creature(made), Round.finished(made.swings(), best.frozen), press)
 
   // The main button would lead away to the next creature.
   Window.focus("thing-0")
@@ -154,7 +170,10 @@ pub fn rename(named: Dare) {
   @named_in_this_tab.rename(named)
 }
 
-pub fn open_panel(choice: Panel) { @panel = choice }
+pub fn open_panel(choice: Panel, press: Press) {
+  @panel = choice
+  @opener = press
+}
 
 pub fn close_panel(press: Press) {
   if @panel.take() is not none { presses.pause_for(:closed_dialog, press) }

@@ -1,11 +1,14 @@
 // When the player pressed, and the pauses that presses have begun.
 import browser
-import ./rules/pause { Cause, Means, Move, Pauses, Press }
+import ./rules/pause { Cause, Means, Move, Pauses, Press, Spot }
 
 var pauses = Pauses()
 
-// A click says only when its press ended, and a dialog closes with no event at all. So each press
-// is followed here until it's over.
+// A click says only when its press ended, so these say when it began. A busy page may hear of
+// several taps before it gets the click of the first.
+var landings: List<Press> = []
+
+// A dialog closes with no event, so this has the press that the page is dealing with.
 var under_way: Press? = none
 
 pub fn pause_for(cause: Cause, press: Press) { @pauses.begin(cause, press) }
@@ -24,18 +27,34 @@ task follow_keys {
   )
 
   // Space clicks a button only after it's let go.
-  window.on_keyup(key => if key.key != " " { @under_way = none })
-  window.on_click(_ => @under_way = none)
+  window.on_keyup(key => if key.key != " " { forget() })
+  window.on_click(_ => forget())
 }
 
-pub fn follow_down(event: PointerEvent) { @under_way = of_down(event) }
+pub fn follow_down(event: PointerEvent) { @landings.push(of_down(event)) }
 
-pub fn follow_up(event: PointerEvent) { @under_way = of_up(event) }
+// This takes a mouseup, which comes right before its click, even for a finger.
+pub fn follow_up(event: PointerEvent) {
+  up = press_at(event.time_stamp, :pointer)
+  down = copy @landings.last_where(it => it.began_at <= up.acted_at) else up
+  @landings.retain(it => it.began_at > up.acted_at)
+  @under_way = Press { ..down, acted_at: up.acted_at }
+}
 
-pub fn of_down(event: PointerEvent) -> Press { press_at(event.time_stamp, :pointer) }
+pub fn forget() { @under_way = none }
+
+pub fn of_down(event: PointerEvent) -> Press {
+  var press = press_at(event.time_stamp, :pointer)
+  if event.touch {
+    press.finger = Spot { x: whole(event.client_x), y: whole(event.client_y) }
+  }
+
+  press
+}
 
 pub fn of_click(event: PointerEvent) -> Press {
-  if event.click_count == 0 { press_at(event.time_stamp, :key) } else { of_up(event) }
+  if event.click_count == 0 { return press_at(event.time_stamp, :key) }
+  @under_way else press_at(event.time_stamp, :pointer)
 }
 
 // Some ways of closing a dialog, such as a phone's Back, give the page no press.
@@ -43,13 +62,10 @@ pub fn current() -> Press {
   @under_way.take() else press_at(window.performance.now(), :key)
 }
 
-fn of_up(event: PointerEvent) -> Press {
-  up = press_at(event.time_stamp, :pointer)
-  down = @under_way else return up
-  Press { ..up, began_at: min(down.began_at, up.began_at) }
+fn press_at(time_stamp: F64, means: Means) -> Press {
+  Press { means, began_at: whole(time_stamp), acted_at: whole(time_stamp) }
 }
 
-fn press_at(time_stamp: F64, means: Means) -> Press {
-  time = time_stamp.round().to_int() else panic("an event's time is finite")
-  Press { means, began_at: time, acted_at: time }
+fn whole(figure: F64) -> Int {
+  figure.round().to_int() else panic("an event's figures are finite")
 }

@@ -67,7 +67,9 @@ fn close_dialog_over_game(way: WayOut, is_redoing: Bool) -> BrowserTab {
     :escape => tab.press("escape")
     :touch_up => tab.click("Touch up the dragon")
     :outside => {
-      tab.point_at(css("dialog"), -20.0, -20.0)
+      // This moves the test to Chromium, which knows what lies around a dialog.
+      _ = tab.bounding_box(css("dialog"))
+      tab.point_at(css("dialog"), -20.0, 100.0)
       tab.pointer_down()
       tab.pointer_up()
     }
@@ -115,6 +117,7 @@ test "for half a second after a dialog closes, no click on the game changes it" 
 }
 
 test "a click counts once that half second is over, and a key needn't wait" {
+  set_time_limit(120s)
   (target, is_redoing) = each(
     ("Unfreeze", false),
     ("Start over", false),
@@ -145,6 +148,7 @@ test "a click that begins in that half second is ignored, however long it's held
 }
 
 test "for half a second after the question closes, no click on Creatures starts another game" {
+  set_time_limit(120s)
   target =
     each(css(".tile strong", text: "Snail"), "Touch up the dragon", "Invent your own monster")
   tab = open_touched_up()
@@ -155,9 +159,11 @@ test "for half a second after the question closes, no click on Creatures starts 
   answer = each("Keep it", "Remove it", "escape")
   if answer == "escape" { tab.press(answer) } else { tab.click(answer) }
   wait(490ms)
-  tab.click(target)
-  expect frozen_count(tab) == 7 and tab.count(css("dialog")) == 1
+  tab.hover(target)
+  tab.pointer_down()
   wait(10ms)
+  tab.pointer_up()
+  expect frozen_count(tab) == 7 and tab.count(css("dialog")) == 1
   tab.click(target)
   expect frozen_count(tab) != 7 and tab.count(css("dialog")) == 0
 }
@@ -176,8 +182,8 @@ test "a slow double tap on a monster doesn't try it, where Try it myself takes i
   wait(1s)
   tab.scroll_by(css(".gallery"), 0.0, tab.bounding_box(tile).y - offer.y)
   wait(1s)
-  box = tab.bounding_box(tile)
-  tab.finger_down(tile, offer.x + 10.0 - box.x, offer.y + 10.0 - box.y)
+  frame = tab.bounding_box(css("dialog"))
+  tab.finger_down(css("dialog"), offer.x + 10.0 - frame.x, offer.y + 10.0 - frame.y)
   wait(tap_length)
   tab.finger_up()
   for (pause, left) in [(450ms, 8), (800ms, 0)] {

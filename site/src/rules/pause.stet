@@ -5,20 +5,35 @@
 pub type Means = pointer | key | shortcut
 
 // A button acts when it's let go, so that's when its pause begins.
-pub data Press { means: Means, began_at: Int, acted_at: Int }
+pub data Press { means: Means, began_at: Int, acted_at: Int, finger: Spot? = none }
 
-pub type Cause = froze | began_swing | closed_dialog | put_back | asked
+// This is in pixels of the window.
+pub data Spot { x: Int, y: Int }
 
-// `go_on` is any press on the button that takes the place of Freeze.
-pub type Move = freeze | go_on | unfreeze | remove
+pub type Cause = froze | began_swing | closed_dialog | put_back | asked | answered
+
+// `go_on` is any press on the button that takes the place of Freeze. `change` is redoing, putting
+// back, starting over or going to the next creature, and `choose` is starting a game from a dialog.
+pub type Move = freeze | go_on | unfreeze | change | choose | remove
 
 table pause_after(cause: Cause, move: Move, means: Means) -> Int? {
-  :froze                         | :freeze or :go_on | _                => 250
-  :began_swing or :closed_dialog | :freeze           | _                => 500
-  :closed_dialog                 | :unfreeze         | :pointer         => 500
-  :put_back                      | :unfreeze         | :pointer or :key => 500
-  :asked                         | :remove           | _                => 500
-  _                              | _                 | _                => none
+  :froze                         | :freeze or :go_on    | _                => 250
+  :began_swing or :closed_dialog | :freeze              | _                => 500
+  :closed_dialog                 | :unfreeze or :change | :pointer         => 500
+  :put_back                      | :unfreeze            | :pointer or :key => 500
+  :asked                         | :remove              | _                => 500
+  :answered                      | :choose              | :pointer         => 500
+  _                              | _                    | _                => none
+}
+
+const fingertip = 44
+
+// Whether this is the second half of a double tap, even a slow one.
+pub fn Press.repeats(self, first: Press) -> Bool {
+  here = @finger else return false
+  there = first.finger else return false
+  @began_at - first.acted_at < 500
+    and max((here.x - there.x).abs(), (here.y - there.y).abs()) <= fingertip
 }
 
 // When each cause last happened.
@@ -48,6 +63,15 @@ pub fn Pauses.allow(self, move: Move, press: Press) -> Bool {
   }
 
   claim if result and move == :remove { @has_waited(:asked, press, 500) }
+
+  // No tap or click changes the game in the half second after a dialog closes.
+  claim if result and press.means == :pointer and move is :freeze | :unfreeze | :change {
+    @has_waited(:closed_dialog, press, 500)
+  }
+
+  claim if result and press.means == :pointer and move == :choose {
+    @has_waited(:answered, press, 500)
+  }
 
   // A later press always counts.
   claim result or any cause, at in @latest {

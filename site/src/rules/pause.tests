@@ -20,3 +20,15 @@ test "a pause runs from the end of one press to the beginning of the next" {
     expect pauses.allow(move, press_at(1000 + pause, means: means))
   }
 }
+
+test "a tap repeats another only within half a second and a fingertip of it" {
+  first = Press { ..press_at(940), finger: Spot { x: 100, y: 100 } }
+  (time, x, y, is_repeat) = each(
+    (1499, 144, 56, true),
+    (1500, 100, 100, false),
+    (1100, 145, 100, false),
+    (1100, 100, 55, false),
+  )
+  expect Press { ..press_at(time), finger: Spot { x, y } }.repeats(first) == is_repeat
+  expect not press_at(time, means: :key).repeats(first)
+}

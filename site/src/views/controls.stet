@@ -16,6 +16,7 @@ pub view Controls() {
       <button
         class="ghost"
         disabled={game.frozen.is_empty()}
+        data-allow-double-press=""
         on.click={game.start_over(presses.of_click(event))}
       >
         <Icon name={icons.rotate_ccw}/><span>"Start over"</span>
@@ -35,7 +36,11 @@ view UndoButton() {
       <Icon name={icons.undo_2}/><span>"Unfreeze"</span>
     </button>
   } else {
-    <button class="ghost" on.click={game.put_back(presses.of_click(event))}>
+    <button
+      class="ghost"
+      data-allow-double-press=""
+      on.click={game.put_back(presses.of_click(event))}
+    >
       <Icon name={icons.undo_2}/><span>"Put back"</span>
     </button>
   }
@@ -73,11 +78,11 @@ view NextButton() {
   fn go_on(press: Press) {
     if not presses.allow(:go_on, press) { return }
     if game.invented is some(dare) {
-      game.open_panel(:share(dare))
+      game.open_panel(:share(dare), press)
     } else if @next is some(next) {
       game.start(:creature(next), press)
     } else {
-      game.open_panel(:gallery)
+      game.open_panel(:gallery, press)
     }
   }
 
@@ -86,6 +91,7 @@ view NextButton() {
     class="primary"
     disabled={not @is_ready}
     autofocus={@takes_focus}
+    data-allow-double-press=""
     on.click={go_on(presses.of_click(event))}
   >
     if game.invented is not none {

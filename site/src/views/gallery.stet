@@ -9,6 +9,7 @@ import ../rules/invention { Dare }
 import ../rules/pause { Press }
 import ../rules/round { outline_poses, poses }
 import ../saved
+import ./panel { PanelDialog }
 import ./paths
 import ./scoreboard { Stars }
 
@@ -19,11 +20,7 @@ const tile_frame: Literal = "-200 -180 2850 1870"
 const monsters_at_a_time = 6
 
 pub view Gallery() {
-  <dialog.Dialog
-    class="gallery"
-    aria-label="Creatures"
-    on.close={game.close_panel(presses.current())}
-  >
+  <PanelDialog class="gallery" aria-label="Creatures">
     <header>
       <h2>"What's on the wall tonight?"</h2>
       <button
@@ -41,7 +38,7 @@ pub view Gallery() {
       <Icon name={icons.sparkles}/>"Invent your own monster"
     </button>
     if not saved.monsters.is_empty() { <Monsters/> }
-  </dialog.Dialog>
+  </PanelDialog>
 }
 
 view Tile(choice: Creature) {
@@ -111,7 +108,11 @@ view Monsters() {
 
 view Monster(monster: Dare, ...button) {
   <div class="monster">
-    <button class="plain tile" on.click={game.open_panel(:share(monster))} ...>
+    <button
+      class="plain tile"
+      on.click={game.open_panel(:share(monster), presses.of_click(event))}
+      ...
+    >
       <svg viewBox={tile_frame} aria-hidden="true">
         <path class="invented" d={paths.of_shadows(outline_poses(monster.swings()))}/>
       </svg>
@@ -140,6 +141,7 @@ action ask_to_remove(monster: Dare, press: Press) {
       is_destructive: true,
     )
     answer = presses.current()
+    presses.pause_for(:answered, answer)
     if not is_sure { return }
 
     // Stet drops the rest of a double click only if the browser counts it as one. So after a yes

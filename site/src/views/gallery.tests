@@ -150,6 +150,7 @@ test "Touch up opens an old best as a finished game, from any game, and records 
   expect figures(tab) == ["+86", "−1", "85"] and gains_shown(tab) == ["1: +15 early*"]
   expect path_of(tab, ".frozen-shadow") == shadow_of(dragon(), neck_game)
   expect tab.count(css(".eye")) == 1 and not tab.address().contains("dare")
+  wait(600ms)
   tab.click(thing_at(1))
   tab.click("Put back")
   wait(2s)
@@ -184,6 +185,7 @@ test "two tabs that touch up at once keep the better shadow, whichever finishes 
   good.store(:local, "album", neck_album)
   for tab in [good, bad] { touch_up_dragon(tab) }
 
+  wait(600ms)
   for tab in each([good, bad], [bad, good]) {
     tab.click(thing_at(1))
     freeze_at(tab, dragon()[1], if tab == good { 2900 } else { 2828 })

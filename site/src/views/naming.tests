@@ -151,6 +151,7 @@ test "typing doesn't play the game, and a redo makes a new monster with a made-u
   expect tab.value("Name") == "Great Grumpy Gobbler" and is_headed(tab, "Great Grumpy Gobbler")
   tab.press("escape")
   expect frozen_count(tab) == 7 and path_of(tab, ".frozen-shadow") == shadow
+  wait(600ms)
   tab.click(thing_at(2))
   freeze_after(tab, 1s)
   wait(2s)

@@ -1,9 +1,9 @@
 import browser
-import widgets/dialog
 import ../game
 import ../presses
 import ../rules/invention { Dare }
 import ../rules/name
+import ./panel { PanelDialog }
 
 pub view Share(dare: Dare) {
   var typed = dare.monster_name()
@@ -39,7 +39,7 @@ pub view Share(dare: Dare) {
     }
   }
 
-  <dialog.Dialog aria-label="Share your monster" on.close={game.close_panel(presses.current())}>
+  <PanelDialog aria-label="Share your monster">
     <h2>"Who else can make the "<bdi>{@named.monster_name()}</bdi>"?"</h2>
     <label>
       "Name"
@@ -66,5 +66,5 @@ pub view Share(dare: Dare) {
       </button>
       <button class="primary" autofocus on.click={copy_link()}>"Copy link"</button>
     </footer>
-  </dialog.Dialog>
+  </PanelDialog>
 }

@@ -50,6 +50,7 @@ test "an inventor who tries their monster first can still send it" {
 type Step = reload | unfreeze | start_over | choose_creature | invent_another | open_link
 
 fn take_step(tab: BrowserTab, step: Step) {
+  wait(600ms)
   match step {
     :reload => tab.reload()
     :unfreeze => tab.press("backspace")

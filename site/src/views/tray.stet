@@ -36,6 +36,7 @@ view Choice(place: Int, thing: Thing) {
       class.largest={@gain?.stands_out == true}
       aria-label={if @can_redo { offer(thing, @gain) } else { thing.label }}
       disabled={not @can_redo}
+      data-allow-double-press=""
       on.click={game.redo(place, presses.of_click(event))}
     >
       <Portrait thing={thing}/>

@@ -247,6 +247,7 @@ test "an invention is kept again by a redo that's frozen, but not by one that's 
   wait(1s)
   tab.click("Close")
 
+  wait(600ms)
   tab.click(thing_at(2))
   expect is_swinging_at(tab, first.swings()[2], first.marks[2]) and tab.count(css(".tracing")) == 0
   wait(1s)
@@ -256,6 +257,7 @@ test "an invention is kept again by a redo that's frozen, but not by one that's 
   expect tab.count(css(".monster")) == 0
   tab.click("Close")
 
+  wait(600ms)
   tab.click(thing_at(2))
   var marks = first.marks
   marks[2] += 450
@@ -318,6 +320,7 @@ test "in a window of any shape, a finger can reach every thing, and each gain fi
   tab.store(:local, "album", `{"best":{"roadrunner":{"points":20,"frozen":[` + frozen + "]}}}")
   tab.click("Creatures")
   tab.click("Touch up the roadrunner")
+  wait(600ms)
   is_redoing = each(false, true)
   if is_redoing { tab.click(thing_at(1)) }
   expect gains_shown(tab).size == if is_redoing { 0 } else { 9 }
