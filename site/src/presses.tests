@@ -194,3 +194,16 @@ test "a slow double tap on a monster doesn't try it, where Try it myself takes i
     expect frozen_count(tab) == left
   }
 }
+
+test "a double tap on Unfreeze unfreezes one thing, and Backspace needn't wait" {
+  tab = open_touched_up()
+  for (pause, left) in [(240ms, 7), (10ms, 7), (0ms, 6)] {
+    tab.click("Unfreeze")
+    expect frozen_count(tab) == left
+    wait(pause)
+  }
+
+  for _ in 0..2 { tab.press("backspace") }
+
+  expect frozen_count(tab) == 4
+}
