@@ -113,6 +113,7 @@ fn finish() {
 pub fn thaw(press: Press) {
   if not presses.allow(:unfreeze, press) { return }
   @current.thaw()
+  if press.means == :pointer { presses.pause_for(:unfroze, press) }
   focus_main_button()
 }
 

@@ -10,7 +10,7 @@ pub data Press { means: Means, began_at: Int, acted_at: Int, finger: Spot? = non
 // This is in pixels of the window.
 pub data Spot { x: Int, y: Int }
 
-pub type Cause = froze | began_swing | closed_dialog | put_back | asked | answered
+pub type Cause = froze | unfroze | began_swing | closed_dialog | put_back | asked | answered
 
 // `go_on` is any press on the button that takes the place of Freeze. `change` is redoing, putting
 // back, starting over or going to the next creature, and `choose` is starting a game from a dialog.
@@ -18,6 +18,7 @@ pub type Move = freeze | go_on | unfreeze | change | choose | remove
 
 table pause_after(cause: Cause, move: Move, means: Means) -> Int? {
   :froze                         | :freeze or :go_on    | _                => 250
+  :unfroze | :unfreeze | :pointer => 250
   :began_swing or :closed_dialog | :freeze              | _                => 500
   :closed_dialog                 | :unfreeze or :change | :pointer         => 500
   :put_back                      | :unfreeze            | :pointer or :key => 500
@@ -55,11 +56,15 @@ pub fn Pauses.begin(edit self, cause: Cause, press: Press) {
 }
 
 pub fn Pauses.allow(self, move: Move, press: Press) -> Bool {
-  // A double tap freezes one thing, and doesn't both ask and agree.
+  // A double tap freezes or unfreezes one thing, and doesn't both ask and agree.
   claim if result and move == :freeze {
     @has_waited(:froze, press, 250)
       and @has_waited(:began_swing, press, 500)
       and @has_waited(:closed_dialog, press, 500)
+  }
+
+  claim if result and move == :unfreeze and press.means == :pointer {
+    @has_waited(:unfroze, press, 250) and @has_waited(:put_back, press, 500)
   }
 
   claim if result and move == :remove { @has_waited(:asked, press, 500) }
@@ -75,7 +80,7 @@ pub fn Pauses.allow(self, move: Move, press: Press) -> Bool {
 
   // A later press always counts.
   claim result or any cause, at in @latest {
-    press.began_at < at + (if cause == :froze { 250 } else { 500 })
+    press.began_at < at + (if cause is :froze | :unfroze { 250 } else { 500 })
   }
 
   @latest.all((cause, at) => {
