@@ -4,6 +4,7 @@ import http.server
 import itertools
 import json
 import os
+import signal
 import subprocess
 import sys
 import threading
@@ -22,7 +23,8 @@ class Chromium:
         if os.environ.get("STET_NO_BROWSER_SANDBOX") == "1":
             flags.append("--no-sandbox")
         command = ["sh", "-c", 'exec "$0" "$@" 3<&0 4>&1 >/dev/null 2>&1', program, *flags]
-        self.process = subprocess.Popen(command, stdin=subprocess.PIPE, stdout=subprocess.PIPE)
+        pipe = subprocess.PIPE
+        self.process = subprocess.Popen(command, stdin=pipe, stdout=pipe, start_new_session=True)
         self.numbers = itertools.count(1)
 
     def call(self, method, session=None, waits=True, **params):
@@ -47,9 +49,9 @@ class Chromium:
             message += byte
         return json.loads(message)
 
-    def open(self, address, first_script=""):
-        """Opens the page for someone who has never touched it, and returns that tab's `call`."""
-        visitor = self.call("Target.createBrowserContext")
+    def open(self, address, first_script="", is_stranger=True):
+        """Returns a new tab's `call`. A stranger has never touched the page, and saves nothing on disk."""
+        visitor = self.call("Target.createBrowserContext") if is_stranger else {"newWindow": True}
         target = self.call("Target.createTarget", url="about:blank", **visitor)
         session = self.call("Target.attachToTarget", flatten=True, **target)["sessionId"]
         tab = functools.partial(self.call, session=session)
@@ -66,6 +68,11 @@ class Chromium:
         tab("Runtime.evaluate", expression=painted, awaitPromise=True)
         return tab
 
+    def kill(self):
+        """Ends all of this browser's processes at once, as a crash of the device would."""
+        os.killpg(self.process.pid, signal.SIGKILL)
+        self.process.wait()
+
     def close(self):
         self.process.terminate()
         self.process.wait()
@@ -76,6 +83,15 @@ def evaluate(tab, expression):
     if "exceptionDetails" in reply:
         sys.exit(f"{expression} failed: {reply['result'].get('description')}")
     return reply["result"].get("value")
+
+
+def click_each(tab, *selectors):
+    """Clicks as a screen reader would, with no pointer."""
+    for selector in selectors:
+        found = f"document.querySelector({json.dumps(selector)})"
+        if not becomes_true(tab, f"!!{found}"):
+            sys.exit(f"{selector} didn't appear")
+        evaluate(tab, f"{found}.click()")
 
 
 def middle_of(tab, selector):

@@ -12,7 +12,7 @@ import time
 from concurrent.futures import ThreadPoolExecutor
 
 sys.dont_write_bytecode = True
-from driver import Chromium, becomes_true, evaluate, middle_of, serve
+from driver import Chromium, becomes_true, click_each, evaluate, middle_of, serve
 
 MARGIN = 0.05
 HOLD = 0.08
@@ -85,16 +85,8 @@ CASES = {
 }
 
 
-def prepare(tab, clicks):
-    for selector in clicks:
-        found = f"document.querySelector({json.dumps(selector)})"
-        if not becomes_true(tab, f"!!{found}"):
-            sys.exit(f"{selector} didn't appear")
-        evaluate(tab, f"{found}.click()")
-
-
 def second_press_counts(tab, clicks, first, second, gap, delay):
-    prepare(tab, clicks)
+    click_each(tab, *clicks)
     start = time.time() + 0.6
     becomes_true(tab, f"!document.querySelector('{MAIN}').disabled")
     time.sleep(max(0, start + gap - time.time()))
@@ -109,7 +101,7 @@ def second_press_counts(tab, clicks, first, second, gap, delay):
 
 def second_tap_counts_when_busy(tab, gap):
     """A page that's stuck hears both fingers land before it gets either click."""
-    prepare(tab, [*FINISHED, CREATURES])
+    click_each(tab, *FINISHED, CREATURES)
     start = time.time() + 0.6
     time.sleep(0.7 + gap + 2 * HOLD)
     tab("Runtime.evaluate", waits=False, expression="for (end = Date.now() + 500; Date.now() < end; );")
