@@ -49,3 +49,27 @@ with tempfile.TemporaryDirectory(ignore_cleanup_errors=True) as profile:
         click_each(tab, ".touch-up")
         if evaluate(tab, GAME) != [points, shadow]:
             sys.exit("Touch up didn't open the shadow that was made")
+
+# The release before this one saved its bests like so. They may not have reached the disk yet.
+OLD_ALBUM = {
+    "dragon": {"points": 100, "frozen": [3900, 2900, 4200, 3200, 2200, 3500, 2500, 3800]},
+    "snail": {"points": 80, "frozen": [3900, 720, 4200, 3200, 2200, 3500]},
+}
+SAVE = f"localStorage.album = '{json.dumps({'best': OLD_ALBUM})}'"
+
+for is_on_disk in [True, False]:
+    with tempfile.TemporaryDirectory(ignore_cleanup_errors=True) as profile:
+        if is_on_disk:
+            browser = Chromium(profile)
+            browser.open(address, SAVE, is_stranger=False)
+            browser.call("Browser.close", waits=False)
+            browser.process.wait()
+        with visit(profile, "" if is_on_disk else SAVE) as tab:
+            expect_bests(tab, ["Best 100", "Best 80"])
+            click_each(tab, ".tile")
+            evaluate(tab, PLAY % "true")
+            click_each(tab, CREATURES, ".creature:nth-child(2) .touch-up", "#thing-1")
+            evaluate(tab, PLAY % "false")
+        for _ in range(2):
+            with visit(profile) as tab:
+                expect_bests(tab, ["Best 100", "Best 100"])
