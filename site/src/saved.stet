@@ -12,16 +12,23 @@ Settings is Json
 live album_slot = storage.slot("album", Album())
 live settings_slot = storage.slot("settings", Settings {})
 
-// An invention can't be made again, so these go in the area that outlasts a crash.
+// These go in the area that outlasts a crash. What a crash took comes back a moment after the page
+// opens, so nothing is written here until the player does something.
+live album_backup_slot = storage.slot("album_backup", Album(), area: :unsent)
 live scrapbook_slot = storage.slot("scrapbook", Scrapbook(), area: :unsent)
+
+// Either may have the better try, since earlier releases know only the first.
+live best_tries = @album_backup_slot.value.merged(@album_slot.value)
 
 pub live settings = @settings_slot.value
 pub live monsters = @scrapbook_slot.value.monsters
 
-pub fn best_at(creature: Creature) -> Attempt? { @album_slot.value.best_at(creature.name) }
+pub fn best_at(creature: Creature) -> Attempt? { @best_tries.best_at(creature.name) }
 
 pub fn record(creature: Creature, attempt: Attempt) {
   @album_slot.change(it => it.record(creature.name, attempt))
+  latest = @album_slot.value
+  @album_backup_slot.change(it => it = it.merged(latest))
 }
 
 pub fn find(monster: Dare) -> Dare? { @scrapbook_slot.value.find(monster) }

@@ -27,3 +27,23 @@ pub fn Album.record(edit self, name: Str, attempt: Attempt) {
   if @best.get(name) is some(before) and before.points >= attempt.points { return }
   @best[name] = attempt
 }
+
+// The better try at each creature, or this album's if they're level.
+pub fn Album.merged(self, other: Album) -> Album {
+  claim every name, mine in @best {
+    result.best.get(name) is some(kept)
+      and (kept == mine or kept.points > mine.points)
+  }
+
+  claim every name, theirs in other.best {
+    result.best.get(name) is some(kept) and kept.points >= theirs.points
+  }
+
+  // A score never gets another try's shadow.
+  claim every name, kept in result.best { @best.get(name) == kept or other.best.get(name) == kept }
+
+  var both = copy self
+  for name, attempt in other.best { both.record(name, attempt) }
+
+  both
+}
