@@ -414,3 +414,47 @@ test "the heading, the field and the buttons show together on a phone that's hel
     expect frame.y <= box.y and box.y + box.height <= frame.y + frame.height
   }
 }
+
+// The child, the field and the link all have this name.
+fn expect_on_wall(tab: BrowserTab, called: Str) {
+  expect says(tab, "I know what that is. It's the {called}!")
+  tab.click("Dare a friend")
+  sent = Dare.parse(tab.value("Link").cut('=').1 else "") else panic("the link doesn't open")
+  expect tab.value("Name") == called and sent.monster_name() == called
+  tab.click("Close")
+}
+
+fn remove_newest(tab: BrowserTab) {
+  tab.click("Creatures")
+  remove(tab, 1)
+  tab.click("Close")
+}
+
+test "a removed monster keeps the name that another tab gave it" {
+  set_time_limit(120s)
+  (one, other) = (open_game(), open_game())
+  _ = invent(one)
+  if each(true, false) { one.type("Name", "Al") }
+  one.click("Close")
+  rename(other, 1, "Cy")
+  remove_newest(each(one, other))
+  expect_on_wall(one, "Cy")
+  expect listed(one).is_empty()
+}
+
+test "a removed monster whose name another tab took away has its made-up one, and can be named" {
+  set_time_limit(120s)
+  (one, other) = (open_game(), open_game())
+  _ = invent(one)
+  made_up = one.value("Name")
+  one.type("Name", "Al")
+  one.click("Close")
+  rename(other, 1, "")
+  remove_newest(other)
+  expect_on_wall(one, made_up)
+  one.click("Dare a friend")
+  one.type("Name", "Bob")
+  one.click("Close")
+  expect_on_wall(one, "Bob")
+  expect listed(one).is_empty()
+}
