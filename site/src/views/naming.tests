@@ -458,3 +458,66 @@ test "a removed monster whose name another tab took away has its made-up one, an
   expect_on_wall(one, "Bob")
   expect listed(one).is_empty()
 }
+
+// The model is the name that was given last. Only the first tab has the monster on its wall, as an
+// invention or as a dare, and it may be redoing a thing meanwhile.
+test "in any mix of naming and removing in two tabs, a monster goes by its last name" {
+  set_time_limit(120s)
+  var rng = random.new(each(0..8))
+  tabs = [open_game(), open_game()]
+  _ = invent(tabs[0])
+  (made_up, is_dare) = (tabs[0].value("Name"), rng.chance(0.4))
+  tabs[0].click(if is_dare { "Try it myself" } else { "Close" })
+  var last_name = copy made_up, is_listed = true
+  for step in 0..6 {
+    wait(600ms)
+    is_redoing = not is_dare and rng.chance(0.5)
+    if is_redoing { tabs[0].click(thing_at(0)) }
+    tab = tabs[rng.below(2)]
+    if not is_listed {
+      // The list goes on changing without it.
+      tab.store(:unsent, "scrapbook", if step % 2 == 0 { some(the_three) } else { none })
+    } else if step == 4 or rng.chance(0.2) {
+      remove_newest(tab)
+      is_listed = false
+    } else {
+      text: Text = if rng.chance(0.2) { "" } else { "Name {step}" }
+      rename(tab, 1, text)
+      last_name = if text == "" { made_up } else { text }
+    }
+
+    if is_redoing { tabs[0].press("backspace") }
+    wait(2s)
+    if is_dare {
+      expect says(tabs[0], "I dare you to make the {last_name}.")
+    } else {
+      expect_on_wall(tabs[0], last_name)
+    }
+  }
+}
+
+test "a monster that's named and removed behind its dialog is tried under its last name" {
+  set_time_limit(120s)
+  (one, other) = (open_the_three(), open_game())
+  open_monster(one, 1)
+  rename(other, 1, "Cy")
+  remove_newest(other)
+  expect one.value("Name") == "Fluffbeast"
+  one.click("Try it myself")
+  expect says(one, "I dare you to make the Cy.")
+}
+
+test "a tab that never heard of a name keeps it when it removes the monster" {
+  set_time_limit(120s)
+  tab = open_the_three()
+  open_monster(tab, 1)
+  tab.click("Try it myself")
+  tab.store(
+    :unsent,
+    "scrapbook",
+    the_three.replace(`"seed":13`, `"name":"Cy","seed":13`),
+    is_heard: false,
+  )
+  remove_newest(tab)
+  expect says(tab, "I dare you to make the Cy.")
+}
