@@ -8,7 +8,6 @@ import ./rules/invention { Dare }
 import ./rules/pause { Press }
 import ./rules/round { Round, judge, outline_poses, still_poses }
 import ./rules/score
-import ./rules/scrapbook { Scrapbook }
 import ./rules/subject { Subject }
 import ./saved
 import ./sound
@@ -26,9 +25,6 @@ pub var panel: Panel? = none
 
 // The press that opened it.
 var opener: Press? = none
-
-// A monster that isn't saved any more can still be on the wall, and goes by its name here.
-var named_in_this_tab = Scrapbook()
 
 pub live has_bad_link = router.query("dare") is some(code) and Dare.parse(code) is none
 
@@ -52,7 +48,7 @@ live shows_gains = @is_over and @goal.has_outline() and saved.settings.has_hints
 pub live gains: List<Gain?>? = if @shows_gains { gain.gains(@swings, @frozen) } else { none }
 
 pub live invented: Dare? = if @is_over and @goal is :invention(seed) {
-  with_present_name(Dare { seed, marks: @frozen })
+  saved.with_present_name(Dare { seed, marks: @frozen })
 } else {
   none
 }
@@ -60,14 +56,10 @@ pub live invented: Dare? = if @is_over and @goal is :invention(seed) {
 // A dare that came by a link keeps the name that it was sent with.
 pub fn name_of(dare: Dare) -> Text {
   if router.query("dare") is none {
-    with_present_name(dare).monster_name()
+    saved.with_present_name(dare).monster_name()
   } else {
     dare.monster_name()
   }
-}
-
-fn with_present_name(monster: Dare) -> Dare {
-  saved.find(monster) else @named_in_this_tab.find(monster) else monster
 }
 
 fn first_goal() -> Subject {
@@ -165,15 +157,10 @@ pub fn touch_up(made: Creature, best: Attempt, press: Press) {
 
 pub fn invent(press: Press) { start(:invention(Random.below(invention.seed_count)), press) }
 
-pub fn rename(named: Dare) {
-  saved.rename(named)
-  @named_in_this_tab.keep(named)
-  @named_in_this_tab.rename(named)
-}
-
 pub fn open_panel(choice: Panel, press: Press) {
   @panel = choice
   @opener = press
+  if choice is :share(monster) { saved.follow(monster) }
 }
 
 pub fn close_panel(press: Press) {

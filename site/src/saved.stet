@@ -1,4 +1,5 @@
 // What the browser remembers between visits.
+import browser
 import json { Json }
 import storage
 import ./rules/album { Album, Attempt }
@@ -20,6 +21,10 @@ live scrapbook_slot = storage.slot("scrapbook", Scrapbook(), area: :unsent)
 // Either may have the better try, since earlier releases know only the first.
 live best_tries = @album_backup_slot.value.merged(@album_slot.value)
 
+// The monsters that this tab has made or opened. One that's removed may still be on the wall, and
+// goes by its name here.
+var in_use = Scrapbook()
+
 pub live settings = @settings_slot.value
 pub live monsters = @scrapbook_slot.value.monsters
 
@@ -31,13 +36,38 @@ pub fn record(creature: Creature, attempt: Attempt) {
   @album_backup_slot.change(it => it = it.merged(latest))
 }
 
-pub fn find(monster: Dare) -> Dare? { @scrapbook_slot.value.find(monster) }
+pub fn with_present_name(monster: Dare) -> Dare {
+  @scrapbook_slot.value.find(monster) else @in_use.find(monster) else monster
+}
 
-pub fn keep(monster: Dare) { @scrapbook_slot.change(it => it.keep(monster)) }
+pub fn follow(monster: Dare) { @in_use.keep(monster) }
 
-pub fn rename(named: Dare) { @scrapbook_slot.change(it => it.rename(named)) }
+// A tab that wakes up finds only the newest list in its slot, and the monster may be gone from that.
+// But it's still sent each change that it slept through.
+task follow_other_tabs {
+  window.on_storage(change => {
+    if @in_use.monsters.is_empty() or change.key?.ends_with("scrapbook") != true { return }
+    for text in [change.old_value, change.new_value] {
+      if json.try_decode<Scrapbook>(text else continue) is some(book) { @in_use.take_names(book) }
+    }
+  })
+}
 
-pub fn remove(monster: Dare) { @scrapbook_slot.change(it => it.remove(monster)) }
+pub fn keep(monster: Dare) {
+  follow(monster)
+  @scrapbook_slot.change(it => it.keep(monster))
+}
+
+pub fn rename(named: Dare) {
+  @in_use.rename(named)
+  @scrapbook_slot.change(it => it.rename(named))
+}
+
+pub fn remove(monster: Dare) {
+  @scrapbook_slot.read_again()
+  @in_use.take_names(@scrapbook_slot.value)
+  @scrapbook_slot.change(it => it.remove(monster))
+}
 
 pub fn toggle_hints() { @settings_slot.change(it => it.has_hints = not it.has_hints) }
 

@@ -46,6 +46,23 @@ pub fn Scrapbook.rename(edit self, named: Dare) {
   }
 }
 
+// Gives each monster the name that it has in the other scrapbook, if it's there.
+pub fn Scrapbook.take_names(edit self, other: Scrapbook) {
+  claim @monsters.size == old @monsters.size
+  claim every i, earlier in old @monsters {
+    @monsters[i].is_same_monster(earlier)
+      and if other.monsters.any(theirs => theirs.is_same_monster(earlier)) {
+        other.monsters.has(@monsters[i])
+      } else {
+        @monsters[i] == earlier
+      }
+  }
+
+  for edit kept in @monsters {
+    if other.find(kept) is some(theirs) { kept.name = theirs.name }
+  }
+}
+
 pub fn Scrapbook.remove(edit self, monster: Dare) {
   // The rest keep their order.
   claim @monsters == (old @monsters).filter(kept => not kept.is_same_monster(monster))

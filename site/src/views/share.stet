@@ -3,6 +3,7 @@ import ../game
 import ../presses
 import ../rules/invention { Dare }
 import ../rules/name
+import ../saved
 import ./panel { PanelDialog }
 
 pub view Share(dare: Dare) {
@@ -19,7 +20,7 @@ pub view Share(dare: Dare) {
     // An input method may need many letters to make one character, so it's left to finish.
     @typed = if entry.is_composing { text } else { before + after }
     if @typed != text { Window.place_caret("name", before) }
-    game.rename(@named)
+    saved.rename(@named)
   }
 
   task forget_copy {
