@@ -1,0 +1,96 @@
+#!/usr/bin/env python3
+"""Looks for words and buttons that are cut off or overlap, with the browser's text made larger.
+
+A page test can't change that setting, which also moves every width and height in a media query.
+"""
+import json
+import sys
+import tempfile
+
+sys.dont_write_bytecode = True
+from driver import Chromium, becomes_true, click_each, evaluate, serve
+
+# Each is the size of the text, and the window's width and height.
+SCREENS = [(24, 390, 800), (24, 320, 568)]
+
+CREATURES = "header button"
+SAVES = "localStorage['stet-account/:unsent/scrapbook'] = " + json.dumps(json.dumps({
+    "monsters": [{"seed": 12, "marks": [1, 2, 3, 4, 5, 6, 7], "name": "Great Grumpy Gobbler"}],
+}))
+
+FAULTS = """(width => {
+  const root = [...document.querySelectorAll('dialog')].at(-1) ?? document.querySelector('main')
+  const faults = [], parts = []
+  const shows = it => it.checkVisibility({ opacityProperty: true })
+  for (const it of root.querySelectorAll('button, input, .stage, .stars')) {
+    if (shows(it)) parts.push({ owner: it, name: it.ariaLabel || it.textContent || it.className, box: it.getBoundingClientRect() })
+  }
+
+  const texts = document.createTreeWalker(root, NodeFilter.SHOW_TEXT), range = new Range()
+  for (let text; (text = texts.nextNode()); ) {
+    if (!text.data.trim() || !shows(text.parentElement)) continue
+    range.selectNode(text)
+
+    // A line's box has room above and below its letters.
+    for (const { x, y, width, height } of range.getClientRects()) {
+      const box = new DOMRect(x, y + 0.2 * height, width, 0.6 * height)
+      if (width > 8) parts.push({ owner: text, name: text.data, box })
+    }
+  }
+
+  const past = (inner, outer, near, far) => inner[near] < outer[near] - 1 || inner[far] > outer[far] + 1
+  for (const [i, { owner, name, box }] of parts.entries()) {
+    if (past(box, { left: 0, right: width }, 'left', 'right')) faults.push(`"${name}" leaves the window`)
+    for (let around = owner.parentElement; root.contains(around); around = around.parentElement) {
+      const { overflowX, overflowY } = getComputedStyle(around), frame = around.getBoundingClientRect()
+      const isButton = around.matches('button')
+      if ((isButton || overflowX != 'visible') && past(box, frame, 'left', 'right')
+        || (isButton || overflowY == 'hidden') && past(box, frame, 'top', 'bottom')) faults.push(`"${name}" is cut off`)
+    }
+
+    for (const other of parts.slice(0, i)) {
+      const across = Math.min(box.right, other.box.right) - Math.max(box.left, other.box.left)
+      const down = Math.min(box.bottom, other.box.bottom) - Math.max(box.top, other.box.top)
+      if (across > 1 && down > 1 && !other.owner.contains(owner)) faults.push(`"${name}" overlaps "${other.name}"`)
+    }
+  }
+
+  for (const it of [document.documentElement, root, ...root.querySelectorAll('#name')]) {
+    if (it.scrollWidth > Math.min(it.clientWidth, width)) faults.push(`<${it.localName}> is ${it.scrollWidth} wide`)
+  }
+  return [...new Set(faults)]
+})"""
+
+
+def look(tab, scene):
+    evaluate(tab, "document.getAnimations().forEach(it => it.effect.target.closest('dialog') && it.finish())")
+    for size, width, height in SCREENS:
+        tab("Page.setFontSizes", fontSizes={"standard": size})
+        tab("Emulation.setDeviceMetricsOverride", width=width, height=height, deviceScaleFactor=1, mobile=True)
+        if faults := evaluate(tab, f"{FAULTS}({width})"):
+            wrong.append(f"{scene}, with text of {size} at {width} by {height}: {'; '.join(faults[:4])}")
+
+
+def freeze_until(tab, count):
+    frozen = f"document.querySelectorAll('.tray .frozen').length == {count}"
+    if not becomes_true(tab, f"{frozen} || document.querySelector('#main-button').click()"):
+        sys.exit(f"{count} things didn't freeze")
+
+
+wrong = []
+with tempfile.TemporaryDirectory(ignore_cleanup_errors=True) as profile:
+    browser = Chromium(profile)
+    try:
+        tab = browser.open(serve(), SAVES)
+        for count in [2, 8]:
+            freeze_until(tab, count)
+            look(tab, f"a dragon with {count} things")
+        click_each(tab, CREATURES)
+        look(tab, "Creatures")
+        click_each(tab, ".remove")
+        look(tab, "the question")
+        click_each(tab, ".confirm-buttons button", ".monster .tile")
+        look(tab, "the share dialog")
+    finally:
+        browser.close()
+sys.exit("\n".join(wrong) or 0)
