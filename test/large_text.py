@@ -10,13 +10,24 @@ import tempfile
 sys.dont_write_bytecode = True
 from driver import Chromium, becomes_true, click_each, evaluate, serve
 
-# Each is the size of the text, and the window's width and height.
-SCREENS = [(24, 390, 800), (24, 320, 568)]
+# Each is the size of the text, and the window's width and height. The layouts change at sizes that
+# are counted in the text's own, so these lie on each side of those, and on the smallest windows.
+SCREENS = [(24, 390, 800), (24, 320, 568), (24, 568, 320), (24, 932, 430), (24, 1280, 800)]
+SCREENS += [(size, 320, height) for size in [16, 17, 18, 20, 22] for height in [320, 568, 800]]
+SCREENS += [(24, width, height) for width in [320, 479, 480, 720, 769, 960] for height in [320, 480, 673, 913]]
 
 CREATURES = "header button"
-SAVES = "localStorage['stet-account/:unsent/scrapbook'] = " + json.dumps(json.dumps({
-    "monsters": [{"seed": 12, "marks": [1, 2, 3, 4, 5, 6, 7], "name": "Great Grumpy Gobbler"}],
-}))
+ALBUM = {"best": {
+    "rabbit": {"points": 100, "frozen": [3900, 2900, 4200, 3200, 2200, 3500, 2500, 3800]},
+    "roadrunner": {"points": 20, "frozen": [720] * 9},
+}}
+MONSTERS = {"monsters": [
+    {"seed": seed, "marks": [1, 2, 3, 4, 5, 6, 7], "name": "Great Grumpy Gobbler"} for seed in range(7)
+]}
+SAVES = f"""
+localStorage.album = '{json.dumps(ALBUM)}'
+localStorage['stet-account/:unsent/scrapbook'] = '{json.dumps(MONSTERS)}'
+"""
 
 FAULTS = """(width => {
   const root = [...document.querySelectorAll('dialog')].at(-1) ?? document.querySelector('main')
@@ -85,12 +96,25 @@ with tempfile.TemporaryDirectory(ignore_cleanup_errors=True) as profile:
         for count in [2, 8]:
             freeze_until(tab, count)
             look(tab, f"a dragon with {count} things")
+
+        # The roadrunner has the most things, and the longest name.
+        click_each(tab, CREATURES, ".creature:nth-child(3) .touch-up")
+        look(tab, "the game before the roadrunner")
+        click_each(tab, CREATURES, ".creature:nth-child(4) .touch-up")
+        look(tab, "the roadrunner's gains")
+        longest = "[...document.querySelectorAll('.tray svg')].sort((a, b) => b.ariaLabel.length - a.ariaLabel.length)[0]"
+        evaluate(tab, f"{longest}.closest('button').click()")
+        look(tab, "a redo")
+
         click_each(tab, CREATURES)
         look(tab, "Creatures")
         click_each(tab, ".remove")
         look(tab, "the question")
         click_each(tab, ".confirm-buttons button", ".monster .tile")
         look(tab, "the share dialog")
+        click_each(tab, "dialog footer > :nth-child(2)")
+        freeze_until(tab, 7)
+        look(tab, "a dare")
     finally:
         browser.close()
 sys.exit("\n".join(wrong) or 0)
