@@ -12,9 +12,12 @@ from driver import Chromium, becomes_true, click_each, evaluate, serve
 
 # Each is the size of the text, and the window's width and height. The layouts change at sizes that
 # are counted in the text's own, so these lie on each side of those, and on the smallest windows.
-SCREENS = [(24, 390, 800), (24, 320, 568), (24, 568, 320), (24, 932, 430), (24, 1280, 800)]
+SCREENS = [(24, 390, 800), (24, 320, 568), (24, 568, 320), (24, 932, 430), (24, 528, 936), (24, 1280, 800)]
 SCREENS += [(size, 320, height) for size in [16, 17, 18, 20, 22] for height in [320, 568, 800]]
 SCREENS += [(24, width, height) for width in [320, 479, 480, 720, 769, 960] for height in [320, 480, 673, 913]]
+
+# These have a mouse, and a scroll bar that takes up room.
+DESKTOPS = [(24, 320, 568), (24, 480, 320), (24, 720, 320), (24, 960, 320), (24, 1280, 800)]
 
 CREATURES = "header button"
 ALBUM = {"best": {
@@ -75,9 +78,10 @@ FAULTS = """(width => {
 
 def look(tab, scene):
     evaluate(tab, "document.getAnimations().forEach(it => it.effect.target.closest('dialog') && it.finish())")
-    for size, width, height in SCREENS:
+    for is_phone, (size, width, height) in [(False, it) for it in DESKTOPS] + [(True, it) for it in SCREENS]:
+        tab("Emulation.setTouchEmulationEnabled", enabled=is_phone)
         tab("Page.setFontSizes", fontSizes={"standard": size})
-        tab("Emulation.setDeviceMetricsOverride", width=width, height=height, deviceScaleFactor=1, mobile=True)
+        tab("Emulation.setDeviceMetricsOverride", width=width, height=height, deviceScaleFactor=1, mobile=is_phone)
         if faults := evaluate(tab, f"{FAULTS}({width})"):
             wrong.append(f"{scene}, with text of {size} at {width} by {height}: {'; '.join(faults[:4])}")
 

@@ -14,3 +14,15 @@
 @media (max-height: 28rem) and (30rem <= width < 40rem) {
   .buttons .primary { width: min(12.5rem, 100vw - 21.5rem); padding-inline: 0; font-size: min(1.1rem, 3.1vw); }
 }
+
+/* So does this, where a touch screen has made the other two wider. */
+@media (max-height: 30rem) and (40rem <= width < 41.65rem) and (pointer: coarse) {
+  .buttons .primary { width: calc(100vw - 29.6rem); padding-inline: 0; }
+}
+
+@media (width < 20rem) {
+  .controls { width: 100%; }
+  .buttons { grid-template-columns: 1fr 1fr; width: 100%; }
+  .buttons button { min-height: 2.4rem; }
+  .buttons .primary { grid-area: 1 / 1 / 2 / 3; width: auto; padding-inline: 0; }
+}

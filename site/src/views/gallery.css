@@ -17,3 +17,11 @@ h2 { margin: 0; }
 small { display: flex; align-items: center; gap: 0.4rem; color: var(--moonlight); }
 
 @media (max-width: 32rem) { .tiles { grid-template-columns: 1fr 1fr; } }
+
+@media (width < 20rem) {
+  .gallery { max-width: calc(100vw - 0.75rem); }
+  .tiles { grid-template-columns: repeat(auto-fill, minmax(7.25rem, 1fr)); gap: 1rem 0.5rem; }
+  .invent { white-space: normal; }
+  header { flex-wrap: nowrap; }
+  header button { margin-inline-end: 0; }
+}
