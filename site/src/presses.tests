@@ -53,18 +53,21 @@ test "a slow double tap that closes Creatures leaves the game alone, and a later
   expect frozen_count(tab) == left and tab.is_visible("Redoing: comb") == (width == 932)
 }
 
-type WayOut = close | escape | outside | close_share | touch_up
+type WayOut = close | escape | outside | close_share | back | touch_up
 
 // The dragon is finished, or with `is_redoing` its neck is swinging again.
 fn close_dialog_over_game(way: WayOut, is_redoing: Bool) -> BrowserTab {
   tab = open_touched_up()
   if is_redoing { tab.click(thing_at(1)) }
   tab.click("Creatures")
-  if way == :close_share { tab.click(css(".monster:first-child .tile")) }
+  if way is :close_share | :back { tab.click(css(".monster:first-child .tile")) }
+  if way == :back { tab.click("Name") }
   wait(1s)
   match way {
     :close | :close_share => tab.click("Close")
     :escape => tab.press("escape")
+    // This is all that a page hears of a phone's Back.
+    :back => tab.fire_event(css("dialog"), "cancel")
     :touch_up => tab.click("Touch up the dragon")
     :outside => {
       // This moves the test to Chromium, which knows what lies around a dialog.
@@ -104,6 +107,7 @@ test "for half a second after a dialog closes, no click on the game changes it" 
   set_time_limit(120s)
   (way, is_redoing) = (each(WayOut.all), each(false, true))
   tab = close_dialog_over_game(way, is_redoing)
+  expect tab.count(css("dialog")) == 0
   before = game_shown(tab)
   wait(400ms)
   tab.click(css(".stage"))

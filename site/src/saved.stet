@@ -42,8 +42,8 @@ pub fn with_present_name(monster: Dare) -> Dare {
 
 pub fn follow(monster: Dare) { @in_use.keep(monster) }
 
-// A tab that wakes up finds only the newest list in its slot, and the monster may be gone from that.
-// But it's still sent each change that it slept through.
+// A tab that wakes up finds only the newest list in its slot, and the monster may be gone from
+// that. But it's still sent each change that it slept through.
 task follow_other_tabs {
   window.on_storage(change => {
     if @in_use.monsters.is_empty() or change.key?.ends_with("scrapbook") != true { return }

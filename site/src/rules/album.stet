@@ -31,8 +31,7 @@ pub fn Album.record(edit self, name: Str, attempt: Attempt) {
 // The better try at each creature, or this album's if they're level.
 pub fn Album.merged(self, other: Album) -> Album {
   claim every name, mine in @best {
-    result.best.get(name) is some(kept)
-      and (kept == mine or kept.points > mine.points)
+    result.best.get(name) is some(kept) and (kept == mine or kept.points > mine.points)
   }
 
   claim every name, theirs in other.best {

@@ -18,7 +18,7 @@ pub type Move = freeze | go_on | unfreeze | change | choose | remove
 
 table pause_after(cause: Cause, move: Move, means: Means) -> Int? {
   :froze                         | :freeze or :go_on    | _                => 250
-  :unfroze | :unfreeze | :pointer => 250
+  :unfroze                       | :unfreeze            | :pointer         => 250
   :began_swing or :closed_dialog | :freeze              | _                => 500
   :closed_dialog                 | :unfreeze or :change | :pointer         => 500
   :put_back                      | :unfreeze            | :pointer or :key => 500
