@@ -21,9 +21,37 @@ It's written in Stet, whose pages are experimental, and it has been tried only i
     stet run --watch       # serves the page, and needs Node 22.15 or later
     stet test --scripts    # needs Chromium and Python 3
     stet prove
+    stet build && SITE=site/tmp/site slow/double_taps.py    # takes two minutes
 
 The page tests and the scripts keep Chromium's sandbox on, unless you pass `--no-browser-sandbox` or
 set `STET_NO_BROWSER_SANDBOX=1`, as root has to.
+
+## Limits
+
+- The layout is made for browser text of up to 24 pixels, in a window at least 320 wide. With large text
+  the page may scroll up and down.
+- A pinch on the picture freezes, as a tap does.
+- An open share dialog keeps the name in its own field, even if another tab renames that monster.
+- The site has to be at the top of its host.
+
+## Pauses
+
+A press may be the rest of a double tap, so some are ignored. A pause goes by when the player pressed,
+however slow the device is. It begins when a press acts, and covers any press that starts before it's over.
+
+| After | For | These are ignored |
+|-|-|-|
+| A freeze | ¼ second | Freezing, and the button that takes the place of Freeze |
+| A tap on Unfreeze | ¼ second | Another tap on it |
+| Starting a round, or choosing a thing | ½ second | Freezing |
+| The Put back button | ½ second | Unfreeze, which it turns into |
+| Creatures or the share dialog closes, in any way | ½ second | Freezing, and any tap that would unfreeze, redo, put back, start over or go to the next creature |
+| A finger opens either of those | ½ second | A finger on the same spot that would start a game |
+| The question before removing is asked | ½ second | A yes |
+| That question closes | ½ second | Any tap that would start a game |
+
+A click counts as a tap, but a key doesn't. Opening a dialog again needn't wait, and nor do Hints and
+Sound, so a double tap turns one of those off and on again.
 
 ## Scoring
 
@@ -60,8 +88,9 @@ The monster then has the link that it had at first.
 - A link keeps the name that it was sent with, also in the inventor's browser, and opening it renames
   nothing. A game that began with Try it myself follows a later change of name, unless that very link
   was open already.
-- A monster that's been removed can still be named and sent while it's on the wall or its dialog is
-  open. That doesn't put it back in Your monsters, so only its link outlasts a reload.
+- A monster that's been removed keeps the last name that it had in Your monsters, whichever tab named it
+  or removed it. It can still be named and sent while it's on the wall or its dialog is open. That
+  doesn't put it back in Your monsters, so only its link outlasts a reload.
 
 ## The rules that it keeps
 
@@ -71,8 +100,8 @@ The proofs cover the rules in site/src/rules, and don't rule out a panic. Three 
   they would pass one that never moved.
 - What the page hands to the rules, and what it draws from their answers, is only tested.
 - Saving is only tested. The proofs about best scores, monsters and names are about the lists, and not
-  about the browser keeping them. A crash can lose a best score that was just made. If storage is full
-  the page says so, and what's new is gone after a reload. A damaged list shows as empty, with no warning.
+  about the browser keeping them. If storage is full the page says so, and what's new is gone after a
+  reload. A damaged list shows as empty, with no warning.
 
 **Shadows follow the true positions of the lamp and the things.** Each thing is made of convex solids
 in three dimensions. One pose gives both its shadow, cast from the lamp, and its picture, cast from
@@ -154,14 +183,25 @@ or has a digit changed can open as another monster.**
 - Only tested: that the page renames the monster whose dialog is open, and leaves the game and the best
   scores alone. So is that the name outlasts each way of leaving the dialog, a reload and a second tab.
 
-**One press freezes one thing.**
+**A monster never goes back to an earlier name by itself.**
+
+- Proved: when a tab takes names from a list, each of its monsters that's in the list gets its name from
+  there, and one that isn't keeps the name that it had.
+- Only tested: that a tab takes them at every change. Two tabs name and remove at random, and
+  test/sleeping.py tries a tab that's asleep meanwhile.
+
+**One press freezes one thing, and a double tap does one thing.**
 
 - Proved: a round starts with nothing frozen. Freezing stops the swinging thing in its present pose
   and leaves the others alone. Unfreezing lets the last frozen thing in the row go on from where it was
   stopped, so it doesn't undo a redo of an earlier one.
-- Only tested: the keys, the pointer and touch. A press within a quarter of a second of the last
-  freeze is ignored, and so is a held key. So is a press within half a second of starting a round,
-  choosing a thing or closing a dialog, which may be the rest of a double click.
+- Proved: the page asks the pauses before it freezes, unfreezes, redoes, puts back, starts a game or
+  removes a monster. A pause that has begun refuses what the table under Pauses says, apart from the
+  three cases below. Once they're all over, they refuse nothing.
+- Only tested: a finger on the same spot, the button that takes the place of Freeze, and Unfreeze by a
+  key. So is that the page begins each pause, and knows when each press was made, and that a held key is
+  ignored. test/late_presses.py sends presses that reach the page late, and slow/double_taps.py slows
+  the processor.
 
 **Redoing one thing never moves another, and putting it back leaves everything as it was.**
 
@@ -169,8 +209,7 @@ or has a digit changed can open as another monster.**
   those moments are all that the score goes by. Freezing it changes just its own. After Put back the
   interrupted thing goes on from where it was, and after Freeze it starts from the beginning.
 - Only tested: the row of things and the keys, the half pace, and the two seconds of run-up. The page is
-  compared with a plain model through 240 random steps. Put back turns into Unfreeze, so that button
-  then ignores presses for half a second.
+  compared with a plain model through 240 random steps.
 
 **A gain is exactly what the player gets by freezing that thing in place, and a redo passes that pose.**
 
@@ -182,15 +221,16 @@ or has a digit changed can open as another monster.**
 
 **A best score isn't lost, and a monster is lost only when the player removes that very one.**
 
-- Proved: recording a try never lowers a best score. Keeping a monster adds it if it's new, and loses
-  no other. Removing one takes just the monster with that seed and those moments, and the rest keep
-  their order. The page removes one only after the player has answered yes to a question. It records a
-  try or keeps a monster only as part of a freeze.
+- Proved: recording a try never lowers a best score, and nor does merging the bests with their backup,
+  where each score keeps its own shadow. Keeping a monster adds it if it's new, and loses no other.
+  Removing one takes just the monster with that seed and those moments, and the rest keep their order.
+  The page removes one only after the player has answered yes to a question. It records a try or keeps a
+  monster only as part of a freeze.
 - Only tested: that the page records and keeps at the end of a round, and never on Put back, Start over
   or Touch up. So is that it records the whole shadow that was frozen, that Touch up opens that shadow,
   and that it removes the monster that it asked about. Best scores and monsters are tested through a
-  reload and with a second tab. A yes within half a second of the question is ignored, since it may be
-  the rest of a double click.
+  reload and with a second tab. test/crashes.py kills the browser a second after a game, and finds the
+  new best, its shadow and the bests that an earlier release saved.
 
 **The outline, the child's line, the score, Freeze and Creatures are in view together.**
 
@@ -198,6 +238,12 @@ or has a digit changed can open as another monster.**
   through a game at 568 by 320. A short window leaves out the advice, and has the things in three rows
   beside the picture. Each thing, and Put back, is in view too, and at least 44 pixels each way.
   In a small window a line with a long name is in smaller type, which is tested with 20 Ws and 20 emoji.
+  That's all with text of 16 pixels.
+
+**With text of up to 24 pixels, no words or buttons are cut off at the sides or overlap.**
+
+- Only tested: test/large_text.py measures the game and each dialog, in windows from 320 by 320 up. The
+  link is longer than its field at any size, and so is a very wide name.
 
 ## Liberties
 
@@ -212,9 +258,9 @@ These are settled.
 
 ## The code
 
-site/src/rules has the geometry, the scoring and the creatures, with no vars or views. game.stet and
-saved.stet hold the state, and site/src/views draws it. The lemmas about convex shapes are in
-site/src/rules/proofs.
+site/src/rules has the geometry, the scoring and the creatures, with no vars or views. game.stet,
+presses.stet and saved.stet hold the state, and site/src/views draws it. The lemmas about convex shapes
+are in site/src/rules/proofs.
 
 A link holds a seed and seven moments, so changing the things' shapes, how they swing or how random
 mobiles are hung would change the monsters that were already sent or saved. The recorded figures in
