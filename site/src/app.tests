@@ -1,7 +1,9 @@
-import test_tabs { BrowserTab, becomes_true, css, open_blank_tab, wait }
+import test_tabs { BrowserTab, becomes_true, css, wait }
 import ./helpers {
-  expect_in_view, figures, freeze_after, freeze_in_place, frozen_count, open_game, path_of,
+  expect_in_view, figures, freeze_after, freeze_in_place, frozen_count, open_game, open_phone,
+  path_of,
 }
+import ./monster_helpers { open_with_monsters }
 
 with test_tabs
 
@@ -82,8 +84,7 @@ type WayIn = next | start_over | close_gallery | tile | invention | close_share 
 test "no double press that leads into the game freezes anything, and the next press does" {
   set_time_limit(120s)
   (way, gap) = (each(WayIn.all), each(80ms, 450ms))
-  tab = open_game()
-  tab.store(:unsent, "scrapbook", `{"monsters":[{"seed":42,"marks":[1,2,3,4,5,6,7]}]}`)
+  tab = open_with_monsters([42])
   if way is :next | :start_over {
     freeze_after(tab, 300ms, count: 8)
   } else {
@@ -150,11 +151,7 @@ test "starting over clears the wall, even after the last thing" {
 
 test "on a phone, everything fits and a long touch freezes one thing" {
   set_time_limit(120s)
-  tab = open_blank_tab()
-  tab.add_touch_screen()
-  tab.set_frame_rate(5)
-  tab.resize(320, 568)
-  tab.visit("/")
+  tab = open_phone(320, 568, has_sound: true)
   (button, stage) = (tab.bounding_box("Freeze"), tab.bounding_box(css(".stage")))
   expect not tab.overflows_horizontally(css("html")) and button.y + button.height <= 568.0
   tab.finger_down("Freeze", 20.0, 20.0)

@@ -1,8 +1,9 @@
 import json
 import random
-import test_tabs { css, wait }
+import test_tabs { wait }
 import ./helpers {
-  dragon, figures, freeze_after, neck_album, neck_game, open_game, path_of, shadow_of, thing_at,
+  choose, dragon, figures, freeze_after, neck_album, neck_game, open_game, path_of, shadow_of,
+  thing_at, touch_up_dragon,
 }
 import ./rules/album { Album }
 import ./rules/creature { Creature }
@@ -13,8 +14,7 @@ test "on any screen, each creature swings at its own pace, to within a frame" {
   set_time_limit(120s)
   (creature, rate) = (each(Creature.all), each(30, 60, 144, 240))
   tab = open_game()
-  tab.click("Creatures")
-  tab.click(css(".tile strong", text: creature.title))
+  choose(tab, creature.title)
   freeze_after(tab, 600ms, count: creature.swings().size - 2)
   tab.set_frame_rate(rate)
   freeze_after(tab, 300ms)
@@ -47,8 +47,7 @@ test "in any mix of steps, only the swinging thing moves, and the best is the be
         if chosen.take() is none { _ = shadows.pop() }
       }
       5 => {
-        tab.click("Creatures")
-        tab.click("Touch up the dragon")
+        touch_up_dragon(tab)
         (shadows, chosen) = (best, none)
       }
       else => {

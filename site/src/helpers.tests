@@ -4,12 +4,24 @@ import ./rules/creature { Creature }
 import ./rules/swing { Swing }
 import ./views/paths
 
-// The sound is off, since it would move the test to a real browser, which is much slower.
+// Sound would move a test to a real browser, which is much slower.
+const silence: Text = `{"has_sound":false}`
+
 pub fn open_game(address: Str = "/", browser: Str = "tab") -> BrowserTab {
   tab = open_blank_tab(browser: browser)
   tab.set_frame_rate(5)
-  tab.store(:local, "settings", `{"has_sound":false}`)
+  tab.store(:local, "settings", silence)
   tab.visit(address)
+  tab
+}
+
+pub fn open_phone(width: Int, height: Int, has_sound: Bool = false) -> BrowserTab {
+  tab = open_blank_tab()
+  tab.add_touch_screen()
+  tab.set_frame_rate(5)
+  tab.resize(width, height)
+  if not has_sound { tab.store(:local, "settings", silence) }
+  tab.visit("/")
   tab
 }
 
@@ -17,6 +29,14 @@ pub fn choose(tab: BrowserTab, title: Str) {
   tab.click("Creatures")
   tab.click(css(".tile strong", text: title))
 }
+
+pub fn touch_up_dragon(tab: BrowserTab) {
+  tab.click("Creatures")
+  tab.click("Touch up the dragon")
+}
+
+// The child says this line.
+pub fn says(tab: BrowserTab, line: Str) -> Bool { tab.texts(css(".speech")) == ["“{line}”"] }
 
 pub fn path_of(tab: BrowserTab, selector: Str) -> Text {
   tab.attribute(css(selector), "d") else panic("{selector} has no path")
@@ -56,7 +76,7 @@ pub fn freeze_after(tab: BrowserTab, delay: Duration, count: Int = 1) {
 
 pub const neck_game: List<Int> = [3900, 720, 4200, 3200, 2200, 3500, 2500, 3800]
 
-// This is how the release before Touch up saved the neck game.
+// The neck game, as every release has saved it.
 pub const neck_album: Text =
   `{"best":{"dragon":{"points":85,"frozen":[3900,720,4200,3200,2200,3500,2500,3800]}}}`
 
@@ -80,6 +100,12 @@ pub fn freeze_at(tab: BrowserTab, hung: Swing, tick: Int) {
 
 pub fn freeze_each_at(tab: BrowserTab, swings: [Swing], ticks: [Int]) {
   for i, tick in ticks { freeze_at(tab, swings[i], tick) }
+}
+
+pub fn play_dragon(ticks: [Int]) -> BrowserTab {
+  tab = open_game()
+  freeze_each_at(tab, dragon(), ticks)
+  tab
 }
 
 // The button for a thing in the row, counting from 0.

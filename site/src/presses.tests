@@ -1,22 +1,12 @@
-import json
-import test_tabs { BrowserTab, css, open_blank_tab, wait }
-import ./helpers { freeze_after, frozen_count, neck_album, open_game, path_of, thing_at }
-import ./rules/invention { Dare }
-import ./rules/scrapbook { Scrapbook }
+import test_tabs { BrowserTab, css, wait }
+import ./helpers {
+  freeze_after, frozen_count, neck_album, open_phone, path_of, thing_at, touch_up_dragon,
+}
+import ./monster_helpers { open_with_monsters }
 
 with test_tabs
 
 const tap_length = 80ms
-
-fn open_phone(width: Int, height: Int) -> BrowserTab {
-  tab = open_blank_tab()
-  tab.add_touch_screen()
-  tab.set_frame_rate(5)
-  tab.resize(width, height)
-  tab.store(:local, "settings", `{"has_sound":false}`)
-  tab.visit("/")
-  tab
-}
 
 // Taps beside the dialog, just where the target is. The finger is up for `gap`, and taps again.
 fn tap_through(tab: BrowserTab, target: Str, gap: Duration) {
@@ -82,20 +72,11 @@ fn close_dialog_over_game(way: WayOut, is_redoing: Bool) -> BrowserTab {
 }
 
 fn open_touched_up() -> BrowserTab {
-  tab = open_game()
+  tab = open_with_monsters([12, 11])
   tab.store(:local, "album", neck_album)
-  tab.store(:unsent, "scrapbook", json.encode(two_monsters()))
-  tab.click("Creatures")
-  tab.click("Touch up the dragon")
+  touch_up_dragon(tab)
   wait(2s)
   tab
-}
-
-fn two_monsters() -> Scrapbook {
-  var book = Scrapbook()
-  for seed in [11, 12] { book.keep(Dare { seed, marks: [1, 2, 3, 4, 5, 6, 7] }) }
-
-  book
 }
 
 fn game_shown(tab: BrowserTab) -> List<Text> {

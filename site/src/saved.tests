@@ -7,7 +7,7 @@ import ./rules/swing { Tick }
 with test_tabs
 
 // A crash undoes what the page has put in :local. The model has each creature's best score and its
-// shadow. A tab that's still on the release before this one saves in :local alone.
+// shadow. A tab that's on a release from before `album_backup` saves in :local alone.
 test "in any mix of games, crashes and an older page's saves, each best is the best so far" {
   set_time_limit(120s)
   var rng = random.new(each(0..4))

@@ -1,10 +1,11 @@
-import json
 import test_tabs { BoundingBox, BrowserTab, becomes_true, css, role, wait }
 import ../helpers {
   choose, dragon, figures, freeze_after, freeze_at, freeze_in_place, frozen_count, gains_shown,
-  neck_album, neck_game, open_game, path_of, polygons, shadow_of, thing_at,
+  neck_album, neck_game, open_game, path_of, polygons, shadow_of, thing_at, touch_up_dragon,
 }
-import ./share { invent }
+import ../monster_helpers {
+  address_of, invent, lists, open_with_monsters, pictures, remove, remove_button, store_monsters,
+}
 
 with test_tabs
 
@@ -129,11 +130,6 @@ test "the snail keeps its pace on a screen with 144 frames a second" {
   expect becomes_true(150ms, () => path_of(tab, ".swinging-shadow") == path_of(tab, ".hint .area"))
 }
 
-fn touch_up_dragon(tab: BrowserTab) {
-  tab.click("Creatures")
-  tab.click("Touch up the dragon")
-}
-
 test "Touch up opens an old best as a finished game, from any game, and records nothing" {
   way = each("dare", "redo", "finished snail")
   tab = open_game(if way == "dare" { "/?dare=1598x42.0.8999.1200.3000.4500.77.6000" } else { "/" })
@@ -212,41 +208,15 @@ test "the neck can be touched up by the keyboard alone" {
   expect figures(tab)[2] == "100"
 }
 
-fn monster_of(seed: Int) -> Dare { Dare { seed, marks: [1, 2, 3, 4, 5, 6, 7] } }
-
-fn scrapbook_of(seeds: [Int]) -> Text { `{"monsters":` + json.encode(seeds.map(monster_of)) + "}" }
-
-// Seeds 0 and 42 both give a Socksnatch.
-fn open_monsters(seeds: [Int]) -> BrowserTab {
-  tab = open_game()
-  tab.store(:unsent, "scrapbook", scrapbook_of(seeds))
+fn open_gallery(seeds: [Int]) -> BrowserTab {
+  tab = open_with_monsters(seeds)
   tab.click("Creatures")
   tab
 }
 
-fn pictures(tab: BrowserTab) -> List<Text> {
-  List.filled_by(
-    tab.count(css(".monster")),
-    i => path_of(tab, ".monster:nth-child({i + 1}) .invented"),
-  )
-}
-
-pub fn lists(tab: BrowserTab, seeds: [Int]) -> Bool {
-  pictures(tab) == seeds.map(seed => paths.of_shadows(outline_poses(monster_of(seed).swings())))
-}
-
-pub fn remove_button(place: Int) -> Text { css(".monster:nth-child({place}) .remove") }
-
-pub fn remove(tab: BrowserTab, place: Int) {
-  tab.click(remove_button(place))
-  wait(1s)
-  tab.click("Remove it")
-  wait(1s)
-}
-
 test "removing asks by name, and declining or Escape keeps the monster" {
   set_time_limit(120s)
-  tab = open_monsters([0, 1, 42])
+  tab = open_gallery([0, 1, 42])
   tab.click(remove_button(3))
   expect tab.is_visible("Remove the Socksnatch?")
   wait(1s)
@@ -258,7 +228,7 @@ test "removing asks by name, and declining or Escape keeps the monster" {
 test "only the chosen monster goes, and the rest keep their order, also after a reload" {
   set_time_limit(120s)
   (place, rest) = each((1, [1, 42]), (2, [0, 42]), (3, [0, 1]))
-  tab = open_monsters([0, 1, 42])
+  tab = open_gallery([0, 1, 42])
   remove(tab, place)
   expect lists(tab, rest)
   tab.reload()
@@ -269,7 +239,7 @@ test "only the chosen monster goes, and the rest keep their order, also after a 
 
 test "a monster can be removed by touch, and stays gone through an instant reload" {
   set_time_limit(120s)
-  tab = open_monsters([0, 1, 42])
+  tab = open_gallery([0, 1, 42])
   tab.resize(568, 320)
   tab.tap(remove_button(3))
   wait(1s)
@@ -291,7 +261,7 @@ fn press_slowly(tab: BrowserTab, keys: List<Text>) {
 
 test "monsters can be removed by the keyboard, but not by pressing one key twice" {
   set_time_limit(120s)
-  (tab, key) = (open_monsters([0, 1]), each("enter", "space"))
+  (tab, key) = (open_gallery([0, 1]), each("enter", "space"))
   tab.press_in(remove_button(1), key)
   tab.press(key)
   expect lists(tab, [0, 1])
@@ -306,7 +276,7 @@ test "monsters can be removed by the keyboard, but not by pressing one key twice
 
 test "a double click only asks, even where the answer appears under the pointer" {
   set_time_limit(120s)
-  tab = open_monsters([0, 1, 42, 3, 4, 5])
+  tab = open_gallery([0, 1, 42, 3, 4, 5])
   tab.resize(568, 320)
   tab.double_click(remove_button(3))
   wait(1s)
@@ -336,7 +306,7 @@ test "a double click only asks, even where the answer appears under the pointer"
 
 test "a double click on the answer does nothing to what's under it" {
   set_time_limit(120s)
-  tab = open_monsters([0, 1, 42])
+  tab = open_gallery([0, 1, 42])
   tab.click(remove_button(3))
   wait(1s)
   tab.double_click("Remove it")
@@ -345,14 +315,14 @@ test "a double click on the answer does nothing to what's under it" {
 
 test "a removed monster's link still opens, and playing it doesn't put it back" {
   set_time_limit(120s)
-  tab = open_monsters([0, 1, 42])
+  tab = open_gallery([0, 1, 42])
   picture = pictures(tab)[2]
   tab.click(css(".monster:last-child .tile"))
   link = tab.value("Link")
   tab.click("Close")
   tab.click("Creatures")
   remove(tab, 3)
-  tab.visit("/?{link.cut('?').1 else panic("{link} has no code")}")
+  tab.visit(address_of(link))
   expect path_of(tab, ".outline .area") == picture
   freeze_after(tab, 300ms, count: 7)
   expect frozen_count(tab) == 7
@@ -362,7 +332,7 @@ test "a removed monster's link still opens, and playing it doesn't put it back" 
 
 test "a second tab doesn't bring a monster back, and the best scores stay" {
   set_time_limit(120s)
-  (one, other) = (open_monsters([42]), open_game())
+  (one, other) = (open_gallery([42]), open_game())
   freeze_after(other, 1s, count: 8)
   best = "Best {figures(other)[2]}"
   remove(one, 1)
@@ -377,9 +347,9 @@ test "a second tab doesn't bring a monster back, and the best scores stay" {
 
 test "nor does a tab that never heard of the removal" {
   set_time_limit(120s)
-  tab = open_monsters([42])
+  tab = open_gallery([42])
   tab.click("Close")
-  tab.store(:unsent, "scrapbook", scrapbook_of([]), is_heard: false)
+  store_monsters(tab, [], is_heard: false)
   shadow = invent(tab)
   tab.click("Close")
   tab.click("Creatures")
@@ -388,7 +358,7 @@ test "nor does a tab that never heard of the removal" {
 
 test "two tabs that ask at the same time each remove the monster that they asked about" {
   set_time_limit(120s)
-  (one, other) = (open_monsters([0, 1, 42]), open_game())
+  (one, other) = (open_gallery([0, 1, 42]), open_game())
   other.click("Creatures")
   place = each(1, 2)
   one.click(remove_button(place))
@@ -400,7 +370,7 @@ test "two tabs that ask at the same time each remove the monster that they asked
 
 test "an older monster moves up when one is removed" {
   set_time_limit(120s)
-  tab = open_monsters([0, 1, 2, 3, 4, 5, 6])
+  tab = open_gallery([0, 1, 2, 3, 4, 5, 6])
   remove(tab, 2)
   expect lists(tab, [0, 2, 3, 4, 5, 6]) and not tab.is_visible("Older monsters")
 }

@@ -1,50 +1,18 @@
 import random
 import test_tabs { BrowserTab, css, wait }
 import ../helpers {
-  expect_in_view, figures, freeze_after, freeze_in_place, frozen_count, open_game, path_of,
+  expect_in_view, figures, freeze_after, freeze_in_place, frozen_count, open_game, path_of, says,
   thing_at,
 }
-import ../rules/invention { Dare }
-import ../rules/name { Name, family, odd_names }
-import ./gallery { lists, remove, remove_button }
-import ./share { bob_address, invent }
+import ../monster_helpers {
+  address_of, bob_address, invent, listed_names, lists, monster_in, monsters_of, open_monster,
+  open_with_monsters, remove, remove_button, remove_newest, rename, store_monsters, the_three,
+  wobblesnatch_address,
+}
+import ../rules/invention { monster_of }
+import ../rules/name { family, odd_names }
 
 with test_tabs
-
-// This is how the release before names saved the Fluffbeast, Wobblesnatch and Ladleopotamus.
-const the_three: Text = `{"monsters":[{"seed":13,"marks":[1,2,3,4,5,6,7]},`
-  + `{"seed":12,"marks":[1,2,3,4,5,6,7]},{"seed":11,"marks":[1,2,3,4,5,6,7]}]}`
-
-const wobblesnatch_address = "/?dare=785x12.1.2.3.4.5.6.7"
-
-fn open_the_three() -> BrowserTab {
-  tab = open_game()
-  tab.store(:unsent, "scrapbook", the_three)
-  tab
-}
-
-// The place counts from 1.
-fn open_monster(tab: BrowserTab, place: Int) {
-  tab.click("Creatures")
-  tab.click(css(".monster:nth-child({place}) .tile"))
-}
-
-fn rename(tab: BrowserTab, place: Int, text: Str) {
-  open_monster(tab, place)
-  tab.type("Name", text)
-  tab.click("Close")
-}
-
-fn listed(tab: BrowserTab) -> List<Text> {
-  tab.click("Creatures")
-  names = tab.texts(css(".monster strong"))
-  tab.click("Close")
-  names
-}
-
-fn address_of(link: Str) -> Text { "/?{link.cut('?').1 else panic("{link} has no code")}" }
-
-fn says(tab: BrowserTab, line: Str) -> Bool { tab.texts(css(".speech")) == ["“{line}”"] }
 
 fn is_headed(tab: BrowserTab, called: Str) -> Bool {
   tab.texts(css("dialog h2")) == ["Who else can make the {called}?"]
@@ -60,19 +28,19 @@ test "an invention takes a name, which outlasts a reload and reaches a friend" {
   tab.press("escape")
   expect says(tab, "I know what that is. It's the Noodle Dog!")
   tab.reload()
-  expect listed(tab) == ["Noodle Dog"]
+  expect listed_names(tab) == ["Noodle Dog"]
 
   friend = open_game(address_of(link), browser: "friend")
   expect says(friend, "I dare you to make the Noodle Dog.")
   expect path_of(friend, ".outline .area") == shadow
   freeze_in_place(friend, 7)
   expect figures(friend)[2] == "100" and says(friend, "That's the very same Noodle Dog!")
-  expect listed(friend).is_empty()
+  expect listed_names(friend).is_empty()
 }
 
 test "an old monster can be named, and the link that was copied keeps the old name" {
   set_time_limit(120s)
-  tab = open_the_three()
+  tab = open_with_monsters(the_three)
   open_monster(tab, 2)
   link = tab.value("Link")
   expect tab.value("Name") == "Wobblesnatch" and address_of(link) == wobblesnatch_address
@@ -82,14 +50,14 @@ test "an old monster can be named, and the link that was copied keeps the old na
   expect not tab.is_visible("Copied.") and tab.value("Name") == "  Bob  "
   expect address_of(tab.value("Link")) == bob_address
   tab.click("Close")
-  expect listed(tab) == ["Fluffbeast", "Bob", "Ladleopotamus"]
+  expect listed_names(tab) == ["Fluffbeast", "Bob", "Ladleopotamus"]
   tab.visit(address_of(link))
   expect says(tab, "I dare you to make the Wobblesnatch.")
-  expect listed(tab) == ["Fluffbeast", "Bob", "Ladleopotamus"]
+  expect listed_names(tab) == ["Fluffbeast", "Bob", "Ladleopotamus"]
 }
 
 test "Copied. stays until the link changes, and the next copy has the new link" {
-  tab = open_the_three()
+  tab = open_with_monsters(the_three)
   open_monster(tab, 2)
   tab.click("Copy link")
   tab.press_in("Name", "end")
@@ -106,7 +74,7 @@ test "Copied. stays until the link changes, and the next copy has the new link" 
 
 test "a blank field brings back the made-up name and the first link, as does typing that name" {
   set_time_limit(120s)
-  (tab, text) = (open_the_three(), each("", " \u{a0}\u{3000}", "Wobblesnatch"))
+  (tab, text) = (open_with_monsters(the_three), each("", " \u{a0}\u{3000}", "Wobblesnatch"))
   rename(tab, 2, "Bob")
   open_monster(tab, 2)
   expect tab.value("Name") == "Bob"
@@ -114,15 +82,15 @@ test "a blank field brings back the made-up name and the first link, as does typ
   expect is_headed(tab, "Wobblesnatch") and tab.value("Name") == text
   expect address_of(tab.value("Link")) == wobblesnatch_address
   tab.click("Close")
-  expect listed(tab) == ["Fluffbeast", "Wobblesnatch", "Ladleopotamus"]
+  expect listed_names(tab) == ["Fluffbeast", "Wobblesnatch", "Ladleopotamus"]
 }
 
 test "two monsters may share a name, and only the chosen one is removed" {
   set_time_limit(120s)
-  tab = open_the_three()
+  tab = open_with_monsters(the_three)
   for place in [1, 3] { rename(tab, place, "Bob") }
 
-  expect listed(tab) == ["Bob", "Wobblesnatch", "Bob"]
+  expect listed_names(tab) == ["Bob", "Wobblesnatch", "Bob"]
   tab.click("Creatures")
   tab.click(remove_button(1))
   expect tab.texts(css("dialog h2")).has("Remove the Bob?")
@@ -159,12 +127,12 @@ test "typing doesn't play the game, and a redo makes a new monster with a made-u
   made_up = tab.attribute("Name", "placeholder") else panic("the field has no placeholder")
   expect tab.value("Name") == made_up and not address_of(tab.value("Link")).has('n')
   tab.click("Close")
-  expect listed(tab) == [made_up, "Great Grumpy Gobbler"]
+  expect listed_names(tab) == [made_up, "Great Grumpy Gobbler"]
 }
 
 test "a monster can be named and tried by touch" {
   set_time_limit(120s)
-  tab = open_the_three()
+  tab = open_with_monsters(the_three)
   tab.resize(390, 800)
   tab.tap("Creatures")
   tab.tap(css(".monster:nth-child(2) .tile"))
@@ -175,14 +143,14 @@ test "a monster can be named and tried by touch" {
   expect says(tab, "I dare you to make the Bob.")
   tab.reload()
   wait(2s)
-  expect listed(tab) == ["Fluffbeast", "Bob", "Ladleopotamus"]
+  expect listed_names(tab) == ["Fluffbeast", "Bob", "Ladleopotamus"]
 }
 
 type WayOut = close | escape | click_outside | try_it | reload
 
 test "the name stays however the dialog is left" {
   set_time_limit(120s)
-  tab = open_the_three()
+  tab = open_with_monsters(the_three)
   open_monster(tab, 2)
   tab.type("Name", "Bob")
   match each(WayOut.all) {
@@ -200,12 +168,12 @@ test "the name stays however the dialog is left" {
 
   wait(1s)
   expect tab.count(css("dialog")) == 0 and frozen_count(tab) == 0
-  expect listed(tab) == ["Fluffbeast", "Bob", "Ladleopotamus"]
+  expect listed_names(tab) == ["Fluffbeast", "Bob", "Ladleopotamus"]
 }
 
 test "naming a monster leaves a redo behind the dialog as it was, and the best scores" {
   set_time_limit(120s)
-  tab = open_the_three()
+  tab = open_with_monsters(the_three)
   freeze_after(tab, 1s, count: 8)
   tab.click(thing_at(2))
   (shadow, album) = (path_of(tab, ".frozen-shadow"), tab.stored(:local, "album"))
@@ -216,14 +184,14 @@ test "naming a monster leaves a redo behind the dialog as it was, and the best s
 
   expect tab.is_visible("Put back") and path_of(tab, ".frozen-shadow") == shadow
   expect album is not none and tab.stored(:local, "album") == album
-  expect listed(tab) == ["Fluffbeast", "Wobblesnatc", "Ladleopotamus"]
+  expect listed_names(tab) == ["Fluffbeast", "Wobblesnatc", "Ladleopotamus"]
 }
 
 test "Try it myself follows a new name, but a link keeps its own" {
   set_time_limit(120s)
-  tab = open_the_three()
+  tab = open_with_monsters(the_three)
   tab.visit(bob_address)
-  expect listed(tab) == ["Fluffbeast", "Wobblesnatch", "Ladleopotamus"]
+  expect listed_names(tab) == ["Fluffbeast", "Wobblesnatch", "Ladleopotamus"]
   rename(tab, 2, "Al")
   expect says(tab, "I dare you to make the Bob.")
   open_monster(tab, 2)
@@ -246,12 +214,12 @@ test "an invention that's frozen again just as it was keeps its name, and isn't 
   tab.press("backspace")
   tab.click("Freeze")
   expect path_of(tab, ".frozen-shadow") == shadow
-  expect says(tab, "I know what that is. It's the Bob!") and listed(tab) == ["Bob"]
+  expect says(tab, "I know what that is. It's the Bob!") and listed_names(tab) == ["Bob"]
 }
 
 test "an invention that's been removed keeps its name on the wall, and naming doesn't put it back" {
   set_time_limit(120s)
-  tab = open_the_three()
+  tab = open_with_monsters(the_three)
   _ = invent(tab)
   tab.type("Name", "Bob")
   tab.click("Close")
@@ -265,12 +233,12 @@ test "an invention that's been removed keeps its name on the wall, and naming do
   tab.type("Name", "Cy")
   tab.click("Close")
   expect says(tab, "I know what that is. It's the Cy!")
-  expect listed(tab) == ["Al", "Wobblesnatch", "Ladleopotamus"]
+  expect listed_names(tab) == ["Al", "Wobblesnatch", "Ladleopotamus"]
 }
 
 test "a name still reaches the child and the link when it can't be saved" {
   set_time_limit(120s)
-  tab = open_the_three()
+  tab = open_with_monsters(the_three)
   open_monster(tab, 2)
   tab.set_storage_full(true)
   tab.type("Name", "Bob")
@@ -281,7 +249,7 @@ test "a name still reaches the child and the link when it can't be saved" {
 
 test "a monster that another tab renames during the question is still the one that's removed" {
   set_time_limit(120s)
-  (one, other) = (open_the_three(), open_game())
+  (one, other) = (open_with_monsters(the_three), open_game())
   one.click("Creatures")
   one.click(remove_button(2))
   rename(other, 2, "Bob")
@@ -294,7 +262,7 @@ test "a monster that another tab renames during the question is still the one th
 test "two tabs that name monsters at once lose no name, and closing a dialog writes none" {
   set_time_limit(120s)
   var rng = random.new(each(0..3))
-  tabs = [open_the_three(), open_game()]
+  tabs = [open_with_monsters(the_three), open_game()]
   made_up: List<Text> = ["Fluffbeast", "Wobblesnatch", "Ladleopotamus"]
   var names = copy made_up
   for _ in 0..5 {
@@ -313,12 +281,12 @@ test "two tabs that name monsters at once lose no name, and closing a dialog wri
 
     for tab in tabs { tab.click("Close") }
 
-    for tab in tabs { expect listed(tab) == names }
+    for tab in tabs { expect listed_names(tab) == names }
   }
 }
 
 test "a full field takes no key, and keeps its caret and the end of its name" {
-  tab = open_the_three()
+  tab = open_with_monsters(the_three)
   tab.resize(1280, 800)
   open_monster(tab, 2)
   tab.type("Name", "Great Grumpy Gobbler")
@@ -331,7 +299,7 @@ test "a full field takes no key, and keeps its caret and the end of its name" {
 }
 
 test "the field takes 20 characters of a paste, and cuts none in two" {
-  (tab, character) = (open_the_three(), each("恐", "कि", "🦖", family))
+  (tab, character) = (open_with_monsters(the_three), each("恐", "कि", "🦖", family))
   open_monster(tab, 2)
   tab.type("Name", "")
   tab.paste("Name", character.repeat(25))
@@ -340,7 +308,7 @@ test "the field takes 20 characters of a paste, and cuts none in two" {
 
 test "a friend sees any name as it was given, and as plain text" {
   set_time_limit(120s)
-  (tab, friend) = (open_the_three(), open_game(browser: "friend"))
+  (tab, friend) = (open_with_monsters(the_three), open_game(browser: "friend"))
   for text in odd_names {
     open_monster(tab, 2)
     tab.type("Name", text)
@@ -351,13 +319,11 @@ test "a friend sees any name as it was given, and as plain text" {
     shown = text.replace("   ", " ")
     expect says(friend, "I dare you to make the {shown}.")
     expect friend.texts(css(".speech *")) == [shown] and friend.count(css(".speech *")) == 1
-    expect listed(tab) == ["Fluffbeast", shown, "Ladleopotamus"]
+    expect listed_names(tab) == ["Fluffbeast", shown, "Ladleopotamus"]
   }
 }
 
-fn address_for(text: Str) -> Text {
-  "/?dare={Dare { seed: 12, marks: [1, 2, 3, 4, 5, 6, 7], name: Name.of(text) }.code()}"
-}
+fn address_for(text: Str) -> Text { "/?dare={monster_of(12, called: text).code()}" }
 
 test "the spaces inside a name all show" {
   [one, three] = ["Noodle Dog", "Noodle   Dog"].map(text => {
@@ -389,7 +355,7 @@ test "a wide name leaves the game in view, in a window of any shape" {
 
 test "a wide name fits its dialog, its tile and the question on a narrow screen" {
   set_time_limit(120s)
-  tab = open_the_three()
+  tab = open_with_monsters(the_three)
   tab.resize(320, 568)
   open_monster(tab, 2)
   tab.type("Name", "W".repeat(20))
@@ -404,7 +370,7 @@ test "a wide name fits its dialog, its tile and the question on a narrow screen"
 }
 
 test "the heading, the field and the buttons show together on a phone that's held sideways" {
-  tab = open_the_three()
+  tab = open_with_monsters(the_three)
   tab.resize(568, 320)
   open_monster(tab, 2)
   wait(1s)
@@ -419,14 +385,8 @@ test "the heading, the field and the buttons show together on a phone that's hel
 fn expect_on_wall(tab: BrowserTab, called: Str) {
   expect says(tab, "I know what that is. It's the {called}!")
   tab.click("Dare a friend")
-  sent = Dare.parse(tab.value("Link").cut('=').1 else "") else panic("the link doesn't open")
+  sent = monster_in(tab.value("Link"))
   expect tab.value("Name") == called and sent.monster_name() == called
-  tab.click("Close")
-}
-
-fn remove_newest(tab: BrowserTab) {
-  tab.click("Creatures")
-  remove(tab, 1)
   tab.click("Close")
 }
 
@@ -439,7 +399,7 @@ test "a removed monster keeps the name that another tab gave it" {
   rename(other, 1, "Cy")
   remove_newest(each(one, other))
   expect_on_wall(one, "Cy")
-  expect listed(one).is_empty()
+  expect listed_names(one).is_empty()
 }
 
 test "a removed monster whose name another tab took away has its made-up one, and can be named" {
@@ -456,7 +416,7 @@ test "a removed monster whose name another tab took away has its made-up one, an
   one.type("Name", "Bob")
   one.click("Close")
   expect_on_wall(one, "Bob")
-  expect listed(one).is_empty()
+  expect listed_names(one).is_empty()
 }
 
 // The model is the name that was given last. Only the first tab has the monster on its wall, as an
@@ -476,7 +436,11 @@ test "in any mix of naming and removing in two tabs, a monster goes by its last 
     tab = tabs[rng.below(2)]
     if not is_listed {
       // The list goes on changing without it.
-      tab.store(:unsent, "scrapbook", if step % 2 == 0 { some(the_three) } else { none })
+      if step % 2 == 0 {
+        store_monsters(tab, monsters_of(the_three))
+      } else {
+        tab.store(:unsent, "scrapbook", none)
+      }
     } else if step == 4 or rng.chance(0.2) {
       remove_newest(tab)
       is_listed = false
@@ -498,7 +462,7 @@ test "in any mix of naming and removing in two tabs, a monster goes by its last 
 
 test "a monster that's named and removed behind its dialog is tried under its last name" {
   set_time_limit(120s)
-  (one, other) = (open_the_three(), open_game())
+  (one, other) = (open_with_monsters(the_three), open_game())
   open_monster(one, 1)
   rename(other, 1, "Cy")
   remove_newest(other)
@@ -509,13 +473,12 @@ test "a monster that's named and removed behind its dialog is tried under its la
 
 test "a tab that never heard of a name keeps it when it removes the monster" {
   set_time_limit(120s)
-  tab = open_the_three()
+  tab = open_with_monsters(the_three)
   open_monster(tab, 1)
   tab.click("Try it myself")
-  tab.store(
-    :unsent,
-    "scrapbook",
-    the_three.replace(`"seed":13`, `"name":"Cy","seed":13`),
+  store_monsters(
+    tab,
+    [monster_of(13, called: "Cy"), monster_of(12), monster_of(11)],
     is_heard: false,
   )
   remove_newest(tab)

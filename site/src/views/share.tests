@@ -1,20 +1,12 @@
 import crc
 import test_tabs { BrowserTab, becomes_true, css, wait }
-import ../helpers { figures, freeze_after, freeze_in_place, open_game, path_of }
+import ../helpers { choose, figures, freeze_in_place, open_game, path_of }
+import ../monster_helpers {
+  address_of, bob_address, code_in, invent, link_to_newest, open_with_monsters, start_invention,
+  store_monsters, wobblesnatch_address,
+}
 
 with test_tabs
-
-// Returns the shadow of the monster.
-pub fn invent(tab: BrowserTab) -> Text {
-  tab.click("Creatures")
-  tab.click("Invent your own monster")
-  expect tab.count(css(".tracing")) == 0 and figures(tab).is_empty()
-  freeze_after(tab, 900ms, count: 7)
-  wait(2s)
-  expect tab.count(css(".eye")) == 2  // An invention always wakes.
-  tab.click("Dare a friend")
-  path_of(tab, ".frozen-shadow")
-}
 
 test "the link to an invented monster opens with its shadow as the outline" {
   set_time_limit(120s)
@@ -31,20 +23,13 @@ test "the link to an invented monster opens with its shadow as the outline" {
   expect path_of(tab, ".outline .area") == shadow
 }
 
-fn link_to_newest_monster(tab: BrowserTab) -> Text {
-  tab.click("Creatures")
-  expect tab.count(css(".monster")) > 0
-  tab.click(css(".monster:first-child .tile"))
-  tab.value("Link")
-}
-
 test "an inventor who tries their monster first can still send it" {
   set_time_limit(120s)
   tab = open_game()
   _ = invent(tab)
   link = tab.value("Link")
   tab.click("Try it myself")
-  expect link_to_newest_monster(tab) == link
+  expect link_to_newest(tab) == link
 }
 
 type Step = reload | unfreeze | start_over | choose_creature | invent_another | open_link
@@ -55,14 +40,8 @@ fn take_step(tab: BrowserTab, step: Step) {
     :reload => tab.reload()
     :unfreeze => tab.press("backspace")
     :start_over => if tab.is_enabled("Start over") { tab.click("Start over") }
-    :choose_creature => {
-      tab.click("Creatures")
-      tab.click(css(".tile strong", text: "Snail"))
-    }
-    :invent_another => {
-      tab.click("Creatures")
-      tab.click("Invent your own monster")
-    }
+    :choose_creature => choose(tab, "Snail")
+    :invent_another => start_invention(tab)
     :open_link => tab.visit("/?dare=42-900-1500-1200-2000-700-800-1000")
   }
 }
@@ -74,12 +53,12 @@ test "whatever its inventor does next, a finished monster can be seen and sent" 
   link = tab.value("Link")
   tab.click("Close")
   take_step(tab, each(Step.all))
-  expect link_to_newest_monster(tab) == link
+  expect link_to_newest(tab) == link
   tab.click("Try it myself")
   expect path_of(tab, ".outline .area") == shadow
   for step in Step.all { take_step(tab, step) }
 
-  expect link_to_newest_monster(tab) == link
+  expect link_to_newest(tab) == link
 }
 
 test "two tabs keep each other's monsters, and show them newest first" {
@@ -98,9 +77,7 @@ test "two tabs keep each other's monsters, and show them newest first" {
 
 test "the oldest of many monsters can be reached and sent" {
   set_time_limit(120s)
-  tab = open_game()
-  monsters = List.filled_by(13, seed => "\{\"seed\":{seed},\"marks\":[1,2,3,4,5,6,7]}")
-  tab.store(:unsent, "scrapbook", "\{\"monsters\":[{monsters.join(",")}]}")
+  tab = open_with_monsters(List.filled_by(13, seed => seed))
   tab.click("Creatures")
   for count in [6, 12] {
     expect tab.count(css(".monster")) == count
@@ -141,8 +118,7 @@ test "a dare swings at 0.9 ticks a millisecond" {
 test "a damaged link says so, and offers the dragon" {
   tab = open_game("/?dare=42-900-15")
   expect tab.is_visible("“That link got tangled. Make me a dragon instead!”")
-  tab.click("Creatures")
-  tab.click(css(".tile strong", text: "Snail"))
+  choose(tab, "Snail")
   expect tab.is_visible("“Now a snail as big as a bus.”")
 }
 
@@ -150,10 +126,8 @@ const tangled = "“That link got tangled. Make me a dragon instead!”"
 
 // The address that the page gives out for the Ladlesnatch, which an earlier release has kept.
 fn ladlesnatch_address(tab: BrowserTab) -> Text {
-  monster = `{"seed":42,"marks":[0,8999,1200,3000,4500,77,6000]}`
-  tab.store(:unsent, "scrapbook", `{"monsters":[` + monster + "]}")
-  link = link_to_newest_monster(tab)
-  "/?{link.cut('?').1 else panic("{link} has no code")}"
+  store_monsters(tab, [Dare { seed: 42, marks: [0, 8999, 1200, 3000, 4500, 77, 6000] }])
+  address_of(link_to_newest(tab))
 }
 
 test "a link that has lost its last digit doesn't open as another monster" {
@@ -182,7 +156,7 @@ test "an invention's link opens under its name, and gives the dragon if it's cut
   shadow = invent(tab)
   name = (tab.texts(css("dialog h2"))[0].cut_last(' ').1 else "").replace("?", "")
   link = tab.value("Link")
-  code = link.cut('=').1 else panic("{link} has no code")
+  code = code_in(link)
   tab.visit("/?dare={code}")
   expect tab.is_visible("“I dare you to make the {name}.”")
   expect path_of(tab, ".outline .area") == shadow
@@ -204,11 +178,8 @@ test "a link that has any one character changed says that it got tangled" {
   }
 }
 
-// Links like this one have been sent, so it mustn't change.
-pub const bob_address = "/?dare=1257x12.1.2.3.4.5.6.7n426f62"
-
 test "a link with a name opens under that name, with the same outline" {
-  tab = open_game("/?dare=785x12.1.2.3.4.5.6.7")
+  tab = open_game(wobblesnatch_address)
   outline = path_of(tab, ".outline .area")
   tab.visit(bob_address)
   expect tab.texts(css(".speech")) == ["“I dare you to make the Bob.”"]

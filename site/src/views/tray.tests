@@ -1,18 +1,14 @@
-import test_tabs { BoundingBox, BrowserTab, becomes_true, css, open_blank_tab, wait }
+import test_tabs { BoundingBox, BrowserTab, becomes_true, css, wait }
 import ../helpers {
   choose, dragon, expect_in_view, figures, freeze_after, freeze_at, freeze_each_at, frozen_count,
-  gains_shown, is_swinging_at, neck_album, neck_game, open_game, path_of, shadow_of, thing_at,
+  gains_shown, is_swinging_at, neck_album, neck_game, open_game, open_phone, path_of, play_dragon,
+  shadow_of, thing_at,
 }
+import ../monster_helpers { link_to_newest, monster_in, remove_newest, start_invention }
 import ../rules/creature { Creature }
 import ../rules/invention { Dare }
 
 with test_tabs
-
-fn play_dragon(ticks: [Int]) -> BrowserTab {
-  tab = open_game()
-  freeze_each_at(tab, dragon(), ticks)
-  tab
-}
 
 fn best_dragon(tab: BrowserTab) -> Text {
   tab.click("Creatures")
@@ -224,28 +220,15 @@ test "Start over or another game drops a redo, and records nothing" {
   expect album is not none and tab.stored(:local, "album") == album
 }
 
-fn link_of_newest(tab: BrowserTab) -> Dare {
-  tab.click("Creatures")
-  tab.click(css(".monster:first-child .tile"))
-  link = tab.value("Link")
-  tab.click("Close")
-  Dare.parse(link.cut('=').1 else "") else panic("{link} doesn't open")
-}
-
 test "an invention is kept again by a redo that's frozen, but not by one that's put back" {
   set_time_limit(120s)
   tab = open_game()
-  tab.click("Creatures")
-  tab.click("Invent your own monster")
+  start_invention(tab)
   freeze_after(tab, 800ms, count: 7)
   expect gains_shown(tab).is_empty()
-  first = link_of_newest(tab)
-  tab.click("Creatures")
-  tab.click(css(".remove"))
-  wait(1s)
-  tab.click("Remove it")
-  wait(1s)
+  first = monster_in(link_to_newest(tab))
   tab.click("Close")
+  remove_newest(tab)
 
   wait(600ms)
   tab.click(thing_at(2))
@@ -262,7 +245,7 @@ test "an invention is kept again by a redo that's frozen, but not by one that's 
   var marks = first.marks
   marks[2] += 450
   freeze_at(tab, first.swings()[2], marks[2])
-  expect link_of_newest(tab) == Dare { seed: first.seed, marks }
+  expect monster_in(link_to_newest(tab)) == Dare { seed: first.seed, marks }
 }
 
 fn is_inside(inner: BoundingBox, outer: BoundingBox) -> Bool {
@@ -285,12 +268,9 @@ fn expect_in_reach(tab: BrowserTab, targets: Str, width: Int, height: Int) {
 test "on a phone, the neck can be touched up by touch alone" {
   set_time_limit(120s)
   (width, height) = each((568, 320), (390, 800))
-  tab = open_blank_tab()
-  tab.add_touch_screen()
-  tab.set_frame_rate(5)
-  tab.resize(width, height)
+  tab = open_phone(width, height, has_sound: true)
   tab.store(:local, "album", neck_album)
-  tab.visit("/")
+  tab.reload()
   tab.tap("Creatures")
   wait(1s)
   expect tab.bounding_box("Touch up the dragon").height >= 44.0

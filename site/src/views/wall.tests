@@ -2,6 +2,7 @@
 // test when the wall has it, and test/colors.py looks at what the styles make of that.
 import test_tabs { BrowserTab, css }
 import ../helpers { freeze_after, frozen_count, open_game }
+import ../monster_helpers { start_invention }
 
 with test_tabs
 
@@ -22,8 +23,7 @@ test "the outline and the spill are marked until the last thing is frozen" {
 
 test "an invention has no outline to spill from, so it's never marked" {
   tab = open_game()
-  tab.click("Creatures")
-  tab.click("Invent your own monster")
+  start_invention(tab)
   for _ in 0..7 {
     freeze_after(tab, 600ms)
     expect not is_marked(tab)
