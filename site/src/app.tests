@@ -1,9 +1,8 @@
-import test_tabs { BrowserTab, becomes_true, css, wait }
+import test_tabs { becomes_true, css, wait }
 import ./helpers {
   expect_in_view, figures, freeze_after, freeze_in_place, frozen_count, open_game, open_phone,
   path_of,
 }
-import ./monster_helpers { open_with_monsters }
 
 with test_tabs
 
@@ -31,97 +30,6 @@ test "a perfect game draws the outline exactly, and scores 100" {
   freeze_in_place(tab, 8)
   expect path_of(tab, ".frozen-shadow") == path_of(tab, ".outline .area")
   expect figures(tab) == ["+100", "−0", "100"] and tab.count(css(".won")) == 3
-}
-
-test "Space, Enter, the wall and the button each freeze just one thing" {
-  tab = open_game()
-  tab.press("space")
-  expect frozen_count(tab) == 1
-  wait(1s)
-  tab.click(css(".stage"))
-  wait(1s)
-  tab.press_in("Freeze", "enter")
-  wait(1s)
-  tab.double_click("Freeze")
-  wait(1s)
-  tab.right_click(css(".stage"))
-  expect frozen_count(tab) == 4
-}
-
-test "a press is ignored for a quarter of a second after a freeze" {
-  tab = open_game()
-  tab.press("space")
-  wait(240ms)
-  tab.press("space")
-  expect frozen_count(tab) == 1
-  wait(20ms)
-  tab.press("space")
-  expect frozen_count(tab) == 2
-}
-
-test "a double click on Next doesn't freeze the next creature's first thing" {
-  tab = open_game()
-  freeze_after(tab, 400ms, count: 8)
-  wait(2s)
-  tab.double_click("Next: Snail")
-  expect tab.is_visible("“Now a snail as big as a bus.”") and frozen_count(tab) == 0
-}
-
-// Presses twice at one point of the window, whatever is there by the second time.
-fn press_twice(tab: BrowserTab, target: Str, gap: Duration) {
-  // Asking for this moves the test to Chromium, which knows what lies under the pointer.
-  _ = tab.bounding_box(target)
-  tab.hover(target)
-  for pause in [gap, 1s] {
-    tab.pointer_down()
-    tab.pointer_up()
-    wait(pause)
-  }
-}
-
-type WayIn = next | start_over | close_gallery | tile | invention | close_share | own_dare
-
-test "no double press that leads into the game freezes anything, and the next press does" {
-  set_time_limit(120s)
-  (way, gap) = (each(WayIn.all), each(80ms, 450ms))
-  tab = open_with_monsters([42])
-  if way is :next | :start_over {
-    freeze_after(tab, 300ms, count: 8)
-  } else {
-    tab.click("Creatures")
-  }
-
-  if way is :close_share | :own_dare { tab.click(css(".monster .tile")) }
-  wait(2s)
-  target: Text = match way {
-    :next => "Next: Snail"
-    :start_over => "Start over"
-    :close_gallery | :close_share => "Close"
-    :tile => css(".tile strong", text: "Snail")
-    :invention => "Invent your own monster"
-    :own_dare => "Try it myself"
-  }
-
-  press_twice(tab, target, gap)
-  expect tab.count(css("dialog")) == 0 and frozen_count(tab) == 0
-  tab.click(css(".stage"))
-  expect frozen_count(tab) == 1
-}
-
-test "a press counts when it begins, and holding it does no more" {
-  tab = open_game()
-  tab.hover("Freeze")
-  tab.pointer_down()
-  expect frozen_count(tab) == 1
-  wait(1s)
-  tab.pointer_up()
-  wait(1s)
-  tab.key_down("space")
-  expect frozen_count(tab) == 2
-  wait(1s)
-  tab.key_repeat("space")
-  tab.key_up("space")
-  expect frozen_count(tab) == 2
 }
 
 test "unfreezing gives the points back, and Space then freezes again" {

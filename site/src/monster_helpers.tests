@@ -33,6 +33,12 @@ pub fn open_with_monsters(seeds: [Int]) -> BrowserTab {
   tab
 }
 
+pub fn open_gallery(seeds: [Int]) -> BrowserTab {
+  tab = open_with_monsters(seeds)
+  tab.click("Creatures")
+  tab
+}
+
 pub fn start_invention(tab: BrowserTab) {
   tab.click("Creatures")
   tab.click("Invent your own monster")

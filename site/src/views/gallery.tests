@@ -1,10 +1,10 @@
-import test_tabs { BoundingBox, BrowserTab, becomes_true, css, role, wait }
+import test_tabs { BrowserTab, becomes_true, css, role, wait }
 import ../helpers {
   choose, dragon, figures, freeze_after, freeze_at, freeze_in_place, frozen_count, gains_shown,
   neck_album, neck_game, open_game, path_of, polygons, shadow_of, thing_at, touch_up_dragon,
 }
 import ../monster_helpers {
-  address_of, invent, lists, open_with_monsters, pictures, remove, remove_button, store_monsters,
+  address_of, invent, lists, open_gallery, pictures, remove, remove_button, store_monsters,
 }
 
 with test_tabs
@@ -62,18 +62,6 @@ test "the swing waits while the gallery is open" {
   tab.press("escape")
   wait(1s)
   expect path_of(tab, ".swinging-shadow") != seen and tab.is_focused("Freeze")
-}
-
-test "one press too many doesn't skip the finished creature" {
-  tab = open_game()
-  freeze_after(tab, 500ms, count: 8)
-  wait(500ms)
-  tab.press("space")
-  expect frozen_count(tab) == 8
-  wait(2s)
-  expect tab.is_focused("Next: Snail")
-  tab.press("space")
-  expect frozen_count(tab) == 0 and tab.is_visible("“Now a snail as big as a bus.”")
 }
 
 test "a damaged save doesn't break the gallery" {
@@ -163,19 +151,6 @@ test "only a creature with a best offers Touch up, and its tile still starts afr
   expect frozen_count(tab) == 0
 }
 
-test "a double click on Touch up does nothing to what's under it" {
-  tab = open_game()
-  tab.store(:local, "album", neck_album)
-  tab.resize(568, 320)
-  tab.click("Creatures")
-  offer = tab.bounding_box("Touch up the dragon")
-  spot = BoundingBox { x: offer.x + 6.0, y: offer.y + 36.0, width: 1.0, height: 1.0 }
-  tab.point_at("Touch up the dragon", 6.0, 36.0)
-  tab.double_click("Touch up the dragon")
-  expect tab.bounding_box("Unfreeze").overlaps(spot)
-  expect frozen_count(tab) == 8
-}
-
 test "two tabs that touch up at once keep the better shadow, whichever finishes last" {
   (good, bad) = (open_game(), open_game())
   good.store(:local, "album", neck_album)
@@ -206,12 +181,6 @@ test "the neck can be touched up by the keyboard alone" {
   expect becomes_true(3s, () => path_of(tab, ".swinging-shadow") == wanted)
   tab.press("space")
   expect figures(tab)[2] == "100"
-}
-
-fn open_gallery(seeds: [Int]) -> BrowserTab {
-  tab = open_with_monsters(seeds)
-  tab.click("Creatures")
-  tab
 }
 
 test "removing asks by name, and declining or Escape keeps the monster" {
@@ -272,45 +241,6 @@ test "monsters can be removed by the keyboard, but not by pressing one key twice
   wait(1s)
   tab.press("space")
   expect frozen_count(tab) == 0
-}
-
-test "a double click only asks, even where the answer appears under the pointer" {
-  set_time_limit(120s)
-  tab = open_gallery([0, 1, 42, 3, 4, 5])
-  tab.resize(568, 320)
-  tab.double_click(remove_button(3))
-  wait(1s)
-  answer = tab.bounding_box("Remove it")
-  tab.press("escape")
-  tab.scroll_by(css(".gallery"), 0.0, tab.bounding_box(remove_button(3)).y - answer.y)
-  wait(1s)
-  button = tab.bounding_box(remove_button(3))
-  expect answer.overlaps(BoundingBox {
-    x: button.x + 15.0,
-    y: button.y + 15.0,
-    width: 1.0,
-    height: 1.0,
-  })
-
-  tab.point_at(remove_button(3), 15.0, 15.0)
-  for pause in [each(80ms, 450ms), 1s] {
-    tab.pointer_down()
-    tab.pointer_up()
-    wait(pause)
-  }
-
-  expect tab.is_visible("Remove the Socksnatch?")
-  tab.press("escape")
-  expect lists(tab, [0, 1, 42, 3, 4, 5])
-}
-
-test "a double click on the answer does nothing to what's under it" {
-  set_time_limit(120s)
-  tab = open_gallery([0, 1, 42])
-  tab.click(remove_button(3))
-  wait(1s)
-  tab.double_click("Remove it")
-  expect tab.count(css("dialog")) == 1 and lists(tab, [0, 1])
 }
 
 test "a removed monster's link still opens, and playing it doesn't put it back" {

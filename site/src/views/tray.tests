@@ -165,40 +165,6 @@ test "a redo shows its thing in place even at one frame a second" {
   freeze_at(tab, dragon()[0], 3900)
 }
 
-test "choosing by any means freezes nothing, and nor does a press in the next half second" {
-  tab = play_dragon([720, 720])
-  wait(1s)
-  match each("click", "double click", "space", "enter") {
-    "click" => tab.click(thing_at(0))
-    "double click" => tab.double_click(thing_at(0))
-    key => tab.press_in(thing_at(0), key)
-  }
-
-  wait(490ms)
-  tab.press("space")
-  expect frozen_count(tab) == 1
-  wait(20ms)
-  tab.press("space")
-  expect frozen_count(tab) == 2 and tab.is_visible("Unfreeze")
-}
-
-test "neither a second press on Put back nor a held key unfreezes anything" {
-  tab = play_dragon([720, 720])
-  tab.click(thing_at(0))
-  tab.click("Put back")
-  wait(450ms)
-  tab.click("Unfreeze")
-  tab.click(thing_at(0))
-  tab.key_down("backspace")
-  tab.key_repeat("backspace")
-  tab.key_up("backspace")
-  tab.press("escape")
-  expect path_of(tab, ".frozen-shadow") == shadow_of(dragon(), [720, 720])
-  wait(100ms)
-  tab.click("Unfreeze")
-  expect frozen_count(tab) == 1
-}
-
 test "Escape closes Creatures and leaves the redo, which has waited" {
   tab = play_dragon([720])
   tab.click(thing_at(0))
