@@ -1,7 +1,6 @@
 import test_tabs { becomes_true, css, wait }
 import ./helpers {
-  expect_in_view, figures, freeze_after, freeze_in_place, frozen_count, open_game, open_phone,
-  path_of,
+  figures, freeze_after, freeze_in_place, frozen_count, open_game, open_phone, path_of,
 }
 
 with test_tabs
@@ -66,20 +65,6 @@ test "on a phone, everything fits and a long touch freezes one thing" {
   wait(400ms)
   tab.finger_up()
   expect frozen_count(tab) == 1 and tab.bounding_box(css(".stage")) == stage
-}
-
-test "at 568 by 320, the outline and the buttons are in view all through a game" {
-  set_time_limit(120s)
-  tab = open_game()
-  tab.resize(568, 320)
-  for _ in 0..8 {
-    expect_in_view(tab, 568, 320)
-    freeze_after(tab, 400ms)
-  }
-
-  wait(2s)
-  expect tab.texts(css("#main-button")) == ["Next: Snail"]
-  expect_in_view(tab, 568, 320)
 }
 
 test "Space still works after a click on the wall, and a hidden tab waits" {

@@ -1,5 +1,5 @@
 // Ways for the page tests to play and to read the picture.
-import test_tabs { BrowserTab, becomes_true, css, open_blank_tab, wait }
+import test_tabs { BoundingBox, BrowserTab, becomes_true, css, open_blank_tab, wait }
 import ./rules/creature { Creature }
 import ./rules/swing { Swing }
 import ./views/paths
@@ -132,5 +132,22 @@ pub fn expect_in_view(tab: BrowserTab, width: Int, height: Int) {
     box = tab.bounding_box(target)
     expect box.x >= 0.0 and box.x + box.width <= F64(width)
     expect box.y >= 0.0 and box.y + box.height <= F64(height)
+  }
+}
+
+pub fn is_inside(inner: BoundingBox, outer: BoundingBox) -> Bool {
+  outer.x <= inner.x <= outer.x + outer.width - inner.width
+    and outer.y <= inner.y <= outer.y + outer.height - inner.height
+}
+
+// Each of these is a fingertip across, is in the window, and covers nothing else.
+pub fn expect_in_reach(tab: BrowserTab, targets: Str, width: Int, height: Int) {
+  others = tab.bounding_boxes(css("header, .stage, .words p, .scoreboard > *, #main-button"))
+  boxes = tab.bounding_boxes(css(targets))
+  expect not boxes.is_empty()
+  for box in boxes {
+    expect box.width >= 44.0 and box.height >= 44.0
+    expect is_inside(box, BoundingBox { x: 0.0, y: 0.0, width: F64(width), height: F64(height) })
+    expect not others.any(other => other.overlaps(box))
   }
 }

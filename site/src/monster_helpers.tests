@@ -110,7 +110,10 @@ pub fn lists(tab: BrowserTab, seeds: [Int]) -> Bool {
   pictures(tab) == monsters_of(seeds).map(it => paths.of_shadows(outline_poses(it.swings())))
 }
 
-// These read a link.
+// These write and read links.
+
+// A link to the Wobblesnatch under another name.
+pub fn address_for(text: Str) -> Text { "/?dare={monster_of(12, called: text).code()}" }
 
 pub fn code_in(link: Str) -> Str { link.cut_text("?dare=").1 else panic("{link} has no code") }
 

@@ -1,8 +1,8 @@
-import test_tabs { BoundingBox, BrowserTab, becomes_true, css, wait }
+import test_tabs { BrowserTab, becomes_true, css, wait }
 import ../helpers {
-  choose, dragon, expect_in_view, figures, freeze_after, freeze_at, freeze_each_at, frozen_count,
-  gains_shown, is_swinging_at, neck_album, neck_game, open_game, open_phone, path_of, play_dragon,
-  shadow_of, thing_at,
+  choose, dragon, expect_in_reach, expect_in_view, figures, freeze_after, freeze_at, freeze_each_at,
+  frozen_count, gains_shown, is_swinging_at, neck_album, neck_game, open_game, open_phone, path_of,
+  play_dragon, shadow_of, thing_at,
 }
 import ../monster_helpers { link_to_newest, monster_in, remove_newest, start_invention }
 import ../rules/creature { Creature }
@@ -214,23 +214,6 @@ test "an invention is kept again by a redo that's frozen, but not by one that's 
   expect monster_in(link_to_newest(tab)) == Dare { seed: first.seed, marks }
 }
 
-fn is_inside(inner: BoundingBox, outer: BoundingBox) -> Bool {
-  outer.x <= inner.x <= outer.x + outer.width - inner.width
-    and outer.y <= inner.y <= outer.y + outer.height - inner.height
-}
-
-// Each of these is a fingertip across, is in the window, and covers nothing else.
-fn expect_in_reach(tab: BrowserTab, targets: Str, width: Int, height: Int) {
-  others = tab.bounding_boxes(css("header, .stage, .words p, .scoreboard > *, #main-button"))
-  boxes = tab.bounding_boxes(css(targets))
-  expect not boxes.is_empty()
-  for box in boxes {
-    expect box.width >= 44.0 and box.height >= 44.0
-    expect is_inside(box, BoundingBox { x: 0.0, y: 0.0, width: F64(width), height: F64(height) })
-    expect not others.any(other => other.overlaps(box))
-  }
-}
-
 test "on a phone, the neck can be touched up by touch alone" {
   set_time_limit(120s)
   (width, height) = each((568, 320), (390, 800))
@@ -256,29 +239,4 @@ test "on a phone, the neck can be touched up by touch alone" {
   expect becomes_true(3s, () => is_swinging_at(tab, dragon()[1], 2900))
   tab.tap("Freeze")
   expect figures(tab)[2] == "100"
-}
-
-// The roadrunner has the most things. The sizes are those of the test in words.tests.
-test "in a window of any shape, a finger can reach every thing, and each gain fits its button" {
-  set_time_limit(4m)
-  tab = open_game()
-  frozen = "720,720,720,720,720,720,720,720,720"
-  tab.store(:local, "album", `{"best":{"roadrunner":{"points":20,"frozen":[` + frozen + "]}}}")
-  tab.click("Creatures")
-  tab.click("Touch up the roadrunner")
-  wait(600ms)
-  is_redoing = each(false, true)
-  if is_redoing { tab.click(thing_at(1)) }
-  expect gains_shown(tab).size == if is_redoing { 0 } else { 9 }
-  for width in [320, 479, 480, 512, 513, 639, 640, 992, 993] {
-    for height in [320, 352, 353, 448, 449, 480, 481, 608, 609, 800] {
-      tab.resize(width, height)
-      expect_in_reach(tab, ".tray button, .buttons .ghost", width, height)
-      expect not tab.overflows_horizontally(css("html"))
-      expect not tab.overflows_horizontally(css(".caption"))
-      if is_redoing { continue }
-      buttons = tab.bounding_boxes(css(".tray button"))
-      for i, label in tab.bounding_boxes(css(".gain")) { expect is_inside(label, buttons[i]) }
-    }
-  }
 }

@@ -1,5 +1,5 @@
 import test_tabs { css }
-import ../helpers { expect_in_view, freeze_after, freeze_in_place, open_game }
+import ../helpers { freeze_after, freeze_in_place, open_game }
 
 with test_tabs
 
@@ -41,23 +41,4 @@ test "the verdict goes with the stars" {
 
   // One star is enough to wake it.
   expect tab.count(css(".eye")) == 1
-}
-
-test "a damaged link says so on a phone that's held sideways" {
-  tab = open_game("/?dare=42-900-15")
-  tab.resize(844, 390)
-  expect tab.is_visible("“That link got tangled. Make me a dragon instead!”")
-}
-
-// The sizes lie on each side of every width and height at which the layout changes.
-test "in a window of any shape, the outline, the words, the score and the buttons are in sight" {
-  set_time_limit(4m)
-  tab = open_game("/?dare=42-900-15")
-  for width in [320, 479, 480, 512, 513, 639, 640, 992, 993] {
-    for height in [320, 330, 352, 353, 448, 449, 480, 481, 608, 609, 800] {
-      tab.resize(width, height)
-      expect_in_view(tab, width, height)
-      expect not tab.bounding_box(css(".buttons")).overlaps(tab.bounding_box(css(".scoreboard dl")))
-    }
-  }
 }

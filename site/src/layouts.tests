@@ -1,0 +1,120 @@
+// What's in view in windows of every shape, with text of 16 pixels. test/large_text.py tries
+// larger.
+import test_tabs { css, wait }
+import ./helpers {
+  expect_in_reach, expect_in_view, freeze_after, freeze_in_place, gains_shown, is_inside, open_game,
+  says, thing_at,
+}
+import ./monster_helpers { address_for, open_monster, open_with_monsters, remove_button, the_three }
+
+with test_tabs
+
+// The game.
+
+// The sizes lie on each side of every width and height at which the layout changes.
+test "in a window of any shape, the outline, the words, the score and the buttons are in sight" {
+  set_time_limit(4m)
+  tab = open_game("/?dare=42-900-15")
+  for width in [320, 479, 480, 512, 513, 639, 640, 992, 993] {
+    for height in [320, 330, 352, 353, 448, 449, 480, 481, 608, 609, 800] {
+      tab.resize(width, height)
+      expect_in_view(tab, width, height)
+      expect not tab.bounding_box(css(".buttons")).overlaps(tab.bounding_box(css(".scoreboard dl")))
+    }
+  }
+}
+
+// The roadrunner has the most things. The sizes are those of the test above.
+test "in a window of any shape, a finger can reach every thing, and each gain fits its button" {
+  set_time_limit(4m)
+  tab = open_game()
+  frozen = "720,720,720,720,720,720,720,720,720"
+  tab.store(:local, "album", `{"best":{"roadrunner":{"points":20,"frozen":[` + frozen + "]}}}")
+  tab.click("Creatures")
+  tab.click("Touch up the roadrunner")
+  wait(600ms)
+  is_redoing = each(false, true)
+  if is_redoing { tab.click(thing_at(1)) }
+  expect gains_shown(tab).size == if is_redoing { 0 } else { 9 }
+  for width in [320, 479, 480, 512, 513, 639, 640, 992, 993] {
+    for height in [320, 352, 353, 448, 449, 480, 481, 608, 609, 800] {
+      tab.resize(width, height)
+      expect_in_reach(tab, ".tray button, .buttons .ghost", width, height)
+      expect not tab.overflows_horizontally(css("html"))
+      expect not tab.overflows_horizontally(css(".caption"))
+      if is_redoing { continue }
+      buttons = tab.bounding_boxes(css(".tray button"))
+      for i, label in tab.bounding_boxes(css(".gain")) { expect is_inside(label, buttons[i]) }
+    }
+  }
+}
+
+test "at 568 by 320, the outline and the buttons are in view all through a game" {
+  set_time_limit(120s)
+  tab = open_game()
+  tab.resize(568, 320)
+  for _ in 0..8 {
+    expect_in_view(tab, 568, 320)
+    freeze_after(tab, 400ms)
+  }
+
+  wait(2s)
+  expect tab.texts(css("#main-button")) == ["Next: Snail"]
+  expect_in_view(tab, 568, 320)
+}
+
+test "a damaged link says so on a phone that's held sideways" {
+  tab = open_game("/?dare=42-900-15")
+  tab.resize(844, 390)
+  expect tab.is_visible("“That link got tangled. Make me a dragon instead!”")
+}
+
+test "a wide name leaves the game in view, in a window of any shape" {
+  set_time_limit(4m)
+  text = each("W".repeat(15), "W".repeat(20), "🦖".repeat(20))
+  tab = open_game(address_for(text))
+  for is_over in [false, true] {
+    if is_over {
+      freeze_in_place(tab, 3)
+      freeze_after(tab, 2s, count: 4)
+      expect says(tab, "It's my {text}! It's only a bit wonky.")
+    }
+
+    for width in [320, 480, 513, 640, 993] {
+      for height in [320, 449, 481, 609] {
+        tab.resize(width, height)
+        expect_in_view(tab, width, height)
+      }
+    }
+  }
+}
+
+// The dialogs.
+
+test "a wide name fits its dialog, its tile and the question on a narrow screen" {
+  set_time_limit(120s)
+  tab = open_with_monsters(the_three)
+  tab.resize(320, 568)
+  open_monster(tab, 2)
+  tab.type("Name", "W".repeat(20))
+  expect not tab.overflows_horizontally(css("dialog"))
+  tab.click("Close")
+  tab.click("Creatures")
+  expect not tab.overflows_horizontally(css("dialog"))
+  tiles = tab.bounding_boxes(css(".monster .tile > svg"))
+  expect tiles[0].y == tiles[1].y and tiles[0].width == tiles[1].width
+  tab.click(remove_button(2))
+  expect not tab.overflows_horizontally(css("dialog:not(.gallery)"))
+}
+
+test "the heading, the field and the buttons show together on a phone that's held sideways" {
+  tab = open_with_monsters(the_three)
+  tab.resize(568, 320)
+  open_monster(tab, 2)
+  wait(1s)
+  frame = tab.bounding_box(css("dialog"))
+  for target in [css("dialog h2"), "Name", "Copy link"] {
+    box = tab.bounding_box(target)
+    expect frame.y <= box.y and box.y + box.height <= frame.y + frame.height
+  }
+}
