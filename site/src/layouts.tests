@@ -1,9 +1,9 @@
 // What's in view in windows of every shape, with text of 16 pixels. test/large_text.py tries
 // larger.
-import test_tabs { css, wait }
+import test_tabs { BoundingBox, css, wait }
 import ./helpers {
   expect_in_reach, expect_in_view, freeze_after, freeze_in_place, gains_shown, is_inside, open_game,
-  says, thing_at,
+  open_phone, says, thing_at,
 }
 import ./monster_helpers { address_for, open_monster, open_with_monsters, remove_button, the_three }
 
@@ -47,6 +47,22 @@ test "in a window of any shape, a finger can reach every thing, and each gain fi
       for i, label in tab.bounding_boxes(css(".gain")) { expect is_inside(label, buttons[i]) }
     }
   }
+}
+
+test "on a short touch screen, Freeze narrows to leave the score whole and clear" {
+  set_time_limit(120s)
+  (width, freeze_width) = each((640, 166.0), (666, 192.0), (667, 200.0))
+  tab = open_phone(width, 360)
+  freeze_after(tab, 400ms, count: 2)
+  expect not tab.overflows_horizontally(css("html"))
+    and tab.bounding_box(css("html")).height <= 360.0
+  expect_in_view(tab, width, 360)
+  window = BoundingBox { x: 0.0, y: 0.0, width: F64(width), height: 360.0 }
+  for part in tab.bounding_boxes(css(".scoreboard > *")) {
+    expect is_inside(part, window) and not part.overlaps(tab.bounding_box(css(".buttons")))
+  }
+
+  expect tab.bounding_box("Freeze").width.round() == freeze_width
 }
 
 test "at 568 by 320, the outline and the buttons are in view all through a game" {

@@ -2,7 +2,7 @@
 // the field in which it's named.
 import random
 import test_tabs { BrowserTab, css, wait }
-import ./helpers { freeze_after, frozen_count, open_game, path_of, says, thing_at }
+import ./helpers { choose, freeze_after, frozen_count, open_game, path_of, says, thing_at }
 import ./monster_helpers {
   address_of, bob_address, invent, listed_names, lists, monster_in, monsters_of, open_monster,
   open_with_monsters, remove, remove_button, remove_newest, rename, store_monsters, the_three,
@@ -28,6 +28,32 @@ test "Try it myself follows a new name, but a link keeps its own" {
   rename(tab, 2, "Cy")
   rename(tab, 1, "Di")
   expect says(tab, "I dare you to make the Cy.") and frozen_count(tab) == 2
+}
+
+test "Try it myself keeps the link's name if that very link is open, also after a reload" {
+  set_time_limit(120s)
+  tab = open_with_monsters([12])
+  rename(tab, 1, "Bob")
+  tab.visit(bob_address)
+  open_monster(tab, 1)
+  tab.click("Try it myself")
+  rename(tab, 1, "Al")
+  for _ in 0..2 {
+    expect listed_names(tab) == ["Al"] and says(tab, "I dare you to make the Bob.")
+    tab.reload()
+  }
+}
+
+test "a link that's been left no longer keeps its name, even for the same dare" {
+  set_time_limit(120s)
+  tab = open_with_monsters([12])
+  rename(tab, 1, "Bob")
+  tab.visit(bob_address)
+  choose(tab, "Snail")
+  open_monster(tab, 1)
+  tab.click("Try it myself")
+  rename(tab, 1, "Al")
+  expect says(tab, "I dare you to make the Al.")
 }
 
 test "an invention that's frozen again just as it was keeps its name, and isn't listed twice" {

@@ -74,6 +74,22 @@ test "one press too many doesn't skip the finished creature" {
   expect frozen_count(tab) == 0 and tab.is_visible("“Now a snail as big as a bus.”")
 }
 
+test "Next is disabled for 1.2 seconds after the last freeze, and again after Put back" {
+  tab = open_game()
+  freeze_after(tab, 400ms, count: 8)
+  for is_put_back in [false, true] {
+    if is_put_back {
+      tab.click(thing_at(1))
+      tab.click("Put back")
+    }
+
+    wait(1100ms)
+    expect tab.is_disabled("Next: Snail")
+    wait(200ms)
+    expect tab.is_enabled("Next: Snail")
+  }
+}
+
 // Starting a round, or choosing a thing.
 
 test "a double click on Next doesn't freeze the next creature's first thing" {
@@ -172,6 +188,42 @@ test "neither a second press on Put back nor a held key unfreezes anything" {
   wait(100ms)
   tab.click("Unfreeze")
   expect frozen_count(tab) == 1
+}
+
+fn freeze_five() -> BrowserTab {
+  tab = open_phone(390, 800)
+  freeze_after(tab, 300ms, count: 5)
+  wait(1s)
+  tab
+}
+
+test "Unfreeze waits after Enter on Put back, but not after Escape" {
+  set_time_limit(120s)
+  (key, gap, left) = each(("escape", 100ms, 4), ("enter", 350ms, 5), ("enter", 600ms, 4))
+  tab = freeze_five()
+  tab.tap(thing_at(1))
+  wait(1s)
+  if key == "enter" { tab.press_in("Put back", key) } else { tab.press(key) }
+  wait(gap)
+  tab.tap("Unfreeze")
+  expect frozen_count(tab) == left
+}
+
+test "unfreezing by a key doesn't wait for a tap's pause, and neither begins nor ends one" {
+  set_time_limit(120s)
+  presses: List<Text> = each(["tap", "enter"], ["backspace", "tap"], ["tap", "backspace", "tap"])
+  tab = freeze_five()
+  for press in presses {
+    match press {
+      "tap" => tab.tap("Unfreeze")
+      "enter" => tab.press_in("Unfreeze", press)
+      else => tab.press(press)
+    }
+
+    wait(100ms)
+  }
+
+  expect frozen_count(tab) == 3
 }
 
 // Opening and closing a dialog.

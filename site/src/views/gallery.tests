@@ -1,7 +1,8 @@
 import test_tabs { BrowserTab, becomes_true, css, role, wait }
 import ../helpers {
-  choose, dragon, figures, freeze_after, freeze_at, freeze_in_place, frozen_count, gains_shown,
-  neck_album, neck_game, open_game, path_of, polygons, shadow_of, thing_at, touch_up_dragon,
+  choose, dragon, figures, freeze_after, freeze_at, freeze_each_at, freeze_in_place, frozen_count,
+  gains_shown, neck_album, neck_game, open_game, path_of, play_dragon, polygons, shadow_of,
+  thing_at, touch_up_dragon,
 }
 import ../monster_helpers {
   address_of, invent, lists, open_gallery, pictures, remove, remove_button, store_monsters,
@@ -22,6 +23,20 @@ test "the best try is kept through a worse one and a reload, with its own shadow
   unmade = "Not made yet"
   expect tab.texts(css(".tile small")) == [unmade, "Best {points}", unmade, unmade, unmade, unmade]
   expect path_of(tab, ".best-shadow") == shadow
+}
+
+test "a try that ties with the best leaves the first shadow" {
+  set_time_limit(120s)
+  tab = play_dragon(neck_game)
+  expect figures(tab)[2] == "85"
+  tab.click("Start over")
+  freeze_each_at(tab, dragon(), [3900, 576, 4200, 3200, 2200, 3500, 2500, 3800])
+  expect figures(tab)[2] == "85"
+  tab.reload()
+  tab.click("Creatures")
+  expect tab.texts(css(".tile small"))[0] == "Best 85"
+  tab.click("Touch up the dragon")
+  expect path_of(tab, ".frozen-shadow") == shadow_of(dragon(), neck_game)
 }
 
 test "two tabs that play at once keep the better try, whichever finishes last" {
