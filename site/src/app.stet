@@ -23,13 +23,17 @@ claim before saved.keep(_) { Round.freeze called }
 // No press gets around its pause.
 claim before Round.freeze() { presses.allow(move: :freeze) returned true }
 claim before Round.thaw() { presses.allow(move: :unfreeze) returned true }
-claim before Round.begin_redo(_, _) { presses.allow(move: :change) returned true }
+claim before Round.begin_redo(_, _) { presses.allow(move: :redo) returned true }
 
 claim before game.begin(_, _, _) {
-  presses.allow(move: :change) returned true or presses.allow(move: :choose) returned true
+  presses.allow(move: :start_on_page) returned true or presses.allow(move: :start_in_dialog) returned true
 }
 
-claim before Round.put_back() { presses.allow(move: :change) returned true }
+// Choosing a thing puts back one that was being redone.
+claim before Round.put_back() {
+  presses.allow(move: :put_back) returned true or presses.allow(move: :redo) returned true
+}
+
 claim before saved.remove(_) { presses.allow(move: :remove) returned true }
 
 view Page() {

@@ -5,7 +5,7 @@ import ./rules/album { Attempt }
 import ./rules/creature { Creature }
 import ./rules/gain { Gain }
 import ./rules/invention { Dare }
-import ./rules/pause { Press }
+import ./rules/pause { Move, Press }
 import ./rules/round { Round, judge, outline_poses, still_poses }
 import ./rules/score
 import ./rules/subject { Subject }
@@ -22,9 +22,6 @@ var current = Round(@goal.swings())
 
 // The dialog that's open. The game waits for it.
 pub var panel: Panel? = none
-
-// The press that opened it.
-var opener: Press? = none
 
 pub live has_bad_link = router.query("dare") is some(code) and Dare.parse(code) is none
 
@@ -105,36 +102,29 @@ fn finish() {
 pub fn thaw(press: Press) {
   if not presses.allow(:unfreeze, press) { return }
   @current.thaw()
-  if press.means == :pointer { presses.pause_for(:unfroze, press) }
+  presses.pause_for(:unfroze, press)
   focus_main_button()
 }
 
 pub fn redo(thing: Int, press: Press) {
-  if not presses.allow(:change, press) { return }
+  if not presses.allow(:redo, press) { return }
   @current.begin_redo(thing, @goal.run_up())
   presses.pause_for(:began_swing, press)
   focus_main_button()
 }
 
 pub fn put_back(press: Press) {
-  if not presses.allow(:change, press) { return }
+  if not presses.allow(:put_back, press) { return }
   @current.put_back()
-
-  // The button has turned into Unfreeze.
-  if press.means != :shortcut { presses.pause_for(:put_back, press) }
+  presses.pause_for(:put_back, press)
   focus_main_button()
 }
 
 pub fn start(choice: Subject, press: Press) {
-  if may_start(press) { begin(choice, Round(choice.swings()), press) }
+  if presses.allow(start_move(), press) { begin(choice, Round(choice.swings()), press) }
 }
 
-fn may_start(press: Press) -> Bool {
-  if @panel is none { return presses.allow(:change, press) }
-
-  // A dialog may open with one of its buttons under the finger.
-  presses.allow(:choose, press) and not (@opener is some(first) and press.repeats(first))
-}
+fn start_move() -> Move { if @panel is none { :start_on_page } else { :start_in_dialog } }
 
 fn begin(choice: Subject, take fresh: Round, press: Press) {
   // A reload shouldn't bring back a dare that the player has left.
@@ -148,7 +138,7 @@ fn begin(choice: Subject, take fresh: Round, press: Press) {
 pub fn start_over(press: Press) { start(@goal, press) }
 
 pub fn touch_up(made: Creature, best: Attempt, press: Press) {
-  if not may_start(press) { return }
+  if not presses.allow(start_move(), press) { return }
   begin(:creature(made), Round.finished(made.swings(), best.frozen), press)
 
   // The main button would lead away to the next creature.
@@ -159,7 +149,7 @@ pub fn invent(press: Press) { start(:invention(Random.below(invention.seed_count
 
 pub fn open_panel(choice: Panel, press: Press) {
   @panel = choice
-  @opener = press
+  presses.pause_for(:opened_dialog, press)
   if choice is :share(monster) { saved.follow(monster) }
 }
 

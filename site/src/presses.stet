@@ -1,6 +1,6 @@
 // When the player pressed, and the pauses that presses have begun.
 import browser
-import ./rules/pause { Cause, Means, Move, Pauses, Press, Spot }
+import ./rules/pause { Cause, Means, Move, Pauses, Pixel, Press }
 
 var pauses = Pauses()
 
@@ -46,7 +46,7 @@ pub fn forget() { @under_way = none }
 pub fn of_down(event: PointerEvent) -> Press {
   var press = press_at(event.time_stamp, :pointer)
   if event.touch {
-    press.finger = Spot { x: whole(event.client_x), y: whole(event.client_y) }
+    press.finger = Pixel { x: whole(event.client_x), y: whole(event.client_y) }
   }
 
   press
@@ -59,7 +59,7 @@ pub fn of_click(event: PointerEvent) -> Press {
 
 // Some ways of closing a dialog, such as a phone's Back, give the page no press.
 pub fn current() -> Press {
-  @under_way.take() else press_at(window.performance.now(), :key)
+  @under_way.take() else press_at(window.performance.now(), :unseen)
 }
 
 fn press_at(time_stamp: F64, means: Means) -> Press {

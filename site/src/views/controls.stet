@@ -76,7 +76,7 @@ view NextButton() {
   live next = game.goal.next()
 
   fn go_on(press: Press) {
-    if not presses.allow(:go_on, press) { return }
+    if not presses.allow(:press_next, press) { return }
     if game.invented is some(dare) {
       game.open_panel(:share(dare), press)
     } else if @next is some(next) {
