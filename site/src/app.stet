@@ -1,7 +1,6 @@
 import widgets/dialog
 import ./game
 import ./presses
-import ./rules/pause { Press }
 import ./rules/round { Round }
 import ./saved
 import ./sound
@@ -39,7 +38,7 @@ claim before saved.remove(_) { presses.allow(move: :remove) returned true }
 view Page() {
   <main
     class="dark"
-    on.keydown={press(event)}
+    on.keydown={handle_shortcut(event)}
     on.pointerdown={presses.follow_down(event)}
     on.pointerup={sound.resume()}
     on.mouseup={presses.follow_up(event)}
@@ -68,18 +67,16 @@ view Page() {
   </main>
 }
 
-fn press(event: KeyEvent) {
+fn handle_shortcut(event: KeyEvent) {
   match event.key {
     // A key that's held down is still just one press.
     " " | "Enter" | "Backspace" | "Escape" if event.repeat => {}
     // If a button has the focus, Space belongs to that.
-    " " if event.target_is_self => game.freeze(shortcut())
-    "Backspace" | "Escape" if game.redone is not none => game.put_back(shortcut())
-    "Backspace" => game.thaw(shortcut())
+    " " if event.target_is_self => game.freeze(presses.take_shortcut())
+    "Backspace" | "Escape" if game.redone is not none => game.put_back(presses.take_shortcut())
+    "Backspace" => game.thaw(presses.take_shortcut())
     else => return
   }
 
   event.prevent_default()
 }
-
-fn shortcut() -> Press { Press { ..presses.current(), means: :shortcut } }

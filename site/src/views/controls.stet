@@ -54,7 +54,7 @@ view FreezeButton() {
     class="primary"
     on.pointerdown={if event.button == 0 { game.freeze(presses.of_down(event)) }}
     on.click={if event.click_count == 0 { game.freeze(presses.of_click(event)) }}
-    on.keydown.space.prevent={if not event.repeat { game.freeze(presses.current()) }}
+    on.keydown.space.prevent={if not event.repeat { game.freeze(presses.take_press()) }}
   >
     <Icon name={icons.snowflake}/>"Freeze"
   </button>

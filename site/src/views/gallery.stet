@@ -9,7 +9,6 @@ import ../rules/invention { Dare }
 import ../rules/pause { Press }
 import ../rules/round { outline_poses, poses }
 import ../saved
-import ./panel { PanelDialog }
 import ./paths
 import ./scoreboard { Stars }
 
@@ -20,7 +19,7 @@ const tile_frame: Literal = "-200 -180 2850 1870"
 const monsters_at_a_time = 6
 
 pub view Gallery() {
-  <PanelDialog class="gallery" aria-label="Creatures">
+  <presses.Dialog class="gallery" aria-label="Creatures" on.close={game.close_panel(value)}>
     <header>
       <h2>"What's on the wall tonight?"</h2>
       <button
@@ -38,7 +37,7 @@ pub view Gallery() {
       <Icon name={icons.sparkles}/>"Invent your own monster"
     </button>
     if not saved.monsters.is_empty() { <Monsters/> }
-  </PanelDialog>
+  </presses.Dialog>
 }
 
 view Tile(choice: Creature) {
@@ -140,7 +139,7 @@ action ask_to_remove(monster: Dare, press: Press) {
       decline: "Keep it",
       is_destructive: true,
     )
-    answer = presses.current()
+    answer = presses.take_press()
     presses.pause_for(:answered, answer)
     if not is_sure { return }
 

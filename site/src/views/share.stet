@@ -4,7 +4,6 @@ import ../presses
 import ../rules/invention { Dare }
 import ../rules/name
 import ../saved
-import ./panel { PanelDialog }
 
 pub view Share(dare: Dare) {
   var typed = dare.monster_name()
@@ -40,7 +39,7 @@ pub view Share(dare: Dare) {
     }
   }
 
-  <PanelDialog aria-label="Share your monster">
+  <presses.Dialog aria-label="Share your monster" on.close={game.close_panel(value)}>
     <h2>"Who else can make the "<bdi>{@named.monster_name()}</bdi>"?"</h2>
     <label>
       "Name"
@@ -67,5 +66,5 @@ pub view Share(dare: Dare) {
       </button>
       <button class="primary" autofocus on.click={copy_link()}>"Copy link"</button>
     </footer>
-  </PanelDialog>
+  </presses.Dialog>
 }
