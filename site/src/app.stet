@@ -25,7 +25,8 @@ claim before Round.thaw() { presses.allow(move: :unfreeze) returned true }
 claim before Round.begin_redo(_, _) { presses.allow(move: :redo) returned true }
 
 claim before game.begin(_, _, _) {
-  presses.allow(move: :start_on_page) returned true or presses.allow(move: :start_in_dialog) returned true
+  presses.allow(move: :start_on_page) returned true
+    or presses.allow(move: :start_in_dialog) returned true
 }
 
 // Choosing a thing puts back one that was being redone.

@@ -1,5 +1,6 @@
 // The game in progress.
-import router
+import ./address
+import ./names
 import ./presses
 import ./rules/album { Attempt }
 import ./rules/creature { Creature }
@@ -17,13 +18,16 @@ const longest_step = 250
 
 pub type Panel = gallery | share(Dare)
 
-pub var goal = first_goal()
+pub var goal: Subject = if address.linked_dare is some(dare) {
+  :dare(dare)
+} else {
+  :creature(:dragon)
+}
+
 var current = Round(@goal.swings())
 
 // The dialog that's open. The game waits for it.
 pub var panel: Panel? = none
-
-pub live has_bad_link = router.query("dare") is some(code) and Dare.parse(code) is none
 
 // These change only at a press, so what's worked out from them isn't redone on each frame.
 pub live swings = @current.swings
@@ -45,23 +49,9 @@ live shows_gains = @is_over and @goal.has_outline() and saved.settings.has_hints
 pub live gains: List<Gain?>? = if @shows_gains { gain.gains(@swings, @frozen) } else { none }
 
 pub live invented: Dare? = if @is_over and @goal is :invention(seed) {
-  saved.with_present_name(Dare { seed, marks: @frozen })
+  names.with_present_name(Dare { seed, marks: @frozen })
 } else {
   none
-}
-
-// A dare that came by a link keeps the name that it was sent with.
-pub fn name_of(dare: Dare) -> Text {
-  if router.query("dare") is none {
-    saved.with_present_name(dare).monster_name()
-  } else {
-    dare.monster_name()
-  }
-}
-
-fn first_goal() -> Subject {
-  code = router.query("dare") else ""
-  if Dare.parse(code) is some(dare) { :dare(dare) } else { :creature(:dragon) }
 }
 
 task keep_swinging {
@@ -95,7 +85,7 @@ fn finish() {
     saved.record(made, Attempt { points: @tally.score(), frozen: @frozen })
   }
 
-  if @invented is some(monster) { saved.keep(monster) }
+  if @invented is some(monster) { names.keep_monster(monster) }
   sound.finish(@stars)
 }
 
@@ -124,11 +114,12 @@ pub fn start(choice: Subject, press: Press) {
   if presses.allow(start_move(), press) { begin(choice, Round(choice.swings()), press) }
 }
 
-fn start_move() -> Move { if @panel is none { :start_on_page } else { :start_in_dialog } }
+fn start_move() -> Move {
+  if @panel is none { :start_on_page } else { :start_in_dialog }
+}
 
 fn begin(choice: Subject, take fresh: Round, press: Press) {
-  // A reload shouldn't bring back a dare that the player has left.
-  if choice != @goal and router.query("dare") is not none { router.replace("?") }
+  if choice != @goal { address.leave_link() }
   @goal = choice
   @current = fresh
   presses.pause_for(:began_swing, press)
@@ -147,10 +138,16 @@ pub fn touch_up(made: Creature, best: Attempt, press: Press) {
 
 pub fn invent(press: Press) { start(:invention(Random.below(invention.seed_count)), press) }
 
-pub fn open_panel(choice: Panel, press: Press) {
+pub fn open_gallery(press: Press) { open_panel(:gallery, press) }
+
+pub fn open_share(monster: Dare, press: Press) {
+  names.follow(monster)
+  open_panel(:share(monster), press)
+}
+
+fn open_panel(choice: Panel, press: Press) {
   @panel = choice
   presses.pause_for(:opened_dialog, press)
-  if choice is :share(monster) { saved.follow(monster) }
 }
 
 pub fn close_panel(press: Press) {

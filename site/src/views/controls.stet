@@ -78,11 +78,11 @@ view NextButton() {
   fn go_on(press: Press) {
     if not presses.allow(:press_next, press) { return }
     if game.invented is some(dare) {
-      game.open_panel(:share(dare), press)
+      game.open_share(dare, press)
     } else if @next is some(next) {
       game.start(:creature(next), press)
     } else {
-      game.open_panel(:gallery, press)
+      game.open_gallery(press)
     }
   }
 

@@ -3,6 +3,7 @@
 import icons { Icon }
 import widgets/dialog
 import ../game
+import ../names
 import ../presses
 import ../rules/creature { Creature }
 import ../rules/invention { Dare }
@@ -36,7 +37,7 @@ pub view Gallery() {
     <button class="primary invent" on.click={game.invent(presses.of_click(event))}>
       <Icon name={icons.sparkles}/>"Invent your own monster"
     </button>
-    if not saved.monsters.is_empty() { <Monsters/> }
+    if not saved.scrapbook.monsters.is_empty() { <Monsters/> }
   </presses.Dialog>
 }
 
@@ -81,13 +82,14 @@ view Tile(choice: Creature) {
 }
 
 view Monsters() {
+  live monsters = saved.scrapbook.monsters
   var shown = monsters_at_a_time
 
   // The button that asks for more may go, so the first of them takes the focus.
   var first_older: Dare? = none
 
   fn show_older() {
-    @first_older = saved.monsters.get(@shown)
+    @first_older = @monsters.get(@shown)
     @shown += monsters_at_a_time
   }
 
@@ -95,23 +97,18 @@ view Monsters() {
 
   // This takes the focus from a monster that's removed.
   <div class="tiles" role="group" aria-label="Your monsters" tabindex="-1">
-    for monster in saved.monsters[..min(@shown, saved.monsters.size)]
-        key monster.named(none).code() {
+    for monster in @monsters[..min(@shown, @monsters.size)] key monster.named(none).code() {
       <Monster monster={monster} autofocus={monster == @first_older}/>
     }
   </div>
-  if @shown < saved.monsters.size {
+  if @shown < @monsters.size {
     <button class="ghost" on.click={show_older()}>"Older monsters"</button>
   }
 }
 
 view Monster(monster: Dare, ...button) {
   <div class="monster">
-    <button
-      class="plain tile"
-      on.click={game.open_panel(:share(monster), presses.of_click(event))}
-      ...
-    >
+    <button class="plain tile" on.click={game.open_share(monster, presses.of_click(event))} ...>
       <svg viewBox={tile_frame} aria-hidden="true">
         <path class="invented" d={paths.of_shadows(outline_poses(monster.swings()))}/>
       </svg>
@@ -146,7 +143,7 @@ action ask_to_remove(monster: Dare, press: Press) {
     // Stet drops the rest of a double click only if the browser counts it as one. So after a yes
     // that's this quick, the question stays.
     if presses.allow(:remove, answer) {
-      saved.remove(monster)
+      names.remove_monster(monster)
       return
     }
 

@@ -1,9 +1,9 @@
 import browser
 import ../game
+import ../names
 import ../presses
 import ../rules/invention { Dare }
 import ../rules/name
-import ../saved
 
 pub view Share(dare: Dare) {
   var typed = dare.monster_name()
@@ -19,7 +19,7 @@ pub view Share(dare: Dare) {
     // An input method may need many letters to make one character, so it's left to finish.
     @typed = if entry.is_composing { text } else { before + after }
     if @typed != text { Window.place_caret("name", before) }
-    saved.rename(@named)
+    names.rename_monster(@named)
   }
 
   task forget_copy {

@@ -4,7 +4,7 @@ import ../presses
 import ../saved
 
 pub view Toolbar() {
-  <button class="ghost" on.click={game.open_panel(:gallery, presses.of_click(event))}>
+  <button class="ghost" on.click={game.open_gallery(presses.of_click(event))}>
     <Icon name={icons.paw_print}/>"Creatures"
   </button>
   <Toggle label="Hints" is_on={saved.settings.has_hints} on.toggle={saved.toggle_hints()}>

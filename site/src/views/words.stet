@@ -1,5 +1,7 @@
 // What the child says, and what the player should do next.
+import ../address
 import ../game
+import ../names
 import ../rules/creature { Creature }
 import ../rules/thing
 
@@ -26,7 +28,7 @@ table cheer(creature: Creature) -> Str {
 
 // In these lines, a _ stands for the name of what's being made.
 fn request() -> Str {
-  if game.has_bad_link { return "That link got tangled. Make me a dragon instead!" }
+  if address.has_bad_link { return "That link got tangled. Make me a dragon instead!" }
   match game.goal {
     :creature(wanted) => wish(wanted)
     :invention(_) => "Make me one that nobody has ever seen."
@@ -51,29 +53,22 @@ fn verdict(praise: Str) -> Str {
   }
 }
 
-fn goal_name() -> Text {
-  match game.goal {
-    :creature(made) => made.name
-    :invention(_) => game.invented?.monster_name() else "monster"
-    :dare(dare) => game.name_of(dare)
-  }
-}
-
 pub view Words() {
   live speech: Text = if game.is_over { reaction() } else { request() }
+  live goal_name = names.of_goal(game.goal, game.invented)
 
   (start, end) = @speech.cut('_')
 
   <div class="words" aria-live="polite">
     <p
       class="speech"
-      class.long={end is not none and goal_name().size > usual_name_size}
+      class.long={end is not none and @goal_name.size > usual_name_size}
       aria-atomic="true"
     >
       "“{start}"
 
       // A name may run from right to left, and mustn't mix with the words around it.
-      if end is some(rest) { <bdi>{goal_name()}</bdi>{rest} }
+      if end is some(rest) { <bdi>{@goal_name}</bdi>{rest} }
       "”"
     </p>
     <p class="advice">{advice()}</p>
