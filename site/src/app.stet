@@ -1,5 +1,6 @@
 import widgets/dialog
 import ./game
+import ./panels
 import ./presses
 import ./rules/round { Round }
 import ./saved
@@ -21,10 +22,10 @@ claim before saved.keep(_) { Round.freeze called }
 
 // No press gets around its pause.
 claim before Round.freeze() { presses.allow(move: :freeze) returned true }
-claim before Round.thaw() { presses.allow(move: :unfreeze) returned true }
+claim before Round.unfreeze() { presses.allow(move: :unfreeze) returned true }
 claim before Round.begin_redo(_, _) { presses.allow(move: :redo) returned true }
 
-claim before game.begin(_, _, _) {
+claim before game.replace_round(_, _, _) {
   presses.allow(move: :start_on_page) returned true
     or presses.allow(move: :start_in_dialog) returned true
 }
@@ -59,7 +60,7 @@ view Page() {
       <Controls/>
       if game.goal.has_outline() { <Scoreboard tally={game.tally}/> }
     </footer>
-    match game.panel {
+    match panels.shown {
       some(:gallery) => <Gallery/>
       some(:share(dare)) => <Share dare={dare}/>
       none => {}
@@ -75,7 +76,7 @@ fn handle_shortcut(event: KeyEvent) {
     // If a button has the focus, Space belongs to that.
     " " if event.target_is_self => game.freeze(presses.take_shortcut())
     "Backspace" | "Escape" if game.redone is not none => game.put_back(presses.take_shortcut())
-    "Backspace" => game.thaw(presses.take_shortcut())
+    "Backspace" => game.unfreeze(presses.take_shortcut())
     else => return
   }
 

@@ -1,6 +1,8 @@
-// The game in progress.
+// The round in progress, and what each press does to it.
 import ./address
+import ./focus
 import ./names
+import ./panels
 import ./presses
 import ./rules/album { Attempt }
 import ./rules/creature { Creature }
@@ -16,8 +18,6 @@ import ./sound
 // A hidden tab gets no frames, so a long gap counts as a short one.
 const longest_step = 250
 
-pub type Panel = gallery | share(Dare)
-
 pub var goal: Subject = if address.linked_dare is some(dare) {
   :dare(dare)
 } else {
@@ -25,9 +25,6 @@ pub var goal: Subject = if address.linked_dare is some(dare) {
 }
 
 var current = Round(@goal.swings())
-
-// The dialog that's open. The game waits for it.
-pub var panel: Panel? = none
 
 // These change only at a press, so what's worked out from them isn't redone on each frame.
 pub live swings = @current.swings
@@ -55,7 +52,7 @@ pub live invented: Dare? = if @is_over and @goal is :invention(seed) {
 }
 
 task keep_swinging {
-  run while not @is_over and @panel is none
+  run while not @is_over and panels.shown is none
 
   var last_frame = await Window.next_frame()
   loop {
@@ -89,71 +86,51 @@ fn finish() {
   sound.finish(@stars)
 }
 
-pub fn thaw(press: Press) {
+pub fn unfreeze(press: Press) {
   if not presses.allow(:unfreeze, press) { return }
-  @current.thaw()
+  @current.unfreeze()
   presses.pause_for(:unfroze, press)
-  focus_main_button()
+  focus.main_button()
 }
 
 pub fn redo(thing: Int, press: Press) {
   if not presses.allow(:redo, press) { return }
   @current.begin_redo(thing, @goal.run_up())
   presses.pause_for(:began_swing, press)
-  focus_main_button()
+  focus.main_button()
 }
 
 pub fn put_back(press: Press) {
   if not presses.allow(:put_back, press) { return }
   @current.put_back()
   presses.pause_for(:put_back, press)
-  focus_main_button()
+  focus.main_button()
 }
 
+// Starts a round with nothing frozen. Start over does this with the same goal.
 pub fn start(choice: Subject, press: Press) {
-  if presses.allow(start_move(), press) { begin(choice, Round(choice.swings()), press) }
-}
-
-fn start_move() -> Move {
-  if @panel is none { :start_on_page } else { :start_in_dialog }
-}
-
-fn begin(choice: Subject, take fresh: Round, press: Press) {
-  if choice != @goal { address.leave_link() }
-  @goal = choice
-  @current = fresh
-  presses.pause_for(:began_swing, press)
-  close_panel(press)
-}
-
-pub fn start_over(press: Press) { start(@goal, press) }
-
-pub fn touch_up(made: Creature, best: Attempt, press: Press) {
-  if not presses.allow(start_move(), press) { return }
-  begin(:creature(made), Round.finished(made.swings(), best.frozen), press)
-
-  // The main button would lead away to the next creature.
-  Window.focus("thing-0")
+  if presses.allow(starting_move(), press) { replace_round(choice, Round(choice.swings()), press) }
 }
 
 pub fn invent(press: Press) { start(:invention(Random.below(invention.seed_count)), press) }
 
-pub fn open_gallery(press: Press) { open_panel(:gallery, press) }
+// Opens a best try as a finished round.
+pub fn touch_up(made: Creature, best: Attempt, press: Press) {
+  if not presses.allow(starting_move(), press) { return }
+  replace_round(:creature(made), Round.finished(made.swings(), best.frozen), press)
 
-pub fn open_share(monster: Dare, press: Press) {
-  names.follow(monster)
-  open_panel(:share(monster), press)
+  // The main button would lead away to the next creature.
+  focus.first_thing()
 }
 
-fn open_panel(choice: Panel, press: Press) {
-  @panel = choice
-  presses.pause_for(:opened_dialog, press)
+fn starting_move() -> Move {
+  if panels.shown is none { :start_on_page } else { :start_in_dialog }
 }
 
-pub fn close_panel(press: Press) {
-  if @panel.take() is not none { presses.pause_for(:closed_dialog, press) }
-  focus_main_button()
+fn replace_round(choice: Subject, take fresh: Round, press: Press) {
+  if choice != @goal { address.leave_link() }
+  @goal = choice
+  @current = fresh
+  presses.pause_for(:began_swing, press)
+  panels.close(press)
 }
-
-// Otherwise the next Space would press whichever button was used last.
-pub fn focus_main_button() { Window.focus("main-button") }

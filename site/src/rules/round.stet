@@ -94,7 +94,7 @@ pub fn Round.freeze(edit self) {
 }
 
 // Lets the last frozen thing swing on from where it was stopped.
-pub fn Round.thaw(edit self) {
+pub fn Round.unfreeze(edit self) {
   claim identical(@swings, old @swings) and @redo == old @redo
   claim if old @frozen.is_empty() or @redo is not none {
     identical(self, old self)

@@ -21,12 +21,12 @@ test "each press freezes one thing, until there are none left" {
   expect round.frozen == [700, 40] and round.is_over() and round.swinging_pose() is none
 }
 
-test "a thawed thing swings on from where it was" {
+test "an unfrozen thing swings on from where it was" {
   var round = Round(two_spoons())
   round.advance(700)
   round.freeze()
-  round.thaw()
-  round.thaw()
+  round.unfreeze()
+  round.unfreeze()
   expect round.frozen.is_empty() and round.now == 700
 }
 
@@ -100,7 +100,7 @@ test "after any redos, putting back leaves the round as it was" (
   for (thing, run_up, ticks) in redos {
     round.begin_redo(thing, run_up)
     round.advance(ticks)
-    round.thaw()
+    round.unfreeze()
   }
 
   round.put_back()

@@ -1,6 +1,7 @@
 // The row of things, and the buttons that play them.
 import icons { Icon }
 import ../game
+import ../panels
 import ../presses
 import ../rules/pause { Press }
 import ./tray { Tray }
@@ -17,7 +18,7 @@ pub view Controls() {
         class="ghost"
         disabled={game.frozen.is_empty()}
         data-allow-double-press=""
-        on.click={game.start_over(presses.of_click(event))}
+        on.click={game.start(game.goal, presses.of_click(event))}
       >
         <Icon name={icons.rotate_ccw}/><span>"Start over"</span>
       </button>
@@ -31,7 +32,7 @@ view UndoButton() {
       class="ghost"
       disabled={game.frozen.is_empty()}
       data-allow-double-press=""
-      on.click={game.thaw(presses.of_click(event))}
+      on.click={game.unfreeze(presses.of_click(event))}
     >
       <Icon name={icons.undo_2}/><span>"Unfreeze"</span>
     </button>
@@ -78,11 +79,11 @@ view NextButton() {
   fn go_on(press: Press) {
     if not presses.allow(:press_next, press) { return }
     if game.invented is some(dare) {
-      game.open_share(dare, press)
+      panels.open_share(dare, press)
     } else if @next is some(next) {
       game.start(:creature(next), press)
     } else {
-      game.open_gallery(press)
+      panels.open_gallery(press)
     }
   }
 

@@ -4,6 +4,7 @@ import icons { Icon }
 import widgets/dialog
 import ../game
 import ../names
+import ../panels
 import ../presses
 import ../rules/creature { Creature }
 import ../rules/invention { Dare }
@@ -20,13 +21,13 @@ const tile_frame: Literal = "-200 -180 2850 1870"
 const monsters_at_a_time = 6
 
 pub view Gallery() {
-  <presses.Dialog class="gallery" aria-label="Creatures" on.close={game.close_panel(value)}>
+  <presses.Dialog class="gallery" aria-label="Creatures" on.close={panels.close(value)}>
     <header>
       <h2>"What's on the wall tonight?"</h2>
       <button
         class="ghost icon"
         aria-label="Close"
-        on.click={game.close_panel(presses.of_click(event))}
+        on.click={panels.close(presses.of_click(event))}
       >
         <Icon name={icons.x}/>
       </button>
@@ -108,7 +109,7 @@ view Monsters() {
 
 view Monster(monster: Dare, ...button) {
   <div class="monster">
-    <button class="plain tile" on.click={game.open_share(monster, presses.of_click(event))} ...>
+    <button class="plain tile" on.click={panels.open_share(monster, presses.of_click(event))} ...>
       <svg viewBox={tile_frame} aria-hidden="true">
         <path class="invented" d={paths.of_shadows(outline_poses(monster.swings()))}/>
       </svg>

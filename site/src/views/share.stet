@@ -1,6 +1,7 @@
 import browser
 import ../game
 import ../names
+import ../panels
 import ../presses
 import ../rules/invention { Dare }
 import ../rules/name
@@ -39,7 +40,7 @@ pub view Share(dare: Dare) {
     }
   }
 
-  <presses.Dialog aria-label="Share your monster" on.close={game.close_panel(value)}>
+  <presses.Dialog aria-label="Share your monster" on.close={panels.close(value)}>
     <h2>"Who else can make the "<bdi>{@named.monster_name()}</bdi>"?"</h2>
     <label>
       "Name"
@@ -60,7 +61,7 @@ pub view Share(dare: Dare) {
     <input aria-label="Link" readonly value={@link}/>
     <p class="notice" role="status">{@notice}</p>
     <footer>
-      <button class="ghost" on.click={game.close_panel(presses.of_click(event))}>"Close"</button>
+      <button class="ghost" on.click={panels.close(presses.of_click(event))}>"Close"</button>
       <button class="ghost" on.click={game.start(:dare(@named), presses.of_click(event))}>
         "Try it myself"
       </button>

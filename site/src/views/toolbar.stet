@@ -1,10 +1,11 @@
 import icons { Icon }
-import ../game
+import ../focus
+import ../panels
 import ../presses
 import ../saved
 
 pub view Toolbar() {
-  <button class="ghost" on.click={game.open_gallery(presses.of_click(event))}>
+  <button class="ghost" on.click={panels.open_gallery(presses.of_click(event))}>
     <Icon name={icons.paw_print}/>"Creatures"
   </button>
   <Toggle label="Hints" is_on={saved.settings.has_hints} on.toggle={saved.toggle_hints()}>
@@ -24,7 +25,7 @@ view Toggle(label: Str, is_on: Bool, on.toggle, children: view()) {
       on.toggle()
 
       // Someone who came here by the keyboard keeps their place.
-      if event.click_count > 0 { game.focus_main_button() }
+      if event.click_count > 0 { focus.main_button() }
     }
   >
     children()
