@@ -1,11 +1,11 @@
 // The link that the page was opened by.
 import router
-import ./rules/invention { Dare }
+import ./rules/link
 
 // The dare that the link brought, for as long as it's the player's game.
-pub var linked_dare = Dare.parse(router.query("dare") else "")
+pub var linked_dare = link.parse(router.query("dare") else "")
 
-pub live has_bad_link = router.query("dare") is some(code) and Dare.parse(code) is none
+pub live has_bad_link = router.query("dare") is some(code) and link.parse(code) is none
 
 // A reload shouldn't bring back a dare that the player has left.
 pub fn leave_link() {

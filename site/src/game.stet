@@ -6,8 +6,9 @@ import ./panels
 import ./presses
 import ./rules/album { Attempt }
 import ./rules/creature { Creature }
+import ./rules/dare { Dare }
 import ./rules/gain { Gain }
-import ./rules/invention { Dare }
+import ./rules/invention
 import ./rules/pause { Move, Press }
 import ./rules/round { Round, judge, outline_poses, still_poses }
 import ./rules/score

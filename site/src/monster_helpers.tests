@@ -3,7 +3,8 @@
 import json
 import test_tabs { BrowserTab, css, wait }
 import ./helpers { figures, freeze_after, open_game, path_of }
-import ./rules/invention { Dare, monster_of }
+import ./rules/dare { Dare, monster_of }
+import ./rules/link { code_of, parse }
 import ./rules/round { outline_poses }
 import ./views/paths
 
@@ -113,10 +114,10 @@ pub fn lists(tab: BrowserTab, seeds: [Int]) -> Bool {
 // These write and read links.
 
 // A link to the Wobblesnatch under another name.
-pub fn address_for(text: Str) -> Text { "/?dare={monster_of(12, called: text).code()}" }
+pub fn address_for(text: Str) -> Text { "/?dare={code_of(monster_of(12, called: text))}" }
 
 pub fn code_in(link: Str) -> Str { link.cut_text("?dare=").1 else panic("{link} has no code") }
 
 pub fn address_of(link: Str) -> Text { "/?dare={code_in(link)}" }
 
-pub fn monster_in(link: Str) -> Dare { Dare.parse(code_in(link)) else panic("{link} doesn't open") }
+pub fn monster_in(link: Str) -> Dare { parse(code_in(link)) else panic("{link} doesn't open") }

@@ -3,7 +3,7 @@
 // change to that list goes through this file.
 import browser
 import ./address
-import ./rules/invention { Dare }
+import ./rules/dare { Dare }
 import ./rules/scrapbook { Scrapbook }
 import ./rules/subject { Subject }
 import ./saved

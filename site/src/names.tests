@@ -7,7 +7,7 @@ import ./monster_helpers {
   address_of, bob_address, invent, listed_names, lists, monster_in, monsters_of, open_monster,
   open_with_monsters, remove, remove_button, remove_newest, rename, store_monsters, the_three,
 }
-import ./rules/invention { monster_of }
+import ./rules/dare { monster_of }
 
 with test_tabs
 

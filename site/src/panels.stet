@@ -2,7 +2,7 @@
 import ./focus
 import ./names
 import ./presses
-import ./rules/invention { Dare }
+import ./rules/dare { Dare }
 import ./rules/pause { Press }
 
 pub type Panel = gallery | share(Dare)

@@ -4,7 +4,7 @@ import json { Json }
 import storage
 import ./rules/album { Album, Attempt }
 import ./rules/creature { Creature }
-import ./rules/invention { Dare }
+import ./rules/dare { Dare }
 import ./rules/scrapbook { Scrapbook }
 
 pub data Settings { has_hints: Bool = true, has_sound: Bool = true }

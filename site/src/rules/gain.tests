@@ -1,5 +1,5 @@
 import ./creature { Creature }
-import ./invention { Dare }
+import ./dare { Dare }
 import ./swing { Placement }
 import ./vector { Vector }
 

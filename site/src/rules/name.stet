@@ -1,4 +1,4 @@
-// What an inventor may call a monster. A character is what a reader counts as one, such as a letter
+// What a monster may be called. A character is what a reader counts as one, such as a letter
 // with its marks, so that the limit is fair in any language.
 import codec
 import unicode
@@ -25,6 +25,16 @@ pub fn fit(typed: Str, caret: Int) -> (Str, Str) {
   if unicode.grapheme_count(typed) <= max_characters { return (typed[..caret], typed[caret..]) }
   after = unicode.first_graphemes(typed[caret..], max_characters)
   (unicode.first_graphemes(typed[..caret], max_characters - unicode.grapheme_count(after)), after)
+}
+
+const name_starts: List<Text> = ["Sock", "Spoon", "Snaggle", "Grumble", "Ladle", "Wobble", "Fluff"]
+const name_ends: List<Text> = ["osaurus", "wump", "zilla", "opotamus", "snatch", "beast"]
+
+// The child's name for a monster that has none of its own.
+pub fn make_up(number: Int) -> Text {
+  require number >= 0
+
+  name_starts[number % name_starts.size] + name_ends[number % name_ends.size]
 }
 
 // In a link a name is in hex, which has nothing that an address or a seal would take for its own.

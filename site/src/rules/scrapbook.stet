@@ -1,6 +1,6 @@
 // The monsters that the player has invented.
 import json { Json }
-import ./invention { Dare }
+import ./dare { Dare }
 
 // The newest comes first.
 pub type Scrapbook { pub readonly monsters: List<Dare> = [] }

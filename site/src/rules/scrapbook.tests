@@ -1,5 +1,5 @@
 import json
-import ./invention { monster_of }
+import ./dare { monster_of }
 import ./name { odd_names }
 
 fn book_of_three() -> Scrapbook {

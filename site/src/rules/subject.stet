@@ -1,5 +1,6 @@
 import ./creature { Creature }
-import ./invention { Dare, Seed }
+import ./dare { Dare }
+import ./invention { Seed }
 import ./swing { Swing, Tick }
 
 const run_up_ms = 2000.0

@@ -7,7 +7,8 @@ import ../names
 import ../panels
 import ../presses
 import ../rules/creature { Creature }
-import ../rules/invention { Dare }
+import ../rules/dare { Dare }
+import ../rules/link
 import ../rules/pause { Press }
 import ../rules/round { outline_poses, poses }
 import ../saved
@@ -98,7 +99,7 @@ view Monsters() {
 
   // This takes the focus from a monster that's removed.
   <div class="tiles" role="group" aria-label="Your monsters" tabindex="-1">
-    for monster in @monsters[..min(@shown, @monsters.size)] key monster.named(none).code() {
+    for monster in @monsters[..min(@shown, @monsters.size)] key link.code_of(monster.named(none)) {
       <Monster monster={monster} autofocus={monster == @first_older}/>
     }
   </div>

@@ -3,7 +3,8 @@ import ../game
 import ../names
 import ../panels
 import ../presses
-import ../rules/invention { Dare }
+import ../rules/dare { Dare }
+import ../rules/link { code_of }
 import ../rules/name
 
 pub view Share(dare: Dare) {
@@ -12,7 +13,7 @@ pub view Share(dare: Dare) {
   var page = "{window.origin}{window.location.pathname}"
 
   live named = dare.named(name.from_field(@typed))
-  live link = "{@page}?dare={@named.code()}"
+  live link = "{@page}?dare={code_of(@named)}"
 
   fn enter_name(text: Str, entry: TextEvent) {
     (before, after) = name.fit(text, entry.selection?.1 else text.size)

@@ -89,7 +89,7 @@ test "the oldest of many monsters can be reached and sent" {
   expect tab.value("Link").ends_with("?dare=785x12.1.2.3.4.5.6.7") and tab.is_focused("Copy link")
 }
 
-// invention.tests has more links, but only a page test runs the JavaScript that's shipped. The
+// link.tests has more links, but only a page test runs the JavaScript that's shipped. The
 // checksum was recorded from the first release, and mustn't change.
 test "the page draws the same outline as ever for a link that was already sent" {
   tab = open_game("/?dare=42-0-8999-1200-3000-4500-77-6000")
@@ -166,7 +166,7 @@ test "an invention's link opens under its name, and gives the dragon if it's cut
   }
 }
 
-// invention.tests tries every digit. In an address, a % takes the next two characters with it.
+// link.tests tries every digit. In an address, a % takes the next two characters with it.
 test "a link that has any one character changed says that it got tangled" {
   set_time_limit(4m)
   (code, other) = ("1598x42.0.8999.1200.3000.4500.77.6000", each("5", "%"))

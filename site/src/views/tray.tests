@@ -6,7 +6,7 @@ import ../helpers {
 }
 import ../monster_helpers { link_to_newest, monster_in, remove_newest, start_invention }
 import ../rules/creature { Creature }
-import ../rules/invention { Dare }
+import ../rules/dare { Dare }
 
 with test_tabs
 
