@@ -30,7 +30,7 @@ var current = Round(@goal.swings())
 // These change only at a press, so what's worked out from them isn't redone on each frame.
 pub live swings = @current.swings
 pub live frozen = @current.frozen
-pub live redone = @current.redo?.thing
+pub live redone = @current.redo?.index  // This and the next are a thing's index.
 pub live swinging = @current.swinging()
 
 pub live is_over = @current.is_over()
@@ -71,9 +71,9 @@ fn in_ticks(ms: F64) -> Int {
 
 pub fn freeze(press: Press) {
   if not presses.allow(:freeze, press) { return }
-  stopped = @swinging else return
+  index = @swinging else return
   @current.freeze()
-  sound.freeze(@swings[stopped].thing)
+  sound.freeze(@swings[index].thing)
   if @is_over { finish() }
   presses.pause_for(:froze, press)
 }
@@ -94,9 +94,9 @@ pub fn unfreeze(press: Press) {
   focus.main_button()
 }
 
-pub fn redo(thing: Int, press: Press) {
+pub fn redo(index: Int, press: Press) {
   if not presses.allow(:redo, press) { return }
-  @current.begin_redo(thing, @goal.run_up())
+  @current.begin_redo(index, @goal.run_up())
   presses.pause_for(:began_swing, press)
   focus.main_button()
 }

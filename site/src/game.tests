@@ -38,9 +38,9 @@ test "in any mix of steps, only the swinging thing moves, and the best is the be
     wait(600ms * (1 + rng.below(3)))
     match rng.below(10) {
       0..=3 if not shadows.is_empty() => {
-        place = rng.below(shadows.size)
-        tab.click(thing_at(place))
-        chosen = place
+        index = rng.below(shadows.size)
+        tab.click(thing_at(index))
+        chosen = index
       }
       4 => {
         tab.press("backspace")
@@ -54,7 +54,7 @@ test "in any mix of steps, only the swinging thing moves, and the best is the be
         if chosen is none and shadows.size == 8 { continue }
         seen = path_of(tab, ".swinging-shadow")
         tab.click("Freeze")
-        if chosen.take() is some(place) { shadows[place] = seen } else { shadows.push(seen) }
+        if chosen.take() is some(index) { shadows[index] = seen } else { shadows.push(seen) }
         points = figures(tab)[2].to_int() else panic("the score isn't a number")
         if shadows.size == 8 and points > best_points { (best, best_points) = (shadows, points) }
       }

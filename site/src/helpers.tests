@@ -109,15 +109,15 @@ pub fn play_dragon(ticks: [Int]) -> BrowserTab {
 }
 
 // The button for a thing in the row, counting from 0.
-pub fn thing_at(place: Int) -> Text { css(".tray li:nth-child({place + 1}) button") }
+pub fn thing_at(index: Int) -> Text { css(".tray li:nth-child({index + 1}) button") }
 
-// The gains that show, each after its thing's place. The one that stands out has a star.
+// The gains that show, each after its thing's index. The one that stands out has a star.
 pub fn gains_shown(tab: BrowserTab) -> List<Text> {
   var found = List<Text>()
-  for place in 0..tab.count(css(".tray li")) {
-    item = ".tray li:nth-child({place + 1})"
+  for index in 0..tab.count(css(".tray li")) {
+    item = ".tray li:nth-child({index + 1})"
     star = "*".repeat(tab.count(css("{item} .largest")))
-    for text in tab.texts(css("{item} .gain")) { found.push("{place}: {text}{star}") }
+    for text in tab.texts(css("{item} .gain")) { found.push("{index}: {text}{star}") }
   }
 
   found

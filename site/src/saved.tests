@@ -16,8 +16,8 @@ test "in any mix of games, crashes and an older page's saves, each best is the b
   var bests: List<(Int, Text)?> = [none, none]
   var on_disk: Text? = none
   for _ in 0..12 {
-    place = rng.below(2)
-    (creature, swings) = (creatures[place], creatures[place].swings())
+    index = rng.below(2)
+    (creature, swings) = (creatures[index], creatures[index].swings())
     var tried: (Int, Text)? = none
     match rng.below(4) {
       0 => {
@@ -42,7 +42,7 @@ test "in any mix of games, crashes and an older page's saves, each best is the b
       }
     }
 
-    if tried is some(attempt) and attempt.0 > (bests[place]?.0 else -1) { bests[place] = attempt }
+    if tried is some(attempt) and attempt.0 > (bests[index]?.0 else -1) { bests[index] = attempt }
     wait(1s)
     tab.click("Creatures")
     for i, best in bests {

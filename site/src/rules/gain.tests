@@ -3,7 +3,7 @@ import ./dare { Dare }
 import ./swing { Placement }
 import ./vector { Vector }
 
-// The score, and then each gain with its thing's place. The one that stands out has a star.
+// The score, and then each gain with its thing's index. The one that stands out has a star.
 fn report(swings: [Swing], frozen: [Tick]) -> Text {
   var text = "{judge(swings, frozen).score()}"
   for i, found in gains(swings, frozen) {

@@ -4,14 +4,14 @@ import ./light { lamp }
 import ./swing { Swing, Tick }
 import ./vector { Vector }
 
-// `thing` counts from 0, in the order of hanging. x and y are on the wall, in a perfect game.
-pub data Pin { thing: Int, x: F64, y: F64 }
+// `index` is its thing's, in the order of hanging. x and y are on the wall, in a perfect game.
+pub data Pin { index: Int, x: F64, y: F64 }
 
 // Where a pin's shadow is, and the size of the shadow there, compared with a perfect game.
 pub data Landing { place: Vector, size: F64, is_mirrored: Bool }
 
 pub fn Pin.landing(self, swings: [Swing], frozen: [Tick]) -> Landing {
-  (hung, tick) = (swings[@thing], frozen[@thing])
+  (hung, tick) = (swings[@index], frozen[@index])
   spot = Vector { x: @x, y: @y }
   point = hung.follow(spot, tick)
   place = shadow_of(point)

@@ -1,11 +1,12 @@
-// One try at a creature. The things swing one at a time, until all of them are frozen.
+// One try at a creature. The things swing one at a time, until all of them are frozen. A thing's
+// `index` counts from 0, in the order of hanging.
 import ./patch { Square, squares_under }
 import ./score { Tally }
 import ./swing { Pose, Swing, Tick, ticks_per_turn }
 
-// A frozen thing that's swinging again. `thing` counts from 0, in the order of hanging, and
-// `interrupted_at` is the moment that the round's next thing had reached.
-pub data Redo { thing: Int, interrupted_at: Tick }
+// A frozen thing that's swinging again. `interrupted_at` is the moment that the round's next thing
+// had reached.
+pub data Redo { index: Int, interrupted_at: Tick }
 
 // `frozen` has the moment at which each thing was last stopped, and `now` is the swinging one's. A
 // thing that's being redone keeps its old moment in `frozen`, until it's given a new one.
@@ -16,7 +17,7 @@ pub type Round {
   pub readonly redo: Redo? = none,
 }
   claim @frozen.size <= @swings.size
-  claim if @redo is some(redo) { 0 <= redo.thing < @frozen.size }
+  claim if @redo is some(redo) { 0 <= redo.index < @frozen.size }
 
 pub fn Round.new(take swings: List<Swing>) -> Round {
   claim identical(result.swings, old swings) and result.frozen.is_empty() and result.now == 0
@@ -39,12 +40,12 @@ pub fn Round.is_over(self) -> Bool {
   @swinging() is none
 }
 
-// Which thing is swinging.
+// The index of the thing that's swinging.
 pub fn Round.swinging(self) -> Int? {
-  claim if @redo is some(redo) { result == some(redo.thing) }
+  claim if @redo is some(redo) { result == some(redo.index) }
   claim if @redo is none and @frozen.size < @swings.size { result == some(Int(@frozen.size)) }
 
-  if @redo is some(redo) { return redo.thing }
+  if @redo is some(redo) { return redo.index }
   if @frozen.size < @swings.size { @frozen.size } else { none }
 }
 
@@ -52,19 +53,19 @@ pub fn Round.swinging(self) -> Int? {
 // own pose gets a frame on every turn, however slow the screen is.
 pub fn Round.advance(edit self, ticks: Tick) {
   claim identical(self, Round { ..old self, now: @now })
-  claim if @swinging() is some(thing) {
+  claim if @swinging() is some(index) {
     every step in 1..ticks_between(old @now, @now) {
-      (old @now + step) % ticks_per_turn != @swings[thing].mark
+      (old @now + step) % ticks_per_turn != @swings[index].mark
     }
   }
 
-  claim if @swinging() is some(thing) {
+  claim if @swinging() is some(index) {
     @now == (old @now + ticks) % ticks_per_turn
-      or @now == @swings[thing].mark and 0 < ticks_between(old @now, @now) < ticks
+      or @now == @swings[index].mark and 0 < ticks_between(old @now, @now) < ticks
   }
 
-  thing = @swinging() else return
-  mark = @swings[thing].mark
+  index = @swinging() else return
+  mark = @swings[index].mark
   @now = if 0 < ticks_between(@now, mark) < ticks { mark } else { (@now + ticks) % ticks_per_turn }
 }
 
@@ -78,7 +79,7 @@ fn ticks_between(from: Tick, to: Tick) -> Tick {
 pub fn Round.freeze(edit self) {
   claim identical(@swings, old @swings) and @redo is none
   claim if old @redo is some(redo) {
-    @frozen == (old @frozen).with_item_at(redo.thing, old @now) and @now == 0
+    @frozen == (old @frozen).with_item_at(redo.index, old @now) and @now == 0
   } else if old @frozen.size == @swings.size {
     identical(self, old self)
   } else {
@@ -89,7 +90,7 @@ pub fn Round.freeze(edit self) {
   claim every i, tick in old @frozen { @frozen[i] == tick or old @swinging() == some(Int(i)) }
 
   if @is_over() { return }
-  if @redo.take() is some(redo) { @frozen[redo.thing] = @now } else { @frozen.push(@now) }
+  if @redo.take() is some(redo) { @frozen[redo.index] = @now } else { @frozen.push(@now) }
   @now = 0
 }
 
@@ -107,22 +108,22 @@ pub fn Round.unfreeze(edit self) {
 
 // Lets any frozen thing swing again, after putting back one that was being redone. It starts
 // `run_up` before its mark, or with none from where it was stopped.
-pub fn Round.begin_redo(edit self, thing: Int, run_up: Tick?) {
-  require 0 <= thing < @frozen.size
+pub fn Round.begin_redo(edit self, index: Int, run_up: Tick?) {
+  require 0 <= index < @frozen.size
   claim identical(@swings, old @swings) and @frozen == old @frozen
-  claim @redo == some(Redo { thing, interrupted_at: old @redo?.interrupted_at else old @now })
+  claim @redo == some(Redo { index, interrupted_at: old @redo?.interrupted_at else old @now })
   claim if run_up is some(ticks) {
-    (@now + ticks) % ticks_per_turn == @swings[thing].mark
+    (@now + ticks) % ticks_per_turn == @swings[index].mark
   } else {
-    @now == @frozen[thing]
+    @now == @frozen[index]
   }
 
   @put_back()
-  @redo = Redo { thing, interrupted_at: @now }
+  @redo = Redo { index, interrupted_at: @now }
   @now = if run_up is some(ticks) {
-    (@swings[thing].mark - ticks).floor_mod(ticks_per_turn)
+    (@swings[index].mark - ticks).floor_mod(ticks_per_turn)
   } else {
-    @frozen[thing]
+    @frozen[index]
   }
 }
 
@@ -135,8 +136,8 @@ pub fn Round.put_back(edit self) {
 }
 
 pub fn Round.swinging_pose(self) -> Pose? {
-  claim if @swinging() is some(thing) {
-    identical(result, some(@swings[thing].pose_at(@now)))
+  claim if @swinging() is some(index) {
+    identical(result, some(@swings[index].pose_at(@now)))
   } else {
     result is none
   }
@@ -156,15 +157,15 @@ pub fn poses(swings: [Swing], ticks: [Tick]) -> List<Pose> {
 // The poses of the things that are still frozen, which are all but one that's being redone.
 pub fn still_poses(swings: [Swing], frozen: [Tick], redone: Int?) -> List<Pose> {
   require frozen.size <= swings.size
-  require if redone is some(thing) { 0 <= thing < frozen.size }
+  require if redone is some(index) { 0 <= index < frozen.size }
   claim result.size == frozen.size - (if redone is none { 0 } else { 1 })
   claim every i in 0..result.size {
-    thing = if redone is some(gap) and i >= gap { i + 1 } else { i }
-    identical(result[i], swings[thing].pose_at(frozen[thing]))
+    index = if redone is some(gap) and i >= gap { i + 1 } else { i }
+    identical(result[i], swings[index].pose_at(frozen[index]))
   }
 
   var still = poses(swings, frozen)
-  if redone is some(thing) { still.remove(thing) }
+  if redone is some(index) { still.remove(index) }
   still
 }
 
@@ -185,7 +186,7 @@ pub spec fn is_dark(square: Square, hung: [Pose]) -> Bool {
 
 pub fn judge(swings: [Swing], frozen: [Tick], redone: Int? = none) -> Tally {
   require frozen.size <= swings.size
-  require if redone is some(thing) { 0 <= thing < frozen.size }
+  require if redone is some(index) { 0 <= index < frozen.size }
 
   spec wanted = outline_poses(swings)
   spec made = still_poses(swings, frozen, redone)

@@ -97,8 +97,8 @@ test "after any redos, putting back leaves the round as it was" (
 ) {
   before = three_spoons_at([700, 800])
   var round = copy before
-  for (thing, run_up, ticks) in redos {
-    round.begin_redo(thing, run_up)
+  for (index, run_up, ticks) in redos {
+    round.begin_redo(index, run_up)
     round.advance(ticks)
     round.unfreeze()
   }

@@ -20,22 +20,22 @@ pub view Doodles() {
 // Each of these is well inside its thing, so its shadow is always on the thing's.
 fn eyes(creature: Creature) -> List<Pin> {
   match creature {
-    :dragon => [Pin { thing: 1, x: 1740.0, y: 430.0 }]
-    :snail => [Pin { thing: 4, x: 1817.0, y: 316.0 }, Pin { thing: 5, x: 2208.0, y: 385.0 }]
-    :rabbit => [Pin { thing: 2, x: 1790.0, y: 640.0 }]
-    :roadrunner => [Pin { thing: 2, x: 1640.0, y: 410.0 }]
-    :anglerfish => [Pin { thing: 2, x: 1680.0, y: 650.0 }]
-    :dinosaur => [Pin { thing: 1, x: 1760.0, y: 260.0 }]
+    :dragon => [Pin { index: 1, x: 1740.0, y: 430.0 }]
+    :snail => [Pin { index: 4, x: 1817.0, y: 316.0 }, Pin { index: 5, x: 2208.0, y: 385.0 }]
+    :rabbit => [Pin { index: 2, x: 1790.0, y: 640.0 }]
+    :roadrunner => [Pin { index: 2, x: 1640.0, y: 410.0 }]
+    :anglerfish => [Pin { index: 2, x: 1680.0, y: 650.0 }]
+    :dinosaur => [Pin { index: 1, x: 1760.0, y: 260.0 }]
   }
 }
 
 // Each of these is in a sock's toe or a spoon's bowl.
-const dragon_snout = Pin { thing: 1, x: 2000.0, y: 430.0 }
-const snail_shell = Pin { thing: 0, x: 980.0, y: 840.0 }
-const snail_head = Pin { thing: 1, x: 1980.0, y: 730.0 }
-const rabbit_nose = Pin { thing: 2, x: 1900.0, y: 705.0 }
-const anglerfish_lure = Pin { thing: 6, x: 2104.0, y: 259.0 }
-const dinosaur_snout = Pin { thing: 1, x: 1950.0, y: 300.0 }
+const dragon_snout = Pin { index: 1, x: 2000.0, y: 430.0 }
+const snail_shell = Pin { index: 0, x: 980.0, y: 840.0 }
+const snail_head = Pin { index: 1, x: 1980.0, y: 730.0 }
+const rabbit_nose = Pin { index: 2, x: 1900.0, y: 705.0 }
+const anglerfish_lure = Pin { index: 6, x: 2104.0, y: 259.0 }
+const dinosaur_snout = Pin { index: 1, x: 1950.0, y: 300.0 }
 
 view Features(creature: Creature) {
   <g class="doodles">

@@ -33,10 +33,10 @@ fn middles(tab: BrowserTab, selector: Str) -> List<(F64, F64)> {
 }
 
 // The shadow of each of one thing's solids.
-fn shadow_of(tab: BrowserTab, creature: Creature, thing: Int) -> List<Shape> {
+fn shadow_of(tab: BrowserTab, creature: Creature, index: Int) -> List<Shape> {
   counts = creature.swings().map(hung => hung.thing.solids().size)
-  first = counts[..thing].sum()
-  polygons(path_of(tab, ".frozen-shadow"))[first..first + counts[thing]]
+  first = counts[..index].sum()
+  polygons(path_of(tab, ".frozen-shadow"))[first..first + counts[index]]
 }
 
 // Which of a spoon's solids, and of a sock's, these are.
@@ -102,14 +102,14 @@ test "a dragon whose neck is early has its eye there, and its flame at the snout
 }
 
 // At these the thing is small and nearly edge on, and then large and facing the other way.
-fn bad_delays(creature: Creature, thing: Int) -> List<Duration> {
-  mark = creature.swings()[thing].mark
+fn bad_delays(creature: Creature, index: Int) -> List<Duration> {
+  mark = creature.swings()[index].mark
   [-1_900, 4_800].map(late => Duration.from_ms((F64(mark + late) / creature.pace).to_int_clamped()))
 }
 
 test "each eye is on its own thing's shadow, wherever that's frozen" with test_tabs {
   set_time_limit(120s)
-  (creature, eye, thing) = each(
+  (creature, eye, index) = each(
     (Creature.dragon, 0, 1),
     (Creature.snail, 0, 4),
     (Creature.snail, 1, 5),
@@ -118,16 +118,16 @@ test "each eye is on its own thing's shadow, wherever that's frozen" with test_t
     (Creature.anglerfish, 0, 2),
     (Creature.dinosaur, 0, 1),
   )
-  tab = play(creature, stray: thing, delay: each(bad_delays(creature, thing)))
+  tab = play(creature, stray: index, delay: each(bad_delays(creature, index)))
   middle = middles(tab, ".eye")[eye]
-  expect shadow_of(tab, creature, thing).any(shape => holds(shape, middle))
+  expect shadow_of(tab, creature, index).any(shape => holds(shape, middle))
 }
 
 // Each limit is a little over that drawing's distance in a perfect game.
 test "each other drawing keeps by its own part of its thing, wherever that's frozen"
     with test_tabs {
   set_time_limit(120s)
-  (creature, drawing, thing, solid, limit) = each(
+  (creature, drawing, index, solid, limit) = each(
     (Creature.dragon, ".flame", 1, toe, 4.0),
     (Creature.snail, spiral, 0, bowl, 0.1),
     (Creature.snail, ".crayon[stroke='#ff8fab']", 1, toe, 0.8),
@@ -135,8 +135,8 @@ test "each other drawing keeps by its own part of its thing, wherever that's fro
     (Creature.anglerfish, ".crayon[stroke='#fffbe0']", 6, bowl, 0.4),
     (Creature.dinosaur, ".crayon", 1, toe, 2.4),
   )
-  tab = play(creature, stray: thing, delay: each(bad_delays(creature, thing)))
-  expect distance(middles(tab, drawing)[0], shadow_of(tab, creature, thing)[solid]) < limit
+  tab = play(creature, stray: index, delay: each(bad_delays(creature, index)))
+  expect distance(middles(tab, drawing)[0], shadow_of(tab, creature, index)[solid]) < limit
 }
 
 test "a dragon whose neck has turned around breathes fire the other way" with test_tabs {
@@ -186,7 +186,7 @@ test "each creature's eyes are on their things' shadows at all 9,000 moments" {
   for tick in 0..ticks_per_turn {
     frozen: List<Tick> = List.filled(swings.size, tick)
     place = eye.landing(swings, frozen).place
-    expect shapes_of(swings[eye.thing].pose_at(tick)).any(shape => holds(shape, (place.x, place.y)))
+    expect shapes_of(swings[eye.index].pose_at(tick)).any(shape => holds(shape, (place.x, place.y)))
   }
 }
 

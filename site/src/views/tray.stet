@@ -12,32 +12,32 @@ pub view Tray() {
   <div class="tray">
     <p class="caption" class.redoing={game.redone is not none} aria-live="polite">{caption()}</p>
     <ol aria-label="Things to hang">
-      for i, hung in game.swings key i { <Choice place={i} thing={hung.thing}/> }
+      for i, hung in game.swings key i { <Choice index={i} thing={hung.thing}/> }
     </ol>
   </div>
 }
 
 fn caption() -> Text {
-  if game.redone is some(place) { return "Redoing: {game.swings[place].thing.label}" }
+  if game.redone is some(index) { return "Redoing: {game.swings[index].thing.label}" }
   if game.frozen.is_empty() { "Things to hang" } else { "Pick a thing to redo it" }
 }
 
-view Choice(place: Int, thing: Thing) {
-  live can_redo = place < game.frozen.size
-  live gain = if game.gains is some(gains) { gains[place] } else { none }
+view Choice(index: Int, thing: Thing) {
+  live can_redo = index < game.frozen.size
+  live gain = if game.gains is some(gains) { gains[index] } else { none }
 
   <li
-    class.frozen={@can_redo and place != game.redone}
-    aria-current={if place == game.swinging { "step" } else { "false" }}
+    class.frozen={@can_redo and index != game.redone}
+    aria-current={if index == game.swinging { "step" } else { "false" }}
   >
     <button
-      id="thing-{place}"
+      id="thing-{index}"
       class="plain"
       class.largest={@gain?.stands_out == true}
       aria-label={if @can_redo { offer(thing, @gain) } else { thing.label }}
       disabled={not @can_redo}
       data-allow-double-press=""
-      on.click={game.redo(place, presses.of_click(event))}
+      on.click={game.redo(index, presses.of_click(event))}
     >
       <Portrait thing={thing}/>
       if @gain is some(gain) { <span class="gain">{describe(gain)}</span> }

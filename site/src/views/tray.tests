@@ -119,7 +119,7 @@ test "a redo interrupts a half-made round, whose next thing then starts again" {
   tab.click("Redo the woolly sock")
   expect figures(tab)[2] == "41" and is_swinging_at(tab, dragon()[0], 3180)
   expect tab.count(css(".hanging")) == 3 and tab.count(css(".swinging-shadow")) == 1
-  for place in 0..8 { expect tab.is_disabled(thing_at(place)) == (place >= 3) }
+  for index in 0..8 { expect tab.is_disabled(thing_at(index)) == (index >= 3) }
 
   freeze_at(tab, dragon()[0], 3900)
   expect figures(tab)[2] == "66" and tab.stored(:local, "album") is none

@@ -20,8 +20,8 @@ pub view Wall() {
     // The whole shadow is tinted as a spill, and the part that's inside is then painted over.
     <path class="frozen-shadow" d={@frozen}/>
     <path class="well-placed" d={@frozen} clip-path="url(#inside-outline)"/>
-    if @shows_hint and game.swinging is some(thing) {
-      <Tracing name="hint" shape={paths.of_patches(game.outline[thing].shadow())}/>
+    if @shows_hint and game.swinging is some(index) {
+      <Tracing name="hint" shape={paths.of_patches(game.outline[index].shadow())}/>
     }
     <SwingingShadow/>
     if game.is_awake { <Doodles/> }

@@ -76,9 +76,9 @@ pub view Words() {
 }
 
 fn advice() -> Text {
-  swinging =
+  index =
     game.swinging else return "All that from {thing.inventory(game.swings.map(it => it.thing))}."
-  next = game.swings[swinging]
+  next = game.swings[index]
   if not game.goal.has_outline() {
     "There's no outline. Freeze the {next.thing.label} wherever you like."
   } else if game.redone is not none {
