@@ -1,4 +1,5 @@
 @import "stet/look";
+@import "./layouts.css";
 
 @palette { color: #f5b94f }
 
@@ -18,11 +19,6 @@ body { margin: 0; background: var(--night); }
 
 dialog { background: var(--dusk); }
 dialog h2 { color: var(--lamplight); font: italic 700 1.4rem / 1.2 var(--font-heading); }
-
-@media (width < 20rem) {
-  dialog { width: calc(100vw - 0.75rem); max-width: none; padding: 0.6rem; }
-  dialog h2 { font-size: 1.2rem; }
-}
 
 /* A monster's name keeps every space that it was given, and may be one word that's wider than its box. */
 bdi, dialog h2, .monster strong { white-space: pre-wrap; overflow-wrap: anywhere; }

@@ -15,13 +15,3 @@ h2 { margin: 0; }
 .wanted { fill: #7a3f1d; opacity: 0.3; }
 .best-shadow, .invented { fill: #1d1430; }
 small { display: flex; align-items: center; gap: 0.4rem; color: var(--moonlight); }
-
-@media (max-width: 32rem) { .tiles { grid-template-columns: 1fr 1fr; } }
-
-@media (width < 20rem) {
-  .gallery { max-width: calc(100vw - 0.75rem); }
-  .tiles { grid-template-columns: repeat(auto-fill, minmax(7.25rem, 1fr)); gap: 1rem 0.5rem; }
-  .invent { white-space: normal; }
-  header { flex-wrap: nowrap; }
-  header button { margin-inline-end: 0; }
-}

@@ -12,5 +12,3 @@ dd { text-align: end; }
 .stars { display: inline-flex; gap: 0.1em; color: #6c6094; line-height: 1; }
 .won { color: var(--lamplight); }
 .won :global(svg) { fill: currentColor; }
-
-@media (width < 20rem) { .scoreboard { flex-wrap: wrap; justify-content: center; row-gap: 0; } }

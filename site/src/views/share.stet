@@ -41,7 +41,7 @@ pub view Share(dare: Dare) {
     }
   }
 
-  <presses.Dialog aria-label="Share your monster" on.close={panels.close(value)}>
+  <presses.Dialog class="share" aria-label="Share your monster" on.close={panels.close(value)}>
     <h2>"Who else can make the "<bdi>{@named.monster_name()}</bdi>"?"</h2>
     <label>
       "Name"

@@ -34,24 +34,3 @@ svg { flex: 0 1 2.2rem; width: 2.2rem; min-height: 0; overflow: visible; rotate:
 .largest .gain { color: var(--night); }
 
 @media (hover: hover) { .frozen button:not(.largest):hover { background-color: #54458c; } }
-
-@media (max-width: 32rem) { ol { margin-inline: calc(-1 * var(--edge)); } }
-@media (width < 20rem) {
-  ol { margin-inline: 0; }
-  li { width: 2.35rem; height: 3rem; }
-  svg { flex-basis: 1.8rem; width: 1.8rem; }
-}
-
-/* In a short window the things go beside the picture, in the column that app.css leaves. */
-@media (min-width: 20rem) and (max-height: 30rem), (20rem <= width <= 32rem) and (max-height: 38rem) {
-  .tray { position: absolute; inset: 0 0.25rem; grid-area: 2 / 2 / 3 / 3; grid-template: auto minmax(0, 11.4rem) / minmax(0, 1fr); align-content: center; gap: 0.1rem; }
-  .caption { font-size: 0.72rem; }
-  ol { display: grid; grid-template: repeat(3, minmax(2.75rem, 1fr)) / repeat(3, 1fr); margin: 0; }
-  li { width: auto; height: auto; }
-}
-
-/* Here there's room only for the things, but a screen reader still gets the caption. */
-@media (max-height: 22rem) and (20rem <= width < 30rem) {
-  .tray { grid-template-rows: 0 minmax(0, 11.4rem); gap: 0; }
-  .caption { opacity: 0; }
-}
