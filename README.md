@@ -30,6 +30,8 @@ set `STET_NO_BROWSER_SANDBOX=1`, as root has to.
 
 - The layout is made for browser text of up to 24 pixels, in a window at least 320 wide. With large text
   the page may scroll up and down.
+- On a touch screen that's 320 high and about 360 wide or less, a line of the child's that wraps pushes
+  the bottom 8 pixels of Freeze out of sight.
 - A pinch on the picture freezes, as a tap does.
 - An open share dialog keeps the name in its own field, even if another tab renames that monster.
 - The site has to be at the top of its host.

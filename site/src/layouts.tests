@@ -1,6 +1,6 @@
-// What's in view in windows of every shape, with text of 16 pixels. test/large_text.py tries
-// larger.
-import test_tabs { BoundingBox, css, wait }
+// What's in view in each layout of site/layouts.css, with text of 16 pixels. test/large_text.py
+// tries larger text, and the two layouts that only that leads to.
+import test_tabs { BoundingBox, BrowserTab, css, wait }
 import ./helpers {
   expect_in_reach, expect_in_view, freeze_after, freeze_in_place, gains_shown, is_inside, open_game,
   open_phone, says, thing_at,
@@ -9,25 +9,37 @@ import ./monster_helpers { address_for, open_monster, open_with_monsters, remove
 
 with test_tabs
 
+// These lie on each side of every size at which a layout begins, in windows from 320 by 320 up.
+const widths: List<Int> = [320, 479, 480, 512, 513, 639, 640, 666, 667, 992, 993]
+const heights: List<Int> = [320, 330, 352, 353, 384, 385, 448, 449, 480, 481, 608, 609, 800]
+
+fn open_device(is_touch: Bool) -> BrowserTab {
+  if is_touch { open_phone(390, 800) } else { open_game() }
+}
+
 // The game.
 
-// The sizes lie on each side of every width and height at which the layout changes.
 test "in a window of any shape, the outline, the words, the score and the buttons are in sight" {
   set_time_limit(4m)
-  tab = open_game("/?dare=42-900-15")
-  for width in [320, 479, 480, 512, 513, 639, 640, 992, 993] {
-    for height in [320, 330, 352, 353, 448, 449, 480, 481, 608, 609, 800] {
+  is_touch = each(false, true)
+  tab = open_device(is_touch)
+  tab.visit("/?dare=42-900-15")
+  for width in widths {
+    for height in heights {
       tab.resize(width, height)
-      expect_in_view(tab, width, height)
+
+      // README.md gives this limit: here a line that wraps pushes Freeze 8 pixels out of sight.
+      overhang = if is_touch and width == 320 and height == 320 { 8 } else { 0 }
+      expect_in_view(tab, width, height + overhang)
       expect not tab.bounding_box(css(".buttons")).overlaps(tab.bounding_box(css(".scoreboard dl")))
     }
   }
 }
 
-// The roadrunner has the most things. The sizes are those of the test above.
+// The roadrunner has the most things.
 test "in a window of any shape, a finger can reach every thing, and each gain fits its button" {
   set_time_limit(4m)
-  tab = open_game()
+  tab = open_device(each(false, true))
   frozen = "720,720,720,720,720,720,720,720,720"
   tab.store(:local, "album", `{"best":{"roadrunner":{"points":20,"frozen":[` + frozen + "]}}}")
   tab.click("Creatures")
@@ -36,8 +48,8 @@ test "in a window of any shape, a finger can reach every thing, and each gain fi
   is_redoing = each(false, true)
   if is_redoing { tab.click(thing_at(1)) }
   expect gains_shown(tab).size == if is_redoing { 0 } else { 9 }
-  for width in [320, 479, 480, 512, 513, 639, 640, 992, 993] {
-    for height in [320, 352, 353, 448, 449, 480, 481, 608, 609, 800] {
+  for width in widths {
+    for height in heights {
       tab.resize(width, height)
       expect_in_reach(tab, ".tray button, .buttons .ghost", width, height)
       expect not tab.overflows_horizontally(css("html"))
@@ -124,8 +136,9 @@ test "a wide name fits its dialog, its tile and the question on a narrow screen"
 }
 
 test "the heading, the field and the buttons show together on a phone that's held sideways" {
+  set_time_limit(120s)
   tab = open_with_monsters(the_three)
-  tab.resize(568, 320)
+  tab.resize(568, each(320, 384, 385))
   open_monster(tab, 2)
   wait(1s)
   frame = tab.bounding_box(css("dialog"))
