@@ -3,12 +3,11 @@
 import itertools
 import os
 import sys
-import tempfile
 import time
 
 sys.dont_write_bytecode = True
 sys.path.insert(0, os.path.join(os.path.dirname(__file__), "..", "test"))
-from driver import Chromium, evaluate, middle_of, serve
+from driver import MAIN_BUTTON, evaluate, middle_of, new_browser, serve
 
 GAMES = 10
 HOLD = 0.04
@@ -26,25 +25,21 @@ def tap_twice(tab, place, gap):
 
 
 wrong = []
-with tempfile.TemporaryDirectory(ignore_cleanup_errors=True) as profile:
-    browser = Chromium(profile)
-    try:
-        address = serve()
+with new_browser() as browser:
+    address = serve()
 
-        # A fast machine keeps up with the taps even when it's slowed eightfold.
-        for rate, target in itertools.product([8, 14], ["#main-button", ".stage"]):
-            for gap, wanted in [(0.18, 1), (0.4, 2)]:
-                counts = []
-                for _ in range(GAMES):
-                    tab = browser.open(address)
-                    place = middle_of(tab, target)
-                    tab("Emulation.setCPUThrottlingRate", rate=rate)
-                    tap_twice(tab, place, gap)
-                    evaluate(tab, SETTLED)
-                    counts.append(evaluate(tab, "document.querySelectorAll('.tray .frozen').length"))
-                    tab("Page.close")
-                if counts != [wanted] * GAMES:
-                    wrong.append(f"slowed {rate} times, taps on {target} {gap} s apart froze {counts}, not {wanted}")
-    finally:
-        browser.close()
+    # A fast machine keeps up with the taps even when it's slowed eightfold.
+    for rate, target in itertools.product([8, 14], [MAIN_BUTTON, ".stage"]):
+        for gap, wanted in [(0.18, 1), (0.4, 2)]:
+            counts = []
+            for _ in range(GAMES):
+                tab = browser.open(address)
+                place = middle_of(tab, target)
+                tab("Emulation.setCPUThrottlingRate", rate=rate)
+                tap_twice(tab, place, gap)
+                evaluate(tab, SETTLED)
+                counts.append(evaluate(tab, "document.querySelectorAll('.tray .frozen').length"))
+                tab("Page.close")
+            if counts != [wanted] * GAMES:
+                wrong.append(f"slowed {rate} times, taps on {target} {gap} s apart froze {counts}, not {wanted}")
 sys.exit("\n".join(wrong) or 0)

@@ -3,13 +3,11 @@
 import contextlib
 import json
 import sys
-import tempfile
 import time
 
 sys.dont_write_bytecode = True
-from driver import Chromium, becomes_true, click_each, evaluate, serve
+from driver import CREATURES, Chromium, becomes_true, click_each, evaluate, new_profile, saves, serve
 
-CREATURES = "header button"
 BESTS = "[...document.querySelectorAll('.tile small')].slice(0, 2).map(it => it.textContent)"
 GAME = "[document.querySelector('.score').textContent, document.querySelector('.frozen-shadow').getAttribute('d')]"
 
@@ -40,7 +38,7 @@ def expect_bests(tab, wanted):
 
 
 address = serve()
-with tempfile.TemporaryDirectory(ignore_cleanup_errors=True) as profile:
+with new_profile() as profile:
     with visit(profile) as tab:
         evaluate(tab, PLAY % "true")
         points, shadow = evaluate(tab, GAME)
@@ -50,15 +48,15 @@ with tempfile.TemporaryDirectory(ignore_cleanup_errors=True) as profile:
         if evaluate(tab, GAME) != [points, shadow]:
             sys.exit("Touch up didn't open the shadow that was made")
 
-# The release before this one saved its bests like so. They may not have reached the disk yet.
-OLD_ALBUM = {
+# Releases from before `album_backup` saved the bests in `album` alone. They may not be on disk yet.
+OLD_BESTS = {
     "dragon": {"points": 100, "frozen": [3900, 2900, 4200, 3200, 2200, 3500, 2500, 3800]},
     "snail": {"points": 80, "frozen": [3900, 720, 4200, 3200, 2200, 3500]},
 }
-SAVE = f"localStorage.album = '{json.dumps({'best': OLD_ALBUM})}'"
+SAVE = saves(OLD_BESTS)
 
 for is_on_disk in [True, False]:
-    with tempfile.TemporaryDirectory(ignore_cleanup_errors=True) as profile:
+    with new_profile() as profile:
         if is_on_disk:
             browser = Chromium(profile)
             browser.open(address, SAVE, is_stranger=False)

@@ -1,4 +1,5 @@
 """Serves the built page, and drives it in Chromium, for the scripts beside this file."""
+import contextlib
 import functools
 import http.server
 import itertools
@@ -7,8 +8,12 @@ import os
 import signal
 import subprocess
 import sys
+import tempfile
 import threading
 import time
+
+CREATURES, MAIN_BUTTON = "header button", "#main-button"
+NAME_FIELD = "document.querySelector('#name')"
 
 
 class Chromium:
@@ -60,12 +65,10 @@ class Chromium:
         tab("Emulation.setTouchEmulationEnabled", enabled=True)
         tab("Page.addScriptToEvaluateOnNewDocument", source=first_script)
         tab("Page.navigate", url=address)
-        if not becomes_true(tab, "!!document.querySelector('.swinging-shadow')"):
-            sys.exit("The page didn't load")
+        expect(tab, "!!document.querySelector('.swinging-shadow')", "The page didn't load")
 
         # Input is dropped until something has been painted.
-        painted = "new Promise(done => requestAnimationFrame(() => requestAnimationFrame(done)))"
-        tab("Runtime.evaluate", expression=painted, awaitPromise=True)
+        wait_until_drawn(tab)
         return tab
 
     def kill(self):
@@ -78,6 +81,26 @@ class Chromium:
         self.process.wait()
 
 
+def new_profile():
+    return tempfile.TemporaryDirectory(ignore_cleanup_errors=True)
+
+
+@contextlib.contextmanager
+def new_browser():
+    """Starts Chromium with a profile of its own, and closes it afterward."""
+    with new_profile() as profile, contextlib.closing(Chromium(profile)) as browser:
+        yield browser
+
+
+def saves(bests=None, monsters=None):
+    """Returns a first script that puts these in the browser, where the page keeps them."""
+    slots = {
+        "album": bests and {"best": bests},
+        "stet-account/:unsent/scrapbook": monsters and {"monsters": monsters},
+    }
+    return "\n".join(f"localStorage['{key}'] = {json.dumps(json.dumps(it))}" for key, it in slots.items() if it)
+
+
 def evaluate(tab, expression):
     reply = tab("Runtime.evaluate", expression=expression, awaitPromise=True, returnByValue=True)
     if "exceptionDetails" in reply:
@@ -85,13 +108,44 @@ def evaluate(tab, expression):
     return reply["result"].get("value")
 
 
+def becomes_true(tab, expression):
+    for _ in range(150):
+        if tab("Runtime.evaluate", expression=expression)["result"].get("value") is True:
+            return True
+        time.sleep(0.1)
+    return False
+
+
+def expect(tab, expression, problem):
+    if not becomes_true(tab, expression):
+        sys.exit(problem)
+
+
+def wait_until_drawn(tab):
+    evaluate(tab, "new Promise(done => requestAnimationFrame(() => requestAnimationFrame(done)))")
+
+
 def click_each(tab, *selectors):
     """Clicks as a screen reader would, with no pointer."""
     for selector in selectors:
         found = f"document.querySelector({json.dumps(selector)})"
-        if not becomes_true(tab, f"!!{found}"):
-            sys.exit(f"{selector} didn't appear")
+        expect(tab, f"!!{found}", f"{selector} didn't appear")
         evaluate(tab, f"{found}.click()")
+
+
+def press_main_button_until(tab, expression, problem):
+    expect(tab, f"{expression} || document.querySelector('{MAIN_BUTTON}').click()", problem)
+
+
+def invent(tab):
+    """The main button freezes each thing, and then opens the dialog that shares the monster."""
+    click_each(tab, CREATURES, ".invent")
+    press_main_button_until(tab, f"!!{NAME_FIELD}", "The dialog didn't open")
+
+
+def type_name(tab, text):
+    evaluate(tab, f"{NAME_FIELD}.focus(); {NAME_FIELD}.select()")
+    tab("Input.insertText", text=text)
 
 
 def middle_of(tab, selector):
@@ -101,12 +155,41 @@ def middle_of(tab, selector):
     return {"x": box["x"] + box["width"] / 2, "y": box["y"] + box["height"] / 2}
 
 
-def becomes_true(tab, expression):
-    for _ in range(150):
-        if tab("Runtime.evaluate", expression=expression)["result"].get("value") is True:
-            return True
-        time.sleep(0.1)
-    return False
+# Each of the next three returns a real press, which is made by `press(tab)`, or by
+# `press(tab, timestamp=…)` if it carries its own time. A target is a selector or a place.
+
+
+def tap(target):
+    def press(tab, **when):
+        tab("Input.dispatchTouchEvent", type="touchStart", touchPoints=[place_of(tab, target)], **when)
+        tab("Input.dispatchTouchEvent", type="touchEnd", touchPoints=[], **when)
+
+    return press
+
+
+def click(target):
+    def press(tab, **when):
+        place = place_of(tab, target)
+        for kind in ["mousePressed", "mouseReleased"]:
+            tab("Input.dispatchMouseEvent", type=kind, button="left", clickCount=1, **place, **when)
+
+    return press
+
+
+def key(name, focus=None):
+    code, text = {" ": (32, " "), "Enter": (13, "\r"), "Escape": (27, "")}[name]
+
+    def press(tab, **when):
+        if focus:
+            evaluate(tab, f"document.querySelector({json.dumps(focus)}).focus()")
+        for kind in ["keyDown", "keyUp"]:
+            tab("Input.dispatchKeyEvent", type=kind, key=name, text=text, windowsVirtualKeyCode=code, **when)
+
+    return press
+
+
+def place_of(tab, target):
+    return middle_of(tab, target) if isinstance(target, str) else target
 
 
 class QuietFiles(http.server.SimpleHTTPRequestHandler):

@@ -3,15 +3,13 @@
 
 A page test can't change that setting, which also moves every width and height in a media query.
 """
-import json
 import sys
-import tempfile
 
 sys.dont_write_bytecode = True
-from driver import Chromium, becomes_true, click_each, evaluate, serve
+from driver import CREATURES, click_each, evaluate, new_browser, press_main_button_until, saves, serve
 
 # Each is the size of the text, and the window's width and height. The layouts change at sizes that
-# are counted in the text's own, so these lie on each side of those, and on the smallest windows.
+# are counted in the text's own, so these lie beside several of those, and on the smallest windows.
 SCREENS = [(24, 390, 800), (24, 320, 568), (24, 568, 320), (24, 932, 430), (24, 528, 936), (24, 1280, 800)]
 SCREENS += [(size, 320, height) for size in [16, 17, 18, 20, 22] for height in [320, 568, 800]]
 SCREENS += [(24, width, height) for width in [320, 479, 480, 720, 769, 960] for height in [320, 480, 673, 913]]
@@ -19,18 +17,11 @@ SCREENS += [(24, width, height) for width in [320, 479, 480, 720, 769, 960] for 
 # These have a mouse, and a scroll bar that takes up room.
 DESKTOPS = [(24, 320, 568), (24, 480, 320), (24, 720, 320), (24, 960, 320), (24, 1280, 800)]
 
-CREATURES = "header button"
-ALBUM = {"best": {
+BESTS = {
     "rabbit": {"points": 100, "frozen": [3900, 2900, 4200, 3200, 2200, 3500, 2500, 3800]},
     "roadrunner": {"points": 20, "frozen": [720] * 9},
-}}
-MONSTERS = {"monsters": [
-    {"seed": seed, "marks": [1, 2, 3, 4, 5, 6, 7], "name": "Great Grumpy Gobbler"} for seed in range(7)
-]}
-SAVES = f"""
-localStorage.album = '{json.dumps(ALBUM)}'
-localStorage['stet-account/:unsent/scrapbook'] = '{json.dumps(MONSTERS)}'
-"""
+}
+MONSTERS = [{"seed": seed, "marks": [1, 2, 3, 4, 5, 6, 7], "name": "Great Grumpy Gobbler"} for seed in range(7)]
 
 FAULTS = """(width => {
   const root = [...document.querySelectorAll('dialog')].at(-1) ?? document.querySelector('main')
@@ -88,37 +79,32 @@ def look(tab, scene):
 
 def freeze_until(tab, count):
     frozen = f"document.querySelectorAll('.tray .frozen').length == {count}"
-    if not becomes_true(tab, f"{frozen} || document.querySelector('#main-button').click()"):
-        sys.exit(f"{count} things didn't freeze")
+    press_main_button_until(tab, frozen, f"{count} things didn't freeze")
 
 
 wrong = []
-with tempfile.TemporaryDirectory(ignore_cleanup_errors=True) as profile:
-    browser = Chromium(profile)
-    try:
-        tab = browser.open(serve(), SAVES)
-        for count in [2, 8]:
-            freeze_until(tab, count)
-            look(tab, f"a dragon with {count} things")
+with new_browser() as browser:
+    tab = browser.open(serve(), saves(BESTS, MONSTERS))
+    for count in [2, 8]:
+        freeze_until(tab, count)
+        look(tab, f"a dragon with {count} things")
 
-        # The roadrunner has the most things, and the longest name.
-        click_each(tab, CREATURES, ".creature:nth-child(3) .touch-up")
-        look(tab, "the game before the roadrunner")
-        click_each(tab, CREATURES, ".creature:nth-child(4) .touch-up")
-        look(tab, "the roadrunner's gains")
-        longest = "[...document.querySelectorAll('.tray svg')].sort((a, b) => b.ariaLabel.length - a.ariaLabel.length)[0]"
-        evaluate(tab, f"{longest}.closest('button').click()")
-        look(tab, "a redo")
+    # The roadrunner has the most things, and the longest name.
+    click_each(tab, CREATURES, ".creature:nth-child(3) .touch-up")
+    look(tab, "the game before the roadrunner")
+    click_each(tab, CREATURES, ".creature:nth-child(4) .touch-up")
+    look(tab, "the roadrunner's gains")
+    longest = "[...document.querySelectorAll('.tray svg')].sort((a, b) => b.ariaLabel.length - a.ariaLabel.length)[0]"
+    evaluate(tab, f"{longest}.closest('button').click()")
+    look(tab, "a redo")
 
-        click_each(tab, CREATURES)
-        look(tab, "Creatures")
-        click_each(tab, ".remove")
-        look(tab, "the question")
-        click_each(tab, ".confirm-buttons button", ".monster .tile")
-        look(tab, "the share dialog")
-        click_each(tab, "dialog footer > :nth-child(2)")
-        freeze_until(tab, 7)
-        look(tab, "a dare")
-    finally:
-        browser.close()
+    click_each(tab, CREATURES)
+    look(tab, "Creatures")
+    click_each(tab, ".remove")
+    look(tab, "the question")
+    click_each(tab, ".confirm-buttons button", ".monster .tile")
+    look(tab, "the share dialog")
+    click_each(tab, "dialog footer > :nth-child(2)")
+    freeze_until(tab, 7)
+    look(tab, "a dare")
 sys.exit("\n".join(wrong) or 0)

@@ -5,74 +5,39 @@ A slow device is late by any amount, which a page test can't be. So each press h
 time. A second press that's too quick arrives long after the first, and one that's late enough
 arrives right behind it.
 """
-import json
 import sys
-import tempfile
 import time
 from concurrent.futures import ThreadPoolExecutor
 
 sys.dont_write_bytecode = True
-from driver import Chromium, becomes_true, click_each, evaluate, middle_of, serve
+from driver import (
+    CREATURES, MAIN_BUTTON, becomes_true, click, click_each, evaluate, expect, key, new_browser, saves, serve, tap,
+    wait_until_drawn,
+)
 
 MARGIN = 0.05
 HOLD = 0.08
-ALBUM = """
-localStorage.album = '{"best":{"dragon":{"points":85,"frozen":[3900,720,4200,3200,2200,3500,2500,3800]}}}'
-"""
-MONSTER = """
-localStorage["stet-account/:unsent/scrapbook"] = '{"monsters":[{"seed":42,"marks":[1,2,3,4,5,6,7]}]}'
-"""
+BESTS = {"dragon": {"points": 85, "frozen": [3900, 720, 4200, 3200, 2200, 3500, 2500, 3800]}}
+MONSTERS = [{"seed": 42, "marks": [1, 2, 3, 4, 5, 6, 7]}]
 FIGURES = "['.tray .frozen', '.monster', 'dialog'].map(it => document.querySelectorAll(it).length)"
-DRAWN = "new Promise(done => requestAnimationFrame(() => requestAnimationFrame(done)))"
 
-CREATURES, CLOSE = "header button", "dialog [aria-label=Close]"
-MAIN, UNDO, START_OVER = "#main-button", ".buttons > :first-child", ".buttons > :last-child"
+CLOSE = "dialog [aria-label=Close]"
+UNDO, START_OVER = ".buttons > :first-child", ".buttons > :last-child"
 
 # These are in pixels. With no monsters, Creatures ends above Start over.
 OUTSIDE, ON_START_OVER = {"x": 4, "y": 300}, {"x": 330, "y": 762}
 
 FINISHED = [CREATURES, ".touch-up"]
 
-
-def tap(target):
-    def press(tab, at):
-        place = middle_of(tab, target) if isinstance(target, str) else target
-        tab("Input.dispatchTouchEvent", type="touchStart", touchPoints=[place], timestamp=at)
-        tab("Input.dispatchTouchEvent", type="touchEnd", touchPoints=[], timestamp=at)
-
-    return press
-
-
-def click(target):
-    def press(tab, at):
-        place = middle_of(tab, target)
-        for kind in ["mousePressed", "mouseReleased"]:
-            tab("Input.dispatchMouseEvent", type=kind, button="left", clickCount=1, timestamp=at, **place)
-
-    return press
-
-
-def key(name, focus=None):
-    code, text = {" ": (32, " "), "Enter": (13, "\r"), "Escape": (27, "")}[name]
-
-    def press(tab, at):
-        if focus:
-            evaluate(tab, f"document.querySelector({json.dumps(focus)}).focus()")
-        for kind in ["keyDown", "keyUp"]:
-            tab("Input.dispatchKeyEvent", type=kind, key=name, text=text, windowsVirtualKeyCode=code, timestamp=at)
-
-    return press
-
-
 # Each has what's clicked beforehand, the two presses, and the pause between them in seconds.
 CASES = {
-    "Freeze, by touch": ([], tap(MAIN), tap(MAIN), 0.25),
+    "Freeze, by touch": ([], tap(MAIN_BUTTON), tap(MAIN_BUTTON), 0.25),
     "the picture, by mouse": ([], click(".stage"), click(".stage"), 0.25),
-    "Space, then Enter": ([], key(" "), key("Enter", focus=MAIN), 0.25),
+    "Space, then Enter": ([], key(" "), key("Enter", focus=MAIN_BUTTON), 0.25),
     "Start over, then Space": (FINISHED, tap(START_OVER), key(" "), 0.5),
-    "Next, then Freeze": (FINISHED, tap(MAIN), tap(MAIN), 0.5),
+    "Next, then Freeze": (FINISHED, tap(MAIN_BUTTON), tap(MAIN_BUTTON), 0.5),
     "a thing, then the picture": (FINISHED, tap("#thing-1"), tap(".stage"), 0.5),
-    "a tile, then Freeze": ([CREATURES], tap(".tile"), tap(MAIN), 0.5),
+    "a tile, then Freeze": ([CREATURES], tap(".tile"), tap(MAIN_BUTTON), 0.5),
     "Close, then the picture": ([CREATURES], tap(CLOSE), tap(".stage"), 0.5),
     "outside a dialog, then the picture": ([CREATURES], tap(OUTSIDE), tap(".stage"), 0.5),
     "Escape, then Space": ([CREATURES, ".monster .tile"], key("Escape"), key(" "), 0.5),
@@ -88,14 +53,14 @@ CASES = {
 def second_press_counts(tab, clicks, first, second, gap, delay):
     click_each(tab, *clicks)
     start = time.time() + 0.6
-    becomes_true(tab, f"!document.querySelector('{MAIN}').disabled")
+    becomes_true(tab, f"!document.querySelector('{MAIN_BUTTON}').disabled")
     time.sleep(max(0, start + gap - time.time()))
-    first(tab, start)
-    evaluate(tab, DRAWN)
+    first(tab, timestamp=start)
+    wait_until_drawn(tab)
     before = evaluate(tab, FIGURES)
     time.sleep(delay)
-    second(tab, start + gap)
-    evaluate(tab, DRAWN)
+    second(tab, timestamp=start + gap)
+    wait_until_drawn(tab)
     return evaluate(tab, FIGURES) != before
 
 
@@ -110,29 +75,24 @@ def second_tap_counts_when_busy(tab, gap):
         kind = "touchStart" if points else "touchEnd"
         touch = {"type": kind, "touchPoints": [ON_START_OVER] * points, "timestamp": start + delay}
         tab("Input.dispatchTouchEvent", waits=delay > HOLD + gap, **touch)
-    if not becomes_true(tab, "!document.querySelector('dialog')"):
-        sys.exit("a tap outside the dialog didn't close it")
-    evaluate(tab, DRAWN)
+    expect(tab, "!document.querySelector('dialog')", "a tap outside the dialog didn't close it")
+    wait_until_drawn(tab)
     return evaluate(tab, FIGURES)[0] == 0
 
 
 def check(should_count):
     wrong, verdict = [], "was ignored" if should_count else "counted"
-    with tempfile.TemporaryDirectory(ignore_cleanup_errors=True) as profile:
-        browser = Chromium(profile)
-        try:
-            for name, (clicks, first, second, pause) in CASES.items():
-                gap, delay = (pause + MARGIN, 0) if should_count else (pause - MARGIN, pause + MARGIN)
-                tab = browser.open(address, ALBUM + MONSTER)
-                if second_press_counts(tab, clicks, first, second, gap, delay) != should_count:
-                    wrong.append(f"{name}: a press after {gap:.2f} s {verdict}")
-                tab("Page.close")
+    with new_browser() as browser:
+        for name, (clicks, first, second, pause) in CASES.items():
+            gap, delay = (pause + MARGIN, 0) if should_count else (pause - MARGIN, pause + MARGIN)
+            tab = browser.open(address, saves(BESTS, MONSTERS))
+            if second_press_counts(tab, clicks, first, second, gap, delay) != should_count:
+                wrong.append(f"{name}: a press after {gap:.2f} s {verdict}")
+            tab("Page.close")
 
-            gap = 0.5 + MARGIN if should_count else 0.5 - MARGIN
-            if second_tap_counts_when_busy(browser.open(address, ALBUM), gap) != should_count:
-                wrong.append(f"on a busy page, a tap after {gap:.2f} s {verdict}")
-        finally:
-            browser.close()
+        gap = 0.5 + MARGIN if should_count else 0.5 - MARGIN
+        if second_tap_counts_when_busy(browser.open(address, saves(BESTS)), gap) != should_count:
+            wrong.append(f"on a busy page, a tap after {gap:.2f} s {verdict}")
     return wrong
 
 

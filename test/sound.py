@@ -1,10 +1,9 @@
 #!/usr/bin/env python3
 """Checks that the first freeze is heard, under Chromium's rule for when a page may make a sound."""
 import sys
-import tempfile
 
 sys.dont_write_bytecode = True
-from driver import Chromium, becomes_true, serve
+from driver import becomes_true, click, key, new_browser, serve, tap
 
 # These are in pixels, in a window of 390 by 800.
 WALL = {"x": 200, "y": 300}
@@ -20,53 +19,29 @@ OscillatorNode.prototype.start = function (time) {
 }
 """
 
-
-def tap(place):
-    return "Input.dispatchTouchEvent", [
-        {"type": "touchStart", "touchPoints": [place]},
-        {"type": "touchEnd", "touchPoints": []},
-    ]
-
-
-def click(place):
-    kinds = ["mousePressed", "mouseReleased"]
-    return "Input.dispatchMouseEvent", [
-        {"type": kind, "button": "left", "clickCount": 1, **place} for kind in kinds
-    ]
-
-
-def press(tab, method, events):
-    for event in events:
-        tab(method, **event)
-
-
 PRESSES = {
     "a tap on the wall": tap(WALL),
     "a tap on Freeze": tap(FREEZE),
     "a click on the wall": click(WALL),
     "a click on Freeze": click(FREEZE),
-    "Space": ("Input.dispatchKeyEvent", [{"type": kind, "key": " "} for kind in ["keyDown", "keyUp"]]),
+    "Space": key(" "),
 }
 
 address = serve()
 wrong = []
-with tempfile.TemporaryDirectory(ignore_cleanup_errors=True) as profile:
-    browser = Chromium(profile)
-    try:
-        for name, (method, events) in PRESSES.items():
-            tab = browser.open(address, LISTENER)
-            press(tab, method, events)
-            if not becomes_true(tab, "!!document.querySelector('.tray .frozen')"):
-                wrong.append(f"{name} froze nothing")
-            elif not becomes_true(tab, "window.speaker?.state == 'running'"):
-                wrong.append(f"{name} made no sound")
-            tab("Page.navigate", url="about:blank")
-
+with new_browser() as browser:
+    for name, press in PRESSES.items():
         tab = browser.open(address, LISTENER)
-        press(tab, *tap(SOUND))
-        press(tab, *tap(WALL))
-        if not becomes_true(tab, "!!document.querySelector('.tray .frozen') && !window.speaker"):
-            wrong.append("with the sound off, a tap didn't freeze a thing in silence")
-    finally:
-        browser.close()
+        press(tab)
+        if not becomes_true(tab, "!!document.querySelector('.tray .frozen')"):
+            wrong.append(f"{name} froze nothing")
+        elif not becomes_true(tab, "window.speaker?.state == 'running'"):
+            wrong.append(f"{name} made no sound")
+        tab("Page.navigate", url="about:blank")
+
+    tab = browser.open(address, LISTENER)
+    tap(SOUND)(tab)
+    tap(WALL)(tab)
+    if not becomes_true(tab, "!!document.querySelector('.tray .frozen') && !window.speaker"):
+        wrong.append("with the sound off, a tap didn't freeze a thing in silence")
 sys.exit("\n".join(wrong) or 0)
