@@ -1,272 +1,319 @@
 # A Monster Made of Spoons
 
 A child wants a dragon on the bedroom wall, and has only spoons, socks and a comb. Each thing swings
-toward the lamp on a thread, turning as it goes. Freeze it when its shadow fits the outline, and the
-next one starts. At the end the creature wakes up beside the mobile that casts it.
+toward the lamp on a thread, turning as it goes. You freeze it when its shadow fits the outline, and
+the next one starts. At the end the creature wakes up beside the mobile that casts it.
 
-- **Freeze** with Space, the button, or a tap on the picture. **Unfreeze** or Backspace lets the last
-  frozen thing in the row swing again.
-- **Redo** any frozen thing by choosing it in the row of things, during a round or after it.
-- **Creatures** has six to make, and keeps your best shadow of each in this browser. **Touch up** opens
-  that shadow as a finished game, ready for redoing.
-- **Invent your own monster**, also under Creatures, has no outline. What you make becomes the
-  outline in a link that you can send to a friend. Each one that you finish is kept in this browser,
-  under **Your monsters**, until you **Remove** it there. A link to it opens even then.
-- **Name** your monster in the dialog that shares it. Its link carries the name to your friend.
-- **Hints** marks where the swinging thing belongs, and at the end says what to fix. Turn it off for a
-  harder game.
+The game is a web page with no server. It's written in Stet, whose pages are experimental, and it has
+been tried only in Chromium.
 
-It's written in Stet, whose pages are experimental, and it has been tried only in Chromium.
+## Your first dragon
 
-    stet run --watch       # serves the page, and needs Node 22.15 or later
-    stet test --scripts    # needs Chromium and Python 3
-    stet prove
-    stet build && SITE=site/tmp/site slow/double_taps.py    # takes two minutes
+You need Stet, and Node 22.15 or later. Run this in the project's folder, and open
+http://127.0.0.1:8080.
 
-The page tests and the scripts keep Chromium's sandbox on, unless you pass `--no-browser-sandbox` or
-set `STET_NO_BROWSER_SANDBOX=1`, as root has to.
+    stet run --watch
 
-## Limits
+1. The child says "I want a dragon. An ENORMOUS one." A woolly sock is swinging, and a green mark in
+   the outline shows where its shadow belongs.
+2. After about five seconds the shadow fills the mark. Freeze it by pressing Space, pressing **Freeze**
+   or tapping the picture. If you miss, wait for it to come around again. A perfect press shows
+   "Filled +29" and "29 / 100", and the page says "Now the striped sock, 2 of 8."
+3. Freeze the other seven things in the same way. **Unfreeze** takes back a bad press, and **Start over**
+   clears the wall.
+4. If you've earned a star, the dragon opens its eye and breathes fire. With all three, the child says
+   "It's REAL! Don't let it burn the curtains." Press **Next: Snail** to go on.
 
-- The layout is made for browser text of up to 24 pixels, in a window at least 320 wide. With large text
-  the page may scroll up and down.
-- On a touch screen that's 320 high and about 360 wide or less, a line of the child's that wraps pushes
-  the bottom 8 pixels of Freeze out of sight.
-- A pinch on the picture freezes, as a tap does.
-- An open share dialog keeps the name in its own field, even if another tab renames that monster.
-- The site has to be at the top of its host.
+**Creatures** has all six to make, and lets you invent a monster to send to a friend. To see what the
+friend gets, open http://127.0.0.1:8080/?dare=1257x12.1.2.3.4.5.6.7n426f62, where the child says "I dare
+you to make the Bob." **Hints** turns the green mark and the gains off, for a harder game, and **Sound**
+turns off the noises.
 
-## Pauses
+## The rules, and how sure each is
 
-A press may be the rest of a double tap, so some are ignored. A pause goes by when the player pressed,
-however slow the device is. It begins when a press acts, and covers any press that starts before it's over.
+A rule that's *proved* holds for every input. One that's *only tested* has been tried on examples. The
+proofs cover the rules in site/src/rules and the checks that the page makes before it calls them. They
+don't rule out a panic, and three gaps apply throughout:
+
+- How a thing moves is only tested. The proofs start from the corners of a thing in a given pose, so
+  they would pass one that never moved.
+- What the page hands to the rules, and what it draws from their answers, is only tested.
+- Saving is only tested. The proofs about best scores, monsters and names are about the lists, and not
+  about the browser keeping them.
+
+### Scoring
+
+Area is counted in square centimeters of wall.
+
+These rules are proved:
+
+- A square is dark just when its middle is in the shadow of some frozen thing, in the pose for the moment
+  when it was stopped. Overlapping shadow counts once.
+- Each 1% of the outline that's dark earns a point, rounded down. The same area outside it costs half a
+  point, rounded up, so any spill costs at least a point. A score never goes below 0.
+- Filling more or spilling less never lowers the score, and only an exact fit gets 100.
+
+These are only tested:
+
+- Stars come at 50, 75 and 90, and a creature needs one to wake. The first is that low so that a small
+  child can earn it.
+- The figures on the page match the areas that it draws.
+- The outline shows, and spill is red, until the end. test/colors.py looks at that in screenshots.
+
+### Shadows and outlines
+
+Shadows follow the true positions of the lamp and the things. Each thing is made of convex solids in
+three dimensions. One pose gives both its shadow, cast from the lamp, and its picture, cast from the eye.
+
+These rules are proved:
+
+- A corner is rounded to the nearest tenth of a millimeter, and its shadow is on the line from the lamp
+  through that point, to a tenth of a millimeter. Moving the point out from the wall never pulls its
+  shadow in toward the middle.
+- A solid's shadow is exactly the smallest convex shape around its corners' shadows, and likewise for
+  its picture.
+- An outline is the shadow of one pose from each thing's own swing, and freezing them all there fills it
+  with no spill. No step of the animation jumps over that pose, however long the step is, even in a redo.
+
+These are only tested:
+
+- A thing turns steadily, swings twice in each turn, and never stretches. Each creature keeps its own
+  pace, which is tried at four frame rates.
+- The mobile on the page casts the shadow on the page. That's checked from the paths that are drawn, all
+  through one sloppy game, on a wide screen and an upright one.
+- Each creature can score 100, and a player who watches the page can do so for the dragon and for one link.
+- No shadow leaves the picture. That's tried at sampled moments, for the creatures and for random mobiles.
+- Nothing reaches the lamp or the wall. Each of the million seeds that a link can hold is checked against
+  a formula for how far its things can swing, which has to leave 50 mm to the wall and 150 to the lamp.
+  That formula and the six creatures are tried at sampled moments. Casting a point also checks on every
+  call that it hasn't reached the lamp, and panics if it has.
+
+### The child's drawings
+
+The eyes and the flame at the end aren't shadow, so they change no score. Their rules are only tested:
+
+- Each drawing is pinned to a point of one thing. It follows that point's shadow, shrinks with it, and
+  faces the way that the thing does. Speed lines and bubbles stay put. That's tried in a perfect game, and
+  with the drawing's thing early and late.
+- The middle of every eye is on the player's own shadow. For the creatures, that's tried at all 9,000
+  moments of the swing.
+- An invention's or a dare's eyes keep their size, on each side of the shadow of its body's knot. That's
+  tried at sampled seeds and moments.
+
+### Freezing and redoing
+
+You can redo any frozen thing by choosing it in the row of things, during a round or after it.
+
+These rules are proved:
+
+- A round starts with nothing frozen. **Freeze** stops the swinging thing in its present pose, for better
+  or worse, and leaves the others alone.
+- **Unfreeze** lets the last frozen thing in the row go on from where it was stopped, so it doesn't undo a
+  redo of an earlier one.
+- In a redo only the chosen thing swings, and the figures count only the things that are still frozen.
+  **Put back** returns it to the pose that it had, and so does choosing another thing.
+- A thing that the redo interrupted swings on from where it was after Put back, and starts from the
+  beginning after Freeze.
+- A gain, such as "+15 early", is exactly how much the score would rise if that thing alone were in place.
+  A thing has one just when that's above zero. Early or late goes by the shorter way around the swing,
+  and just half a turn is late. The first of the largest gains stands out.
+
+These are only tested, in part by comparing the page with a plain model through 240 random steps:
+
+- Backspace unfreezes. In a redo it puts back, as does Escape. A key that's held down is one press.
+- A redo swings at half the game's pace. It begins two seconds before the thing is in place, or in an
+  invention from where it was stopped, and choosing it again begins that again. The pose that's in place
+  gets a frame of its own, even at one frame a second.
+- A finished creature sleeps during a redo. Once all are frozen again, the round ends as any other does.
+  Start over or another game drops the redo.
+- Gains show when a game with an outline is finished and Hints is on. A screen reader is given them too.
+
+### Best scores
+
+Creatures keeps your best shadow of each creature in this browser.
+
+These rules are proved:
+
+- Recording a try never lowers a best score. Nor does merging the bests with their backup, where each
+  score keeps its own shadow.
+- The page records a try or keeps a monster only as part of a freeze.
+
+These are only tested:
+
+- The page records the whole shadow at the end of a round, and a try that ties leaves the earlier one.
+  It records and keeps nothing on Put back, Start over or Touch up.
+- **Touch up** opens a best shadow as a finished game, ready for redoing.
+- A best outlasts a reload, a second tab and a crash. test/crashes.py kills the browser a second after a
+  game, and finds the new best, its shadow and the bests that an earlier release saved.
+
+### Your monsters
+
+**Invent your own monster**, under Creatures, has no outline. A monster is a seed, which chooses its
+things, and the seven moments at which you froze them. So one that a redo has changed is a new monster,
+with a made-up name.
+
+These rules are proved:
+
+- Keeping a monster adds it to **Your monsters** if it's new, and loses no other. One that's there already
+  isn't listed twice, and keeps its name.
+- **Remove** takes just the monster with that seed and those moments, and the rest keep their order. The
+  page removes one only after you've answered yes to a question.
+
+These are only tested:
+
+- Each invention that you finish is kept in this browser, through a reload and with a second tab open.
+- The page removes the monster that it asked about, and a link to it opens even then.
+
+### Links
+
+What you invent becomes the outline of a dare, in a link that you can send. A link's code, such as
+`1598x42.0.8999.1200.3000.4500.77.6000`, has a seal, the seed and the moments. The seal is the sum of the
+bytes after the x. If the inventor gave a name, the code ends in an n and that name's UTF-8 in hex, as
+Bob's does above. Old codes, such as `42-0-8999-1200-3000-4500-77-6000`, have no seal.
+
+These rules are proved:
+
+- A seed, seven moments and any name that are written as a code read back the same, and so does an old code.
+- A new code that's cut short anywhere, or has one byte changed, is refused.
+- The outline has that seed's things in their poses at those moments, and the moments don't change how
+  they move.
+
+These are only tested:
+
+- A link has the seed and the moments that its inventor played, and its code goes into an address and
+  comes out again.
+- A change to a character of several bytes is refused. So is a link, made by hand, whose name is too long
+  or has a line break. The child then says that the link got tangled, and asks for a dragon.
+- An old link means what it did in the first release. That's checked against the recorded names and
+  outlines of 101 links.
+
+Some damage isn't caught. **An old code that loses its last digits or has a digit changed can open as
+another monster,** and so can a new one with two changes that cancel out, as when two digits are swapped.
+
+### Names
+
+You can name a monster in the dialog that shares it. A name is any text of up to 20 characters, without
+spaces at its ends. A character is what a reader would count as one, so a letter with its marks is one,
+and so is a flag. Two monsters may share a name.
+
+These rules are proved:
+
+- A monster that's given a name goes by that very text. One that's given none, or is given its made-up
+  name, goes by the made-up one and has no name to put in its link.
+- Renaming changes the name of the kept monster with that seed and those moments, and nothing else. No
+  monster comes, goes, moves in the list or changes its shape.
+- When a tab takes names from a list, each of its monsters that's in the list gets its name from there,
+  and one that isn't keeps the name that it had.
+
+These are only tested:
+
+- The field holds 20 characters, spaces included, and leaves out whatever part of a key or a paste doesn't
+  fit. A blank field gives no name. An input method may hold more until it has finished a word, which
+  test/composing.py tries.
+- A friend sees the name exactly as it was given, and only ever as plain text. That's tried with markup,
+  runs of spaces, emoji and several scripts.
+- The page renames the monster whose dialog is open, and leaves the game and the best scores alone. The
+  name is saved at each key, so it outlasts each way of leaving the dialog, a reload and a second tab.
+- A link keeps the name that it was sent with, also in the inventor's browser, and opening it renames
+  nothing. A game that began with **Try it myself** follows a later change of name, unless that very link
+  was open already.
+- A monster never goes back to an earlier name by itself. One that's been removed keeps the last name that
+  it had in Your monsters, whichever tab named it or removed it. Two tabs name and remove at random to
+  check that, and test/sleeping.py tries a tab that's asleep meanwhile.
+- A removed monster can still be named and sent while it's on the wall or its dialog is open. That doesn't
+  put it back in Your monsters, so only its link outlasts a reload.
+
+### Double taps
+
+One press freezes one thing, and a double tap does one thing. So a press that acts begins a pause, and
+some presses are ignored if they start before it's over. A click counts as a tap, but a key doesn't.
 
 | After | For | These are ignored |
 |-|-|-|
 | A freeze | ¼ second | Freezing, and the button that takes the place of Freeze |
 | A tap on Unfreeze | ¼ second | Another tap on it |
 | Starting a round, or choosing a thing | ½ second | Freezing |
-| The Put back button | ½ second | Unfreeze, which it turns into |
-| Creatures or the share dialog closes, in any way | ½ second | Freezing, and any tap that would unfreeze, redo, put back, start over or go to the next creature |
-| A finger opens either of those | ½ second | A finger on the same spot that would start a game |
+| The Put back button | ½ second | The Unfreeze button, which it turns into |
+| A finger opens Creatures or the share dialog | ½ second | A finger on the same spot that would start a game from that dialog |
+| Either of those closes, in any way | ½ second | Freezing, and any tap that would unfreeze, redo, put back, start over or go to the next creature |
 | The question before removing is asked | ½ second | A yes |
-| That question closes | ½ second | Any tap that would start a game |
+| That question closes | ½ second | Any tap that would start a game from a dialog |
 
-A click counts as a tap, but a key doesn't. Opening a dialog again needn't wait, and nor do Hints and
-Sound, so a double tap turns one of those off and on again.
+These rules are proved:
 
-## Scoring
+- The page asks the pauses before it freezes, unfreezes, redoes, puts back, starts a game or removes a
+  monster.
+- A pause that has begun refuses what the table says, apart from the row about the same spot. Once the
+  pauses are all over, they refuse nothing.
 
-Each 1% of the outline that's filled earns a point, rounded down. The same area outside costs half a
-point, rounded up, and shows red until the end. A score never goes below 0. Stars come at 50, 75 and
-90, and a creature needs one to wake. The first is that low so that a small child can earn it. Area is
-counted in square centimeters of wall, each of which is dark if its middle is.
+These are only tested:
 
-## Redoing
+- The row about the same spot holds, the page begins each pause, and the button that takes the place of
+  Freeze asks the pauses. That button is also disabled for its first 1.2 seconds, so that the creature is
+  seen.
+- A pause goes by when the player pressed, however slow the device is. test/late_presses.py sends presses
+  that reach the page late, and slow/double_taps.py slows the processor.
 
-Only the chosen thing swings, at half the game's pace. It begins two seconds before it's in place, or in
-an invention from where it was stopped, and choosing it again begins that again. Meanwhile the figures
-count only the things that are still frozen, and a finished creature sleeps.
+Opening a dialog again needn't wait. Nor do Hints and Sound, so a double tap turns one of those off and on
+again.
 
-- **Freeze** stops it in its new pose, for better or worse. A thing that was interrupted then starts its
-  swing from the beginning. If all are frozen, the round ends as any other does.
-- **Put back**, Backspace or Escape returns it to the pose that it had, and records nothing. A thing that
-  was interrupted swings on from where it was. Choosing another thing puts the first back, and Start
-  over or another game drops the redo.
-- **A gain**, such as "+15 early", is how much the score would rise if that thing alone were in place.
-  Gains above zero show when a game with an outline is finished and Hints is on. Early or late goes by
-  the shorter way around the swing, and just half a turn is late. The first of the largest stands out.
+### Windows and text sizes
 
-## Naming
+The layout is made for browser text of up to 24 pixels, in a window at least 320 wide. site/layouts.css
+lists the layouts. Their rules are only tested:
 
-A name is any text of up to 20 characters, without spaces at its ends. A character is what a reader
-would count as one, so a letter with its marks is one, and so is a flag. The field holds 20, spaces
-included, and leaves out whatever part of a key or a paste doesn't fit. An input method may hold more
-until it has finished a word. A blank field brings back the made-up name, and so does typing that name.
-The monster then has the link that it had at first.
+- With text of 16 pixels, the outline, the child's line, the score, Freeze and Creatures are in view
+  together. So is each thing, and Put back, at 44 pixels or more each way. That's tried with a mouse and
+  with touch, on each side of every size at which the layout changes, down to 320 by 320, and all through
+  a game at 568 by 320. Limits, below, has the one exception.
+- A short window leaves out the advice under the child's line, and has the things in three rows beside the
+  picture. In a small window a line with a long name is in smaller type, which is tried with 20 Ws and
+  20 emoji.
+- With larger text, no words or buttons are cut off at the sides or overlap, though the page may scroll up
+  and down. test/large_text.py measures the game and each dialog, in windows from 320 by 320 up.
 
-- A name is saved at each key. The monster keeps its place in Your monsters, and two may share a name.
-- A monster is its seed and its moments. So one that a redo has changed is new, and has a made-up name.
-- A link keeps the name that it was sent with, also in the inventor's browser, and opening it renames
-  nothing. A game that began with Try it myself follows a later change of name, unless that very link
-  was open already.
-- A monster that's been removed keeps the last name that it had in Your monsters, whichever tab named it
-  or removed it. It can still be named and sent while it's on the wall or its dialog is open. That
-  doesn't put it back in Your monsters, so only its link outlasts a reload.
+## Limits
 
-## The rules that it keeps
+- If storage is full the page says so, and what's new is gone after a reload. A damaged list shows as
+  empty, with no warning.
+- An open share dialog keeps the name in its own field, even if another tab renames that monster.
+- The link is longer than its field at any text size, and so is a very wide name.
+- On a touch screen that's 320 high and about 360 wide or less, a line of the child's that wraps pushes
+  the bottom 8 pixels of Freeze out of sight.
+- A pinch on the picture freezes, as a tap does.
+- The site has to be at the top of its host.
 
-The proofs cover the rules in site/src/rules, and don't rule out a panic. Three gaps apply throughout:
-
-- How a thing moves is only tested. The proofs start from the corners of a thing in a given pose, so
-  they would pass one that never moved.
-- What the page hands to the rules, and what it draws from their answers, is only tested.
-- Saving is only tested. The proofs about best scores, monsters and names are about the lists, and not
-  about the browser keeping them. If storage is full the page says so, and what's new is gone after a
-  reload. A damaged list shows as empty, with no warning.
-
-**Shadows follow the true positions of the lamp and the things.** Each thing is made of convex solids
-in three dimensions. One pose gives both its shadow, cast from the lamp, and its picture, cast from
-the eye.
-
-- Proved: a corner is rounded to the nearest tenth of a millimeter, and its shadow is on the line from
-  the lamp through that point, to a tenth of a millimeter. Moving the point out from the wall never
-  pulls its shadow in toward the middle. A solid's shadow is exactly the smallest convex shape around
-  its corners' shadows, and likewise for its picture.
-- Only tested: that a thing turns steadily, swings twice in each turn, and never stretches. That the
-  mobile on the page casts the shadow on the page is tested from the paths that are drawn, all through
-  one sloppy game, on a wide screen and an upright one. Each creature's pace is tested at four frame
-  rates.
-
-**Nothing reaches the lamp or the wall.**
-
-- Only tested: each of the million seeds that a link can hold is checked against a formula for how
-  far its things can swing, which has to leave 50 mm to the wall and 150 to the lamp. That formula is
-  tested against real poses at sampled moments. The six creatures are tested at sampled moments.
-- Checked on every call: casting a point that has reached the lamp panics.
-
-**Overlapping shadow counts once, and shadow outside the outline costs points.**
-
-- Proved: in any game, a square is dark just when its middle is in the shadow of some frozen thing, in
-  the pose for the moment when it was stopped. A thing that's being redone isn't frozen. The figures
-  count each such square once, as filled if it's in the outline and as spilled if it isn't. Filling
-  and spilling are worth what's said above, and any spill costs at least a point, unless the score is
-  0 already. Filling more or spilling less never lowers the score, and only an exact fit gets 100.
-- Only tested: the stars, and that the figures on the page match the areas that it draws. That the
-  outline shows and spill is red, until the end, is tested in screenshots by test/colors.py. That
-  no shadow leaves the picture is tested at sampled moments, for the creatures and for random mobiles.
-
-**Each outline is built from poses that those same things pass through.**
-
-- Proved: the outline is the shadow of one pose from each thing's own swing, and freezing them all
-  there fills it with no spill. No step of the animation jumps over that pose.
-- Only tested: that each creature can score 100, and that a player who watches the page can do so for
-  the dragon and for one link.
-
-**Every eye is on the player's own shadow, and no drawing changes a score.** Each of the child's
-drawings is pinned to a point of one thing. It follows that point's shadow, shrinks with it, and faces
-the way that the thing does. Speed lines and bubbles stay put. An invention's or a dare's eyes keep
-their size, on each side of the shadow of its body's knot.
-
-- Only tested: that the middle of each creature's eye is on its thing's shadow, at all 9,000 moments of
-  the swing. For inventions and dares, that's tested at sampled seeds and moments. Where the page
-  puts each drawing is tested in a perfect game, and with its thing early and late. The score's proofs
-  above count only the things' shadows.
-
-**A link opens as the monster that was sent, and a damaged new one never opens as another.** A code
-such as `1598x42.0.8999.1200.3000.4500.77.6000` has a seal, a seed and seven moments. The seal is the
-sum of the bytes after the x. If the inventor gave a name, the code ends in an n and that name's UTF-8
-in hex, as `1257x12.1.2.3.4.5.6.7n426f62` does for Bob. Old codes, such as
-`42-0-8999-1200-3000-4500-77-6000`, still open. They have no seal, so **one that loses its last digits
-or has a digit changed can open as another monster.**
-
-- Proved: a seed, seven moments and any name that are written as a code read back the same, and so does
-  an old code. A new code that's cut short anywhere, or has one byte changed, is refused. The outline
-  has that seed's things in their poses at those moments, and the moments don't change how they move.
-- Only tested: that a link has the seed and the moments that its inventor played, putting the code in an
-  address and taking it out, and the child's warning. So is refusing a change to a character of several
-  bytes. That an old link means what it did in the first release is tested against the recorded names
-  and outlines of 101 links.
-- Not caught: two changes that cancel out, as when two digits are swapped.
-
-**A friend sees the name exactly as the inventor gave it, and only ever as plain text.**
-
-- Proved: a monster that's given a name goes by that very text, and one that's given none goes by its
-  made-up name. Its code reads back with the same name, as above.
-- Only tested: getting the name from the field, with its limit and its trimming, and showing it. That's
-  tried with markup, runs of spaces, emoji and several scripts, and with Chromium's input method by
-  test/composing.py. So is refusing a link, made by hand, whose name is too long or has a line break.
-
-**Naming a monster changes nothing but that monster's name, and the name outlasts a reload.**
-
-- Proved: renaming gives the name to the kept monster that has that seed and those moments. No monster
-  comes, goes, moves in the list or changes its shape, and no other's name changes. Keeping a monster
-  that's there already changes nothing, so it isn't listed twice and keeps its name.
-- Only tested: that the page renames the monster whose dialog is open, and leaves the game and the best
-  scores alone. So is that the name outlasts each way of leaving the dialog, a reload and a second tab.
-
-**A monster never goes back to an earlier name by itself.**
-
-- Proved: when a tab takes names from a list, each of its monsters that's in the list gets its name from
-  there, and one that isn't keeps the name that it had.
-- Only tested: that a tab takes them at every change. Two tabs name and remove at random, and
-  test/sleeping.py tries a tab that's asleep meanwhile.
-
-**One press freezes one thing, and a double tap does one thing.**
-
-- Proved: a round starts with nothing frozen. Freezing stops the swinging thing in its present pose
-  and leaves the others alone. Unfreezing lets the last frozen thing in the row go on from where it was
-  stopped, so it doesn't undo a redo of an earlier one.
-- Proved: the page asks the pauses before it freezes, unfreezes, redoes, puts back, starts a game or
-  removes a monster. A pause that has begun refuses what the table under Pauses says, apart from the
-  three cases below. Once they're all over, they refuse nothing.
-- Only tested: a finger on the same spot, the button that takes the place of Freeze, and Unfreeze by a
-  key. So is that the page begins each pause, and knows when each press was made, and that a held key is
-  ignored. test/late_presses.py sends presses that reach the page late, and slow/double_taps.py slows
-  the processor.
-
-**Redoing one thing never moves another, and putting it back leaves everything as it was.**
-
-- Proved: choosing a thing, letting it swing and putting it back change no frozen thing's moment, and
-  those moments are all that the score goes by. Freezing it changes just its own. After Put back the
-  interrupted thing goes on from where it was, and after Freeze it starts from the beginning.
-- Only tested: the row of things and the keys, the half pace, and the two seconds of run-up. The page is
-  compared with a plain model through 240 random steps.
-
-**A gain is exactly what the player gets by freezing that thing in place, and a redo passes that pose.**
-
-- Proved: a gain is the score with that one thing in place, less the score now. A thing has one just
-  when that's above zero. Early, late and which one stands out are as Redoing says. No step of a redo
-  jumps over the thing's place, however long the step is.
-- Only tested: when the page shows the gains, their words, and what a screen reader is given. That the
-  pose gets a frame of its own is tested down to one frame a second.
-
-**A best score isn't lost, and a monster is lost only when the player removes that very one.**
-
-- Proved: recording a try never lowers a best score, and nor does merging the bests with their backup,
-  where each score keeps its own shadow. Keeping a monster adds it if it's new, and loses no other.
-  Removing one takes just the monster with that seed and those moments, and the rest keep their order.
-  The page removes one only after the player has answered yes to a question. It records a try or keeps a
-  monster only as part of a freeze.
-- Only tested: that the page records and keeps at the end of a round, and never on Put back, Start over
-  or Touch up. So is that it records the whole shadow that was frozen, that Touch up opens that shadow,
-  and that it removes the monster that it asked about. Best scores and monsters are tested through a
-  reload and with a second tab. test/crashes.py kills the browser a second after a game, and finds the
-  new best, its shadow and the bests that an earlier release saved.
-
-**The outline, the child's line, the score, Freeze and Creatures are in view together.**
-
-- Only tested: on each side of every size at which the layout changes, down to 320 by 320, and all
-  through a game at 568 by 320. A short window leaves out the advice, and has the things in three rows
-  beside the picture. Each thing, and Put back, is in view too, and at least 44 pixels each way.
-  In a small window a line with a long name is in smaller type, which is tested with 20 Ws and 20 emoji.
-  That's all with text of 16 pixels.
-
-**With text of up to 24 pixels, no words or buttons are cut off at the sides or overlap.**
-
-- Only tested: test/large_text.py measures the game and each dialog, in windows from 320 by 320 up. The
-  link is longer than its field at any size, and so is a very wide name.
-
-## Liberties
-
-These are settled.
+The game also takes some liberties, which are settled.
 
 - A half-made game isn't kept, since a round is short.
 - Threads and wires cast faint shadows that cost no points.
 - Things swing more slowly than real ones, and may pass through each other. The swinging one is always
   drawn in front.
 - On an upright screen the room is seen from above, so the mobile is under the creature.
-- The eyes and the flame at the end are the child's drawings, and aren't shadow.
 
-## The code
+## Working on the code
 
-site/src/rules has the geometry, the scoring and the creatures, with no vars or views. game.stet,
-presses.stet and saved.stet hold the state, and site/src/views draws it. The lemmas about convex shapes
-are in site/src/rules/proofs.
+    stet prove
+    stet test --scripts    # needs Chromium and Python 3
+    stet build && SITE=site/tmp/site slow/double_taps.py    # takes two minutes
 
-A link holds a seed and seven moments, so changing the things' shapes, how they swing or how random
-mobiles are hung would change the monsters that were already sent or saved. The recorded figures in
-invention.tests and share.tests then fail. Don't record new ones: give new links a format of their own.
+The page tests and the scripts keep Chromium's sandbox on, unless you pass `--no-browser-sandbox` or
+set `STET_NO_BROWSER_SANDBOX=1`, as root has to.
+
+| In site/src | What it has |
+|-|-|
+| rules/ | The geometry, the scoring, the creatures, the links and the pauses, with no vars or views. The lemmas about convex shapes are in rules/proofs |
+| game.stet | The round in progress |
+| presses.stet | How an event becomes a press, and is allowed or ignored |
+| names.stet | What a monster is called right now |
+| saved.stet | What the browser remembers |
+| panels.stet, address.stet, focus.stet, sound.stet | The open dialog, the link that opened the page, the focus and the noises |
+| app.stet, views/ | What's drawn |
+| helpers.tests, monster_helpers.tests | What the page tests share, as the scripts share test/driver.py |
+
+Changing the things' shapes, how they swing or how random mobiles are hung would change the monsters that
+were already sent or saved. The recorded figures in link.tests and share.tests then fail. Don't record new
+ones: give new links a format of their own.
 
 The page uses Stet's look, icons and dialog. It leaves widgets/shortcuts, since there are just three
 keys, and Space has to depend on what has the focus. It leaves tooltips, since the buttons show their
